@@ -1,0 +1,47 @@
+// These are small whole numbers, so their products and sums are exact in any order.
+fn cell(row: Int, column: Int) -> F32 { F32((row * 7 + column * 13 + row * column) % 41 - 20) }
+
+fn sample_by_rows(rows: Count, columns: Count) -> Matrix {
+  var matrix = Matrix.zeros(rows, columns)
+  for row in 0..rows {
+    matrix.set_row(row, List.filled_by(columns, column => F16.from_f32(cell(row, column))))
+  }
+
+  matrix
+}
+
+test "rows and columns are read back as they were written" {
+  rows = each(1, 32, 33, 70)
+  columns = each(1, 5)
+  by_rows = sample_by_rows(rows, columns)
+  var by_columns = Matrix.zeros(rows, columns)
+  for column in 0..columns {
+    by_columns.set_column(column, List.filled_by(rows, row => F16.from_f32(cell(row, column))))
+  }
+
+  for row in 0..rows {
+    for column in 0..columns {
+      expect by_rows.get(row, column).to_f32() == cell(row, column)
+      expect by_columns.get(row, column).to_f32() == cell(row, column)
+    }
+  }
+}
+
+test "a product of any corner agrees with plain sums" {
+  matrix = sample_by_rows(70, 9)
+  input = List.filled_by(each(0, 1, 2, 8, 9), column => F32(column * 3 - 10))
+  var output = List.filled(each(1, 31, 32, 33, 64, 70), F32.nan())
+  matrix.multiply(input, edit output)
+  for row, sum in output {
+    var expected = F32(0)
+    for column, factor in input { expected += cell(row, column) * factor }
+    expect sum == expected
+  }
+}
+
+test "a sum may be larger than any half float" {
+  var matrix = Matrix.zeros(1, 3), output = [F32(0)]
+  matrix.set_row(0, [F16.from_f32(65504.0); 3])
+  matrix.multiply([1.0, 1.0, 1.0], edit output)
+  expect output[0] == 196512.0
+}
