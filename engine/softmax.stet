@@ -1,0 +1,93 @@
+// Turns scores into probabilities, in single precision.
+
+const lanes = 16
+
+// How far from one the exact sum of softmax's outputs may be.
+pub const tolerance = 0.000001
+
+// Scores are divided by this, so a higher temperature evens out the probabilities.
+pub type Temperature = F32 where it > 0.0 and it.is_finite()
+
+// Replaces each score with its probability. If a score is infinite or NaN, it changes nothing and
+// returns false.
+pub simd fn softmax(edit row: [F32], temperature: Temperature) -> Bool {
+  require row.size > 0
+
+  tested claim result == every score in old row { score.is_finite() }
+  tested claim if result {
+    every probability in row { 0.0 <= probability <= 1.0 }
+  }
+
+  tested claim if result { (exact_total(row) - 1.0).abs() <= tolerance }
+
+  top = largest(row) else return false
+
+  // With the largest score taken off, every power is at most 1, and one of them is exactly 1. So
+  // nothing overflows, and the total can't be zero.
+  for edit score in row { score = ((score - top) / temperature).exp() }
+  total = compensated_sum(row)
+  for edit power in row { power /= total }
+  true
+}
+
+// Returns the largest score, or none if any is infinite or NaN.
+pub simd fn largest(row: [F32]) -> F32? {
+  require row.size > 0
+
+  var tops = [row[0]; lanes], bad = [u32(0); lanes]
+  for block in 0..row.size / lanes {
+    for lane in 0..lanes {
+      score = row[block * lanes + lane]
+      tops[lane] = if score > tops[lane] { score } else { tops[lane] }
+      bad[lane] |= if score.is_finite() { 0 } else { 1 }
+    }
+  }
+
+  var top = row[0]
+  for lane in 0..lanes {
+    if bad[lane] != 0 { return none }
+    if tops[lane] > top { top = tops[lane] }
+  }
+
+  for score in row[row.size - row.size % lanes..] {
+    if not score.is_finite() { return none }
+    if score > top { top = score }
+  }
+
+  top
+}
+
+// Kahan's sum, in each lane. A plain sum's error grows with the row, and would pass the tolerance
+// for an ordinary vocabulary. This one is off by six roundings: two in a lane and four in the tree.
+inline fn compensated_sum(row: [F32]) -> F32 {
+  var sums = [F32(0); lanes], excess = [F32(0); lanes]
+  for block in 0..row.size / lanes {
+    for lane in 0..lanes {
+      add_compensated(edit sums[lane], edit excess[lane], row[block * lanes + lane])
+    }
+  }
+
+  for lane, term in row[row.size - row.size % lanes..] {
+    add_compensated(edit sums[lane], edit excess[lane], term)
+  }
+
+  for half in [8, 4, 2, 1] {
+    for lane in 0..half { sums[lane] += sums[lane + half] }
+  }
+
+  sums[0]
+}
+
+inline fn add_compensated(edit sum: F32, edit excess: F32, term: F32) {
+  corrected = term - excess
+  next = sum + corrected
+  excess = (next - sum) - corrected
+  sum = next
+}
+
+// Double precision's own error is far below the tolerance.
+fn exact_total(row: [F32]) -> F64 {
+  var total = 0.0
+  for probability in row { total += F64(probability) }
+  total
+}
