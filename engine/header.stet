@@ -1,9 +1,37 @@
 // The fixed-size start of a weights file. README.md has the whole layout.
 
-import ./shape { Shape }
+must not panic
+
+import ./matrix { Count }
+import ./shape { PositiveFloat, Shape, heads_fit }
 
 const magic = "TFMR"
 const version: u32 = 1
+pub const header_size = 48
+
+// Why a file isn't a model. The offset is of the number that's wrong, in bytes from the start.
+pub type BadFile =
+  | not_a_model
+  | unknown_version(u32)
+  | bad_header(offset: Size)
+  | heads_do_not_fit
+  | truncated
+  | trailing_bytes
+  | not_finite(offset: Size)
+
+BadFile is Shown {
+  fn text(self) -> Text {
+    match self {
+      :not_a_model => "this isn't a tinyformer weights file"
+      :unknown_version(found) => "the weights file has version {found}, and not {version}"
+      :bad_header(offset) => "the header's number at offset {offset} is out of range"
+      :heads_do_not_fit => "the model's width and its numbers of heads don't fit together"
+      :truncated => "the weights file ends too soon"
+      :trailing_bytes => "the weights file goes on past its last tensor"
+      :not_finite(offset) => "the weight at offset {offset} is infinite or NaN"
+    }
+  }
+}
 
 pub fn put_header(edit file: List<u8>, shape: Shape) {
   file.extend(magic)
@@ -18,4 +46,44 @@ pub fn put_header(edit file: List<u8>, shape: Shape) {
   file.put_le32(if shape.shares_embedding { 1 } else { 0 })
   file.put_le32(shape.rotary_base.bits())
   file.put_le32(shape.norm_epsilon.bits())
+}
+
+// Reads the header from a file's first bytes.
+pub fn parse_header(start: [u8]) -> Shape fails BadFile {
+  if not start.starts_with(magic) { fail :not_a_model }
+  found = word_at(start, 4)
+  if found != version { fail :unknown_version(found) }
+
+  width = count_at(start, 12)
+  heads = count_at(start, 24)
+  key_value_heads = count_at(start, 28)
+  if not heads_fit(width, heads, key_value_heads) { fail :heads_do_not_fit }
+
+  flag = word_at(start, 36)
+  if flag > 1 { fail :bad_header(36) }
+
+  Shape {
+    vocabulary_size: count_at(start, 8),
+    width,
+    hidden_width: count_at(start, 16),
+    layers: count_at(start, 20),
+    heads,
+    key_value_heads,
+    context_length: count_at(start, 32),
+    shares_embedding: flag == 1,
+    rotary_base: positive_at(start, 40),
+    norm_epsilon: positive_at(start, 44),
+  }
+}
+
+fn word_at(start: [u8], offset: Size) -> u32 fails BadFile {
+  start.le32(offset) else fail :truncated
+}
+
+fn count_at(start: [u8], offset: Size) -> Count fails BadFile {
+  Count.of(word_at(start, offset)) else fail :bad_header(offset)
+}
+
+fn positive_at(start: [u8], offset: Size) -> PositiveFloat fails BadFile {
+  PositiveFloat.of(F32.from_bits(word_at(start, offset))) else fail :bad_header(offset)
 }

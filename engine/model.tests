@@ -1,0 +1,83 @@
+import system { FakeDisk }
+import ./samples { sample_file, sample_weight, small }
+
+with Fs, Disk, FileInfo, FileControl = FakeDisk.new()
+
+fn is_sample(matrix: Matrix, shape: Shape, tensor: Tensor) -> Bool {
+  if (matrix.rows, matrix.columns) != shape.size_of(tensor) { return false }
+  for row in 0..matrix.rows {
+    for column in 0..matrix.columns {
+      if matrix.get(row, column).to_f32() != sample_weight(tensor, row, column) { return false }
+    }
+  }
+
+  true
+}
+
+fn with_word(offset: Size, word: u32) -> List<u8> {
+  var file = sample_file(small)
+  file.store_le32(offset, word)
+  file
+}
+
+test "a model is read back as it was written" {
+  shape = Shape { ..small, vocabulary_size: 70, shares_embedding: each(false, true) }
+  model = Model.from_bytes(sample_file(shape))
+  expect model.shape == shape and model.layers.size == 2
+  expect model.vocabulary.size() == 70 and model.vocabulary.piece(2) == "c"
+  expect is_sample(model.embedding, shape, :embedding)
+  expect is_sample(model.layers[0].key, shape, :layer(0, :key))
+  expect is_sample(model.layers[1].down, shape, :layer(1, :down))
+  expect model.final_norm[7] == sample_weight(:final_norm, 0, 7)
+
+  output: Tensor = if shape.shares_embedding { :embedding } else { :output }
+  expect is_sample(model.output_matrix(), shape, output)
+}
+
+test "a model is loaded from a file" {
+  io.save("small.tfmr", sample_file(small))
+  model = Model.load(io.open("small.tfmr"))
+  expect model.shape == small and is_sample(model.output_matrix(), small, :output)
+}
+
+test "a file that's cut short anywhere is refused" {
+  file = sample_file(Shape { ..small, width: 4, layers: 1 })
+  for size in 0..4 { expect Model.from_bytes(file[..size]) fails :not_a_model }
+  for size in 4..file.size { expect Model.from_bytes(file[..size]) fails :truncated }
+}
+
+test "a file with more after the model is refused" {
+  expect Model.from_bytes(sample_file(small) + [0]) fails :trailing_bytes
+}
+
+test "another kind of file, or another version, is refused" {
+  expect Model.from_bytes(with_word(0, 0x4655_4747)) fails :not_a_model
+  expect Model.from_bytes(with_word(4, 2)) fails :unknown_version(2)
+}
+
+test "a header's numbers have to be in range" {
+  offset = each(8, 12, 16, 20, 24, 28, 32, 40, 44)
+  expect Model.from_bytes(with_word(offset, 0)) fails BadFile.bad_header(offset)
+  expect Model.from_bytes(with_word(36, 2)) fails :bad_header(36)
+  expect Model.from_bytes(with_word(40, F32.infinity().bits())) fails :bad_header(40)
+  expect Model.from_bytes(with_word(44, F32.nan().bits())) fails :bad_header(44)
+}
+
+test "heads have to divide the width into even sizes, and share keys equally" {
+  expect Model.from_bytes(with_word(24, 3)) fails :heads_do_not_fit
+  expect Model.from_bytes(with_word(24, 8)) fails :heads_do_not_fit
+  expect Model.from_bytes(with_word(28, 4)) fails :heads_do_not_fit
+}
+
+test "a huge size is refused before memory is set aside for it" {
+  // These are the vocabulary's size, the two widths and the first piece's size.
+  expect Model.from_bytes(with_word(each(8, 12, 16, 48), 0xffff_fff0)) fails :truncated
+  expect Model.from_bytes(with_word(20, 0xffff_ffff)) fails :truncated
+}
+
+test "a weight that isn't finite is refused" {
+  var file = sample_file(small)
+  offset = each(73, 153, file.size - 2)
+  file.store_le16(offset, each(0x7c00, 0xfc00, 0x7e00))
+  expect Model.from_bytes(file) fails BadFile.not_finite(offset)
+}

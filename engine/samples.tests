@@ -1,0 +1,36 @@
+// Small models with arbitrary weights, for tests.
+
+import half { F16 }
+import random
+import ./shape { Shape, Tensor }
+import ./writer { encode_model }
+
+pub const small = Shape {
+  vocabulary_size: 5,
+  width: 8,
+  hidden_width: 5,
+  layers: 2,
+  heads: 2,
+  key_value_heads: 1,
+  context_length: 4,
+}
+
+// Returns a number between -1 and 1 that a half float holds exactly.
+pub fn sample_weight(tensor: Tensor, row: Size, column: Size) -> F32 {
+  tag = match tensor {
+    :embedding => 0
+    :final_norm => 1
+    :output => 2
+    :layer(index, part) => 3 + 9 * index + Int(part)
+  }
+
+  var rng = random.new((tag * 1000 + row) * 1000 + column)
+  F16.from_f64(rng.float() * 2.0 - 1.0).to_f32()
+}
+
+// The tokens are "a", "b", "c" and so on.
+pub fn letters(shape: Shape) -> List<List<u8>> {
+  List.filled_by(shape.vocabulary_size, token => [u8('a' + token)])
+}
+
+pub fn sample_file(shape: Shape) -> List<u8> { encode_model(shape, letters(shape), sample_weight) }
