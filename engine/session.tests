@@ -1,0 +1,129 @@
+import random
+import ./plain { plain_logits }
+import ./samples { letters, sample_file, sample_weight, small }
+import ./shape { LayerTensor, Shape }
+import ./writer { encode_model }
+
+fn random_tokens(edit rng: random.Rng, shape: Shape, count: Size) -> List<Token> {
+  List.filled_by(count, _ => Token(rng.below(shape.vocabulary_size)))
+}
+
+fn logits_after(model: Model, window: Count, tokens: [Token]) -> List<F32> {
+  var session = Session.new(model, window)
+  session.feed(tokens)
+  copy (session.logits() else panic("no tokens"))
+}
+
+fn distance(a: [F32], b: [F64]) -> F64 {
+  require a.size == b.size
+
+  var most = 0.0
+  for at, x in a { most = max(most, (F64(x) - b[at]).abs()) }
+  most
+}
+
+// Logits here are about 1. A key that's near a tie may round to either of two half floats, which
+// differ by one part in 1,000, and that moves a logit by about as much.
+const logit_tolerance = 0.005
+
+fn distance_from_plain(shape: Shape, window: Count, tokens: [Token]) -> F64 {
+  model = Model.from_bytes(sample_file(shape))
+  var session = Session.new(model, window), most = 0.0
+  for at, expected in plain_logits(shape, window, tokens) {
+    session.feed([tokens[at]])
+    most = max(most, distance(session.logits() else panic("no tokens"), expected))
+  }
+
+  most
+}
+
+test "logits agree with a plain transformer, for any small shape" (seed: u32) {
+  var rng = random.new(seed)
+  key_value_heads = rng.between(1, 2)
+  heads = key_value_heads * rng.between(1, 2)
+  shape = Shape {
+    vocabulary_size: rng.between(1, 9),
+    width: heads * 2 * rng.between(1, 3),
+    hidden_width: rng.between(1, 9),
+    layers: rng.between(1, 3),
+    heads,
+    key_value_heads,
+    context_length: 8,
+    shares_embedding: rng.chance(0.5),
+    rotary_base: F32(rng.between(2, 1000)),
+    norm_epsilon: F32(0.001 + rng.float()),
+  }
+
+  tokens = random_tokens(edit rng, shape, 12)
+  expect distance_from_plain(shape, rng.between(1, 7), tokens) <= logit_tolerance
+}
+
+test "logits agree with a plain transformer, when every size is over a panel" {
+  shape = Shape { ..small, vocabulary_size: 35, width: 34, hidden_width: 37, heads: 1 }
+  var rng = random.new(1)
+  expect distance_from_plain(shape, 33, random_tokens(edit rng, shape, 70)) <= logit_tolerance
+}
+
+test "a token matters while it's in the window, and not at all after" {
+  model = Model.from_bytes(sample_file(Shape { ..small, layers: 1 }))
+  expect logits_after(model, 3, [0, 1, 2]) != logits_after(model, 3, [4, 1, 2])
+  expect logits_after(model, 3, [0, 1, 2, 3]) == logits_after(model, 3, [4, 1, 2, 3])
+}
+
+test "a conversation is as accurate a billion tokens in" {
+  model = Model.from_bytes(sample_file(small))
+  var late = Session.new(model, 4)
+  late.length = 1_000_000_000
+  late.feed([0, 3, 1, 4, 2, 2])
+  expected = plain_logits(small, 4, [0, 3, 1, 4, 2, 2])[5]
+  expect distance(try late.logits(), expected) <= logit_tolerance
+}
+
+test "it doesn't matter how a prompt is split, or what came before a reset" {
+  model = Model.from_bytes(sample_file(small))
+  var session = Session.new(model, 3)
+  session.feed([4, 4, 4, 4])
+  session.reset()
+  expect session.length == 0 and session.logits() is none
+
+  session.feed([0, 1])
+  session.feed([])
+  session.feed([2, 3, 0])
+  expect session.length == 5
+  expect session.logits() == logits_after(model, 3, [0, 1, 2, 3, 0])
+}
+
+test "a prompt with an unknown token changes nothing" {
+  model = Model.from_bytes(sample_file(small))
+  var session = Session.new(model, 3)
+  session.feed([1])
+  expect session.feed([2, 5]) fails :unknown_token(5)
+  expect session.length == 1 and session.logits() == logits_after(model, 3, [1])
+}
+
+test "a key or a value that's too large for the cache is reported, and resets the conversation" {
+  // Token 0's embedding is all zeros, so only token 1 overflows.
+  huge = each(LayerTensor.key, :value)
+  model = Model.from_bytes(encode_model(small, letters(small), (tensor, row, _) => match tensor {
+    :embedding => F32(row)
+    :layer(1, part) if part == huge => 60_000.0
+    else => 1.0
+  }))
+
+  var session = Session.new(model, 3)
+  session.feed([0, 0])
+  expect session.feed([1]) fails :overflow
+  expect session.length == 0
+
+  session.feed([0])
+  expect session.logits() == logits_after(model, 3, [0])
+}
+
+test "a state whose squares overflow single precision is still normalized" {
+  model = Model.from_bytes(encode_model(small, letters(small), (tensor, _, _) => match tensor {
+    :layer(1, :feed_forward_norm | :gate | :up | :down) => 60_000.0
+    else => 1.0
+  }))
+
+  expect logits_after(model, 3, [0]).all(logit => logit.is_near(8.0, 0.0001))
+}
