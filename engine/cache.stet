@@ -32,10 +32,11 @@ pub fn Cache.head_size(self) -> Count { @keys.columns }
 pub fn Cache.push(edit self, key: [F16], value: [F16]) {
   require key.size == @head_size(), value.size == @head_size()
 
+  window = @window()
   @keys.set_row(@next_slot, key)
   @values.set_column(@next_slot, value)
-  @next_slot = if @next_slot + 1 == @window() { 0 } else { @next_slot + 1 }
-  @size = min(@size + 1, @window())
+  @next_slot = if @next_slot + 1 == window { 0 } else { @next_slot + 1 }
+  @size = min(@size + 1, window)
 }
 
 pub fn Cache.clear(edit self) {

@@ -32,8 +32,7 @@ internal data Layer {
   down: Matrix,
 }
 
-// Loads a model from an open weights file.
-pub fn Model.load(file: io.File) -> Model fails BadFile | io.Error {
+pub fn load(file: io.File) -> Model fails BadFile | io.Error {
   read_model(file.size(), (offset, size) => {
     file.read_exact(offset, size) else fail BadFile.truncated
   })

@@ -36,7 +36,7 @@ test "a model is read back as it was written" {
 
 test "a model is loaded from a file" {
   io.save("small.tfmr", sample_file(small))
-  model = Model.load(io.open("small.tfmr"))
+  model = load(io.open("small.tfmr"))
   expect model.shape == small and is_sample(model.output_matrix(), small, :output)
 }
 

@@ -4,15 +4,17 @@ import ./cache { Cache }
 import ./layers { Overflow, Workspace, zeros }
 import ./matrix { Count }
 import ./model { Model }
+import ./sampler { Sampler }
 import ./softmax { largest }
 import ./vocabulary { Token }
 
-pub type Problem = unknown_token(Token) | overflow
+pub type Problem = unknown_token(Token) | no_prompt | overflow
 
 Problem is Shown {
   fn text(self) -> Text {
     match self {
       :unknown_token(token) => "token {token} isn't in the model's vocabulary"
+      :no_prompt => "the conversation is empty, so there's nothing to continue"
       :overflow => "a number in the model overflowed, so the conversation was reset"
     }
   }
@@ -25,6 +27,7 @@ pub type Session {
   caches: List<List<Cache>>,  // by layer, and then by key-value head
   workspace: Workspace,
   next_logits: List<F32>,
+  probabilities: List<F32>,
 }
 
 // Sets aside all the memory that a conversation will need. Each layer attends to the last `window`
@@ -39,11 +42,15 @@ pub fn Session.new(model: Model, window: Count) -> Session {
     caches: List.filled(shape.layers, layer_caches),
     workspace: Workspace.new(shape, window),
     next_logits: zeros(shape.vocabulary_size),
+    probabilities: zeros(shape.vocabulary_size),
   }
 }
 
 // Adds tokens to the conversation. If any is unknown, none is added.
-pub fn Session.feed(edit self, tokens: [Token]) fails Problem {
+pub fn Session.feed(edit self, tokens: [Token]) fails Problem uses nothing {
+  claim never allocates
+  claim never frees
+
   for token in tokens {
     if token >= @model.shape.vocabulary_size { fail :unknown_token(token) }
   }
@@ -57,6 +64,18 @@ pub fn Session.feed(edit self, tokens: [Token]) fails Problem {
     @reset()
     fail :overflow
   }
+}
+
+// Produces one token, and adds it to the conversation.
+pub fn Session.next(edit self, edit sampler: Sampler) -> Token fails Problem uses nothing {
+  claim never allocates
+  claim never frees
+
+  if @length == 0 { fail :no_prompt }
+  index = sampler.choose(@next_logits, edit @probabilities) else panic("logits are kept finite")
+  token = Token(index)
+  @feed([token])
+  token
 }
 
 // Returns each token's score as the next one, or none if the conversation is empty.

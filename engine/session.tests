@@ -127,3 +127,49 @@ test "a state whose squares overflow single precision is still normalized" {
 
   expect logits_after(model, 3, [0]).all(logit => logit.is_near(8.0, 0.0001))
 }
+
+fn continuation(model: Model, take sampler: Sampler, prompt: [Token]) -> List<Token> {
+  var session = Session.new(model, 4), tokens = List<Token>()
+  session.feed(prompt)
+  for _ in 0..20 { tokens.push(session.next(edit sampler)) }
+  tokens
+}
+
+test "an empty conversation can't be continued" {
+  model = Model.from_bytes(sample_file(small))
+  expect continuation(model, Sampler.greedy(), []) fails :no_prompt
+}
+
+test "greedy generation follows the plain transformer, far past the window" {
+  model = Model.from_bytes(sample_file(small))
+  tokens = continuation(model, Sampler.greedy(), [2])
+  expected = plain_logits(small, 4, [Token(2)] + tokens)
+  for at, token in tokens { expect expected[at].max() == expected[at][token] }
+}
+
+test "the same weights, prompt and seed give the same tokens" (seed: u64) {
+  file = sample_file(small)
+  first = continuation(Model.from_bytes(file), Sampler.with_temperature(1.0, seed), [0, 1])
+  again = continuation(Model.from_bytes(file), Sampler.with_temperature(1.0, seed), [0, 1])
+  expect first == again
+}
+
+test "another seed gives other tokens" {
+  model = Model.from_bytes(sample_file(small))
+  first = continuation(model, Sampler.with_temperature(1.0, 1), [0, 1])
+  expect continuation(model, Sampler.with_temperature(1.0, 2), [0, 1]) != first
+}
+
+test "sessions that share a model don't disturb each other" {
+  model = Model.from_bytes(sample_file(small))
+  sampler = Sampler.with_temperature(1.0, 3)
+  var sessions = [Session.new(model, 4), Session.new(model, 4)], samplers = [sampler, sampler]
+  sessions[0].feed([0])
+  sessions[1].feed([1, 2])
+  alone = [continuation(model, sampler, [0]), continuation(model, sampler, [1, 2])]
+  for at in 0..20 {
+    for who in 0..2 {
+      expect sessions[who].next(edit samplers[who]) == alone[who][at]
+    }
+  }
+}

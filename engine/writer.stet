@@ -13,8 +13,6 @@ BadWeight is Shown {
   }
 }
 
-// Returns the bytes of a weights file. `pieces` has the bytes of each token, and `weight` is asked
-// for each tensor's numbers by row and column. They're rounded to the nearest half float.
 pub fn encode_model(
   shape: Shape,
   pieces: [List<u8>],

@@ -1,0 +1,45 @@
+// Chooses the next token from its scores.
+
+import random
+import ./softmax { Temperature, largest, softmax }
+
+// A sampler carries its own random numbers, so a copy of one makes the same choices.
+pub type Sampler { method: Method }
+
+type Method = greedy | random(Temperature, random.Rng)
+
+// Always chooses the highest score, and the lowest token if there's a tie.
+pub fn Sampler.greedy() -> Sampler { Sampler { method: :greedy } }
+
+// Chooses each token with the probability that softmax gives to its score over the temperature.
+pub fn Sampler.with_temperature(temperature: Temperature, seed: u64) -> Sampler {
+  Sampler { method: :random(temperature, random.new(seed)) }
+}
+
+// Returns the index of the chosen logit, or none if one of them isn't finite.
+internal fn Sampler.choose(edit self, logits: [F32], edit scratch: [F32]) -> Size? {
+  require logits.size > 0, scratch.size == logits.size
+
+  if edit @method is :random(temperature, rng) {
+    scratch.copy_from(logits)
+    if not softmax(edit scratch, temperature) { return none }
+
+    // The probabilities may sum to a little under one. What's left goes to the likeliest token,
+    // where it matters least.
+    if index_at(scratch, rng.float()) is some(index) { return index }
+  }
+
+  top = try largest(logits)
+  logits.find_where(logit => logit == top)
+}
+
+// Lays the probabilities end to end from zero, and returns the one that covers `point`.
+fn index_at(probabilities: [F32], point: F64) -> Size? {
+  var end = 0.0
+  for index, probability in probabilities {
+    end += F64(probability)
+    if point < end { return index }
+  }
+
+  none
+}
