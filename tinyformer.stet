@@ -32,6 +32,9 @@ pub type Session = session.Session
 pub type Problem = session.Problem
 pub type Sampler = sampler.Sampler
 pub type Temperature = softmax.Temperature
+pub type Stop = session.Stop
+pub type Reply = session.Reply
+pub type Ending = session.Ending
 
 // Making a weights file
 pub type Tensor = shape.Tensor

@@ -2,6 +2,7 @@
 
 import ./cache { Cache }
 import ./layers { Overflow, Workspace, zeros }
+import ./marker { MarkerFilter }
 import ./matrix { Count }
 import ./model { Model }
 import ./sampler { Sampler }
@@ -19,6 +20,17 @@ Problem is Shown {
     }
   }
 }
+
+// When a reply ends. Whichever comes first applies.
+pub data Stop {
+  max_tokens: Size,
+  token: Token? = none,  // such as the model's end-of-text token
+  text: [u8] = [],       // a marker, which may span tokens. An empty one is never found.
+}
+
+pub type Ending = max_tokens | token | text
+
+pub data Reply { ending: Ending, token_count: Size }
 
 pub type Session {
   model: read Model,
@@ -76,6 +88,31 @@ pub fn Session.next(edit self, edit sampler: Sampler) -> Token fails Problem use
   token = Token(index)
   @feed([token])
   token
+}
+
+// Produces tokens until `stop` applies, and passes their text to `write` as it appears. The marker
+// isn't written, but every token that was produced stays in the conversation. To end a reply early,
+// fail in `write`.
+pub fn Session.generate<E>(
+  edit self,
+  edit sampler: Sampler,
+  stop: Stop,
+  write: fn([u8]) fails E | Problem,
+) -> Reply fails E | Problem {
+  var filter = MarkerFilter.new(stop.text)
+  for token_count in 1..=stop.max_tokens {
+    token = @next(edit sampler)
+    if token == stop.token {
+      filter.finish(write)
+      return Reply { ending: :token, token_count }
+    }
+
+    filter.push(@model.vocabulary.piece(token), write)
+    if filter.is_found() { return Reply { ending: :text, token_count } }
+  }
+
+  filter.finish(write)
+  Reply { ending: :max_tokens, token_count: stop.max_tokens }
 }
 
 // Returns each token's score as the next one, or none if the conversation is empty.
