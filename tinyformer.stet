@@ -51,5 +51,7 @@ pub fn encode_model(
   pieces: [List<u8>],
   weight: fn(Tensor, Size, Size) -> F32,
 ) -> List<u8> fails BadWeight {
+  require pieces.size == model_shape.vocabulary_size
+
   writer.encode_model(model_shape, pieces, weight)
 }

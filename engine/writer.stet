@@ -18,7 +18,7 @@ pub fn encode_model(
   pieces: [List<u8>],
   weight: fn(Tensor, Size, Size) -> F32,
 ) -> List<u8> fails BadWeight {
-  require pieces.size == shape.vocabulary_size, pieces.all(piece => piece.size <= 0xffff_ffff)
+  require pieces.size == shape.vocabulary_size
 
   var file = List<u8>()
   put_header(edit file, shape)

@@ -1,0 +1,41 @@
+// A command that continues a prompt, and prints the text as it appears.
+
+import cli
+import io
+import tinyformer { Count, Model, Sampler, Session, Stop, Temperature }
+import ./story { story_file }
+
+// Continues a prompt with a small transformer.
+data Options {
+  prompt: Text = " the",
+  model: cli.File?,           // a weights file, in place of the built-in storyteller
+  tokens: Size = 60,          // the most tokens to produce
+  window: Count?,             // how many positions to keep, if not the model's context length
+  temperature: Temperature?,  // sample at this temperature, and not greedily
+  seed: u64 = 0,              // where sampling starts
+  stop: Text = "",            // end at this text
+}
+
+Options is cli.Cli { prompt as "PROMPT" }
+
+fn main() -> u8 {
+  options = cli.read<Options>("demo") catch e { return cli.report(e) }
+  model = match options.model {
+    some(file) => tinyformer.load(io.open(file.path()))
+    none => Model.from_bytes(story_file())
+  }
+
+  var sampler = match options.temperature {
+    some(temperature) => Sampler.with_temperature(temperature, options.seed)
+    none => Sampler.greedy()
+  }
+
+  var session = Session.new(model, options.window else model.shape.context_length)
+  session.feed(model.vocabulary.encode(options.prompt))
+  io.write_stdout(options.prompt)
+
+  stop = Stop { max_tokens: options.tokens, text: options.stop }
+  _ = session.generate(edit sampler, stop, text => io.write_stdout(text))
+  io.write_stdout("\n")
+  0
+}
