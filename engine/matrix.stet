@@ -32,13 +32,43 @@ pub fn Matrix.get(self, row: Int, column: Int) -> F16 {
 pub fn Matrix.set_row(edit self, row: Int, numbers: [F16]) {
   require 0 <= row < @rows, numbers.size == @columns
 
-  for column, number in numbers { @panels[row / panel_rows][column][row % panel_rows] = number }
+  claim @rows == old @rows and @columns == old @columns
+  claim every r in 0..@rows {
+    every c in 0..@columns {
+      @get(r, c) == if r == row { numbers[c] } else { (old self).get(r, c) }
+    }
+  }
+
+  for column, number in numbers {
+    invariant every r in 0..@rows {
+      every c in 0..@columns {
+        @get(r, c) == if r == row and c < column { numbers[c] } else { (old self).get(r, c) }
+      }
+    }
+
+    @panels[row / panel_rows][column][row % panel_rows] = number
+  }
 }
 
 pub fn Matrix.set_column(edit self, column: Int, numbers: [F16]) {
   require 0 <= column < @columns, numbers.size == @rows
 
-  for row, number in numbers { @panels[row / panel_rows][column][row % panel_rows] = number }
+  claim @rows == old @rows and @columns == old @columns
+  claim every r in 0..@rows {
+    every c in 0..@columns {
+      @get(r, c) == if c == column { numbers[r] } else { (old self).get(r, c) }
+    }
+  }
+
+  for row, number in numbers {
+    invariant every r in 0..@rows {
+      every c in 0..@columns {
+        @get(r, c) == if c == column and r < row { numbers[r] } else { (old self).get(r, c) }
+      }
+    }
+
+    @panels[row / panel_rows][column][row % panel_rows] = number
+  }
 }
 
 // Multiplies the first `output.size` rows and `input.size` columns by `input`. The sums are kept in
