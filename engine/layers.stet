@@ -6,6 +6,7 @@ import ./cache { Cache }
 import ./matrix { Count, Matrix }
 import ./model { Layer }
 import ./shape { Shape }
+import ./softmax { largest }
 
 // A key or a value is too large for a half float, or a score for a single-precision one.
 internal data Overflow {}
@@ -67,6 +68,11 @@ internal fn Workspace.begin(edit self, embedding: Matrix, token: Int, position: 
 
 // Runs a layer's attention, and adds this position to its caches, one for each key-value head.
 internal fn Workspace.attend(edit self, layer: Layer, edit caches: [Cache]) fails Overflow {
+  claim every group, cache in caches { cache.window() == (old caches)[group].window() }
+  claim if succeeds {
+    every group, cache in caches { cache.history.size == (old caches)[group].history.size + 1 }
+  }
+
   normalize(@state, layer.attention_norm, @shape.norm_epsilon, edit @normed)
   layer.query.multiply(@normed, edit @queries)
   layer.key.multiply(@normed, edit @keys)
@@ -103,9 +109,11 @@ internal fn Workspace.feed_forward(edit self, layer: Layer) {
 }
 
 // Scores each token as the one to follow this position.
-internal fn Workspace.predict(edit self, final_norm: [F32], output: Matrix, edit logits: [F32]) {
+internal fn Workspace.predict(edit self, final_norm: [F32], output: Matrix, edit logits: [F32])
+    fails Overflow {
   normalize(@state, final_norm, @shape.norm_epsilon, edit @normed)
   output.multiply(@normed, edit logits)
+  if largest(logits) is none { fail Overflow {} }
 }
 
 // RMS norm. The squares are in double precision, since one that overflowed would silently scale

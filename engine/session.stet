@@ -6,7 +6,6 @@ import ./marker { MarkerFilter }
 import ./matrix { Count }
 import ./model { Model }
 import ./sampler { Sampler }
-import ./softmax { largest }
 import ./vocabulary { Token }
 
 pub type Problem = unknown_token(Token) | no_prompt | overflow
@@ -41,17 +40,34 @@ pub type Session {
   next_logits: List<F32>,
   probabilities: List<F32>,
 }
+  // Every cache has the session's window, and has been given every position.
+  claim @caches.size == @model.layers.size and all_have(@caches, @window, @length)
+
+spec fn all_have(caches: [List<Cache>], window: Int, length: Int) -> Bool {
+  every layer_caches in caches {
+    every cache in layer_caches { cache.window() == window and cache.history.size == length }
+  }
+}
+
+spec fn have_same_windows(caches: [List<Cache>], before: [List<Cache>]) -> Bool {
+  caches.size == before.size and every index, layer_caches in caches {
+    layer_caches.size == before[index].size
+      and every head, cache in layer_caches { cache.window() == before[index][head].window() }
+  }
+}
 
 // Sets aside all the memory that a conversation will need. Each layer attends to the last `window`
 // positions, counting the current one.
 pub fn Session.new(model: Model, window: Count) -> Session {
+  claim result.window == window and result.length == 0
+
   shape = model.shape
   layer_caches = List.filled(shape.key_value_heads, Cache.new(window, shape.head_size()))
   Session {
     model,
     window,
     length: 0,
-    caches: List.filled(shape.layers, layer_caches),
+    caches: List.filled(model.layers.size, layer_caches),
     workspace: Workspace.new(shape, window),
     next_logits: zeros(shape.vocabulary_size),
     probabilities: zeros(shape.vocabulary_size),
@@ -62,6 +78,8 @@ pub fn Session.new(model: Model, window: Count) -> Session {
 pub fn Session.feed(edit self, tokens: [Token]) fails Problem uses nothing {
   claim never allocates
   claim never frees
+  claim @window == old @window
+  claim if succeeds { @length == old @length + tokens.size }
 
   for token in tokens {
     if token >= @model.shape.vocabulary_size { fail :unknown_token(token) }
@@ -69,11 +87,18 @@ pub fn Session.feed(edit self, tokens: [Token]) fails Problem uses nothing {
 
   if tokens.is_empty() { return }
   {
-    for token in tokens { @run_layers(token) }
-    @predict()
+    for at, token in tokens {
+      invariant @length == old @length + at and all_have(@caches, @window, @length)
+
+      run_layers(@model, token, @length, edit @workspace, edit @caches)
+      @length += 1
+    }
+
+    @workspace.predict(@model.final_norm, @model.output_matrix(), edit @next_logits)
   } catch Overflow {} {
     // Some layers have already dropped their oldest position, so there's no way back.
-    @reset()
+    clear_all(edit @caches)
+    @length = 0
     fail :overflow
   }
 }
@@ -122,24 +147,46 @@ pub fn Session.logits(self) -> [F32]? {
 
 // Forgets the conversation, and keeps the memory.
 pub fn Session.reset(edit self) {
-  for edit layer_caches in @caches {
-    for edit cache in layer_caches { cache.clear() }
-  }
+  claim never allocates
+  claim never frees
+  claim @length == 0 and @window == old @window
 
+  clear_all(edit @caches)
   @length = 0
 }
 
-fn Session.run_layers(edit self, token: Token) fails Overflow {
-  @workspace.begin(@model.embedding, token, @length)
-  for index, layer in @model.layers {
-    @workspace.attend(layer, edit @caches[index])
-    @workspace.feed_forward(layer)
+fn clear_all(edit caches: [List<Cache>]) {
+  claim have_same_windows(caches, old caches)
+  claim every layer_caches in caches {
+    every cache in layer_caches { cache.history.size == 0 }
   }
 
-  @length += 1
+  for edit layer_caches in caches {
+    for edit cache in layer_caches { cache.clear() }
+  }
 }
 
-fn Session.predict(edit self) fails Overflow {
-  @workspace.predict(@model.final_norm, @model.output_matrix(), edit @next_logits)
-  if largest(@next_logits) is none { fail Overflow {} }
+fn run_layers(
+  model: Model,
+  token: Token,
+  position: Size,
+  edit workspace: Workspace,
+  edit caches: [List<Cache>],
+) fails Overflow {
+  require caches.size == model.layers.size
+
+  claim have_same_windows(caches, old caches)
+  claim if succeeds {
+    every index, layer_caches in caches {
+      every head, cache in layer_caches {
+        cache.history.size == (old caches)[index][head].history.size + 1
+      }
+    }
+  }
+
+  workspace.begin(model.embedding, token, position)
+  for index, layer in model.layers {
+    workspace.attend(layer, edit caches[index])
+    workspace.feed_forward(layer)
+  }
 }
