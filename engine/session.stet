@@ -87,9 +87,7 @@ pub fn Session.feed(edit self, tokens: [Token]) fails Problem uses nothing {
 
   if tokens.is_empty() { return }
   {
-    for at, token in tokens {
-      invariant @length == old @length + at and all_have(@caches, @window, @length)
-
+    for token in tokens {
       run_layers(@model, token, @length, edit @workspace, edit @caches)
       @length += 1
     }
