@@ -80,6 +80,9 @@ pub fn Session.feed(edit self, tokens: [Token]) fails Problem uses nothing {
   claim never frees
   claim @window == old @window
   claim if succeeds { @length == old @length + tokens.size }
+  claim (fails :unknown_token(_)) == tokens.any(token => token >= @model.shape.vocabulary_size)
+  claim if fails :unknown_token(_) { identical(self, old self) }
+  claim if fails :overflow { @length == 0 }
 
   for token in tokens {
     if token >= @model.shape.vocabulary_size { fail :unknown_token(token) }
@@ -105,6 +108,10 @@ pub fn Session.feed(edit self, tokens: [Token]) fails Problem uses nothing {
 pub fn Session.next(edit self, edit sampler: Sampler) -> Token fails Problem uses nothing {
   claim never allocates
   claim never frees
+  claim @window == old @window
+  claim if succeeds {
+    result < @model.shape.vocabulary_size and @length == old @length + 1
+  }
 
   if @length == 0 { fail :no_prompt }
   index = sampler.choose(@next_logits, edit @probabilities) else panic("logits are kept finite")
@@ -121,7 +128,7 @@ pub fn Session.generate<E>(
   edit sampler: Sampler,
   stop: Stop,
   write: fn([u8]) fails E | Problem,
-) -> Reply fails E | Problem {
+) -> Reply fails E | Problem uses nothing {
   var filter = MarkerFilter.new(stop.text)
   for token_count in 1..=stop.max_tokens {
     token = @next(edit sampler)
