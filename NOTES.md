@@ -12,4 +12,16 @@
 4. Once a session is made, producing a token never allocates or frees memory.
 5. The same weights, prompt and seed give the same tokens.
 6. A reply ends at the first marker, and all the text before it is delivered, with none of the marker.
-7. A broken file or an overflow is reported, and never turns into a crash or made-up text.
+7. A file that breaks the layout, or a number that overflows, is reported, and never turns into a crash or made-up text.
+
+## Other rules
+- Greedy sampling takes the lowest token when scores tie.
+- A temperature has to be above zero. For zero, use the greedy sampler.
+- A sampler's random numbers carry on from one reply to the next, and `reset` doesn't rewind them.
+- An empty conversation can't be continued, and no start token is added for the caller.
+- Every token that's produced stays in the conversation, including a stop token, and the whole of the token that completes a text marker. Text after the marker in that token isn't written.
+- A text marker is only looked for within one reply, and never in the prompt. An empty one is never found.
+- If a reply fails, text that was held back as a possible start of the marker isn't written.
+- A window may be longer than the model's context length, though the model wasn't trained for that.
+- Text with a byte that has no token of its own can't be encoded.
+- A weights file has no checksum, so damage that leaves a weight finite isn't noticed.
