@@ -1,7 +1,8 @@
 import random
 import ./plain { plain_logits }
 import ./samples { letters, sample_file, sample_weight, small }
-import ./shape { LayerTensor, Shape }
+import ./shape { LayerTensor, Shape, Tensor }
+import ./stepwise { stepwise_logits }
 import ./writer { encode_model }
 
 fn random_tokens(edit rng: random.Rng, shape: Shape, count: Size) -> List<Token> {
@@ -62,6 +63,80 @@ test "logits agree with a plain transformer, when every size is over a panel" {
   shape = Shape { ..small, vocabulary_size: 35, width: 34, hidden_width: 37, heads: 1 }
   var rng = random.new(1)
   expect distance_from_plain(shape, 33, random_tokens(edit rng, shape, 70)) <= logit_tolerance
+}
+
+// Feeds the tokens in turns of random sizes. Each turn has to end with exactly the stepwise
+// engine's logits, or overflow if that engine did.
+fn agrees_with_stepwise(
+  shape: Shape,
+  weight: fn(Tensor, Size, Size) -> F32,
+  window: Count,
+  tokens: [Token],
+  edit rng: random.Rng,
+) -> Bool {
+  model = Model.from_bytes(encode_model(shape, letters(shape), weight))
+  expected = stepwise_logits(shape, weight, window, tokens)
+  var session = Session.new(model, window)
+  while session.length < tokens.size {
+    end = min(session.length + rng.between(1, if rng.chance(0.5) { 7 } else { 70 }), tokens.size)
+    session.feed(tokens[session.length..end]) catch :overflow { return end > expected.size }
+    logits = session.logits() else return false
+    if end > expected.size { return false }
+    if logits.map(x => x.bits()) != expected[end - 1].map(x => x.bits()) { return false }
+  }
+
+  true
+}
+
+test "logits are exactly the stepwise engine's, for any small shape and any turns" (seed: u32) {
+  var rng = random.new(seed)
+  key_value_heads = rng.between(1, 2)
+  heads = key_value_heads * rng.between(1, 7 / key_value_heads)
+  shape = Shape {
+    ..small,
+    vocabulary_size: rng.between(1, 9),
+    width: heads * 2 * rng.between(1, 2),
+    hidden_width: rng.between(1, 9),
+    layers: rng.between(1, 2),
+    heads,
+    key_value_heads,
+    shares_embedding: rng.chance(0.5),
+  }
+
+  tokens = random_tokens(edit rng, shape, rng.between(1, 60))
+  expect agrees_with_stepwise(shape, sample_weight, rng.between(1, 20), tokens, edit rng)
+}
+
+test "logits are exactly the stepwise engine's, when every size is over several panels" {
+  set_time_limit(120s)
+  shape = Shape { ..small, vocabulary_size: 83, width: 54, hidden_width: 69, heads: 3 }
+  var rng = random.new(1)
+  expect agrees_with_stepwise(
+    shape,
+    sample_weight,
+    67,
+    random_tokens(edit rng, shape, 90),
+    edit rng,
+  )
+}
+
+test "a turn overflows if the stepwise engine does, wherever the token is in it" {
+  // Only token 1 has anything in its embedding, so it's the only one that overflows.
+  layer = each(0, 1)
+  huge = each(LayerTensor.key, :value)
+  var tokens = List.filled(40, Token(0)), rng = random.new(each(0..3))
+  tokens[each(0, 5, 23, 24, 38, 39)] = 1
+  expect agrees_with_stepwise(
+    small,
+    (tensor, row, _) => match tensor {
+      :embedding => F32(row)
+      :layer(index, part) if index == layer and part == huge => 60_000.0
+      else => 1.0
+    },
+    3,
+    tokens,
+    edit rng,
+  )
 }
 
 test "a token matters while it's in the window, and not at all after" {
