@@ -76,15 +76,22 @@ pub fn Cache.clear(edit self) {
   @history = proof_only([])
 }
 
-// Writes the mean of the values, weighted by how well each key matches the query. `scores` is
-// scratch space. It returns false if a score overflowed.
-pub fn Cache.attend(self, query: [F32], edit scores: [F32], edit output: [F32]) -> Bool {
-  require @size > 0, scores.size >= @size, query.size == @head_size(), output.size == @head_size()
+// For each query, writes the mean of the values, weighted by how well each key matches it. The
+// queries lie end to end, as do their outputs. `scores` is scratch space, with a number for each
+// query and position. It returns false if a score overflowed.
+pub fn Cache.attend(self, queries: [F32], edit scores: [F32], edit outputs: [F32]) -> Bool {
+  require @size > 0, queries.size > 0, queries.size % @head_size() == 0
+  require scores.size >= queries.size / @head_size() * @size, outputs.size == queries.size
 
   // The slots in use are always the first ones. They needn't be visited from oldest to newest,
   // since each key was rotated by its position before it was stored.
-  @keys.multiply(query, edit scores[..@size])
-  if not softmax(edit scores[..@size], F32(@head_size()).sqrt()) { return false }
-  @values.multiply(scores[..@size], edit output)
+  count = queries.size / @head_size()
+  edit rows = scores[..count * @size]
+  @keys.multiply(queries, edit rows, count)
+  for query in 0..count {
+    if not softmax(edit rows.chunk(query, @size), F32(@head_size()).sqrt()) { return false }
+  }
+
+  @values.multiply(rows, edit outputs, count)
   true
 }

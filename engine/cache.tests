@@ -13,9 +13,10 @@ fn Cache.contents(self) -> List<(F32, F32)> {
   })
 }
 
-fn Cache.answer(self, query: [F32]) -> List<F32>? {
-  var scores = List.filled(@window(), F32(0)), output = List.filled(@head_size(), F32(0))
-  if @attend(query, edit scores, edit output) { output } else { none }
+fn Cache.answer(self, queries: [F32]) -> List<F32>? {
+  var scores = List.filled(queries.size / @head_size() * @window(), F32(0))
+  var outputs = List.filled(queries.size, F32(0))
+  if @attend(queries, edit scores, edit outputs) { outputs } else { none }
 }
 
 test "the cache agrees with a list that drops its first item" (window: Window, steps: Steps) {
@@ -44,6 +45,7 @@ test "attention finds a value by its key, until that position is dropped" {
   cache.push(halves([0.0, 1.0]), halves([30.0, 40.0]))
   expect cache.answer([1000.0, 0.0]) == [10.0, 20.0]
   expect cache.answer([0.0, 1000.0]) == [30.0, 40.0]
+  expect cache.answer([0.0, 1000.0, 1000.0, 0.0]) == [30.0, 40.0, 10.0, 20.0]
 
   cache.push(halves([0.0, -1.0]), halves([50.0, 60.0]))
   expect cache.answer([1000.0, 0.0]) == [40.0, 50.0]
@@ -61,4 +63,5 @@ test "a score that overflows is reported" {
   var cache = Cache.new(1, 1)
   cache.push(halves([2.0]), halves([1.0]))
   expect cache.answer([F32.max_value()]) is none
+  expect cache.answer([1.0, F32.max_value()]) is none
 }

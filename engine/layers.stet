@@ -46,7 +46,7 @@ internal fn Workspace.new(shape: Shape, window: Count) -> Workspace {
     values: zeros(shape.key_value_width()),
     half_key: List.filled(shape.head_size(), F16.from_bits(0)),
     half_value: List.filled(shape.head_size(), F16.from_bits(0)),
-    scores: zeros(window),
+    scores: zeros(shape.heads / shape.key_value_heads * window),
     attended: zeros(shape.width),
     gates: zeros(shape.hidden_width),
     hidden: zeros(shape.hidden_width),
@@ -87,11 +87,9 @@ internal fn Workspace.attend(edit self, layer: Layer, edit caches: [Cache]) fail
     to_halves(@values[group * size..(group + 1) * size], edit @half_value)
     caches[group].push(@half_key, @half_value)
 
-    for head in group * group_size..(group + 1) * group_size {
-      (start, end) = (head * size, (head + 1) * size)
-      if not caches[group].attend(@queries[start..end], edit @scores, edit @attended[start..end]) {
-        fail Overflow {}
-      }
+    queries = @queries.chunk(group, group_size * size)
+    if not caches[group].attend(queries, edit @scores, edit @attended.chunk(group, queries.size)) {
+      fail Overflow {}
     }
   }
 

@@ -1,3 +1,6 @@
+import random
+import ./stepwise { dot }
+
 // These are small whole numbers, so their products and sums are exact in any order.
 fn cell(row: Int, column: Int) -> F32 { F32((row * 7 + column * 13 + row * column) % 41 - 20) }
 
@@ -36,6 +39,26 @@ test "a product of any corner agrees with plain sums" {
     var expected = F32(0)
     for column, factor in input { expected += cell(row, column) * factor }
     expect sum == expected
+  }
+}
+
+test "each of several products is rounded exactly as a stepwise sum is" (seed: u32) {
+  var rng = random.new(seed)
+  var matrix = Matrix.zeros(rng.between(1, 120), rng.between(1, 7))
+  weights = List.filled_by(matrix.rows, _ => {
+    List.filled_by(matrix.columns, _ => F16.from_f64(rng.normal()))
+  })
+
+  for row, numbers in weights { matrix.set_row(row, numbers) }
+
+  count = rng.between(1, 17)
+  (rows, columns) = (rng.between(1, matrix.rows), rng.between(1, matrix.columns))
+  inputs = List.filled_by(count * columns, _ => F32(rng.normal()))
+  var outputs = List.filled(count * rows, F32.nan())
+  matrix.multiply(inputs, edit outputs, count)
+  for at, sum in outputs {
+    row = weights[at % rows][..columns].map(weight => weight.to_f32())
+    expect sum == dot(row, inputs.chunk(at / rows, columns))
   }
 }
 
