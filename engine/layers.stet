@@ -1,4 +1,7 @@
-// The arithmetic that takes one position through a model's layers.
+// The arithmetic that takes a batch of neighboring positions through a model's layers.
+//
+// Fetching the weights costs far more than using them, so a prompt's positions share each fetch.
+// They still enter the caches and attend one at a time, and get the numbers that they would alone.
 
 import half { F16 }
 import math
@@ -7,6 +10,10 @@ import ./matrix { Count, Matrix }
 import ./model { Layer }
 import ./shape { Shape }
 import ./softmax { largest }
+import ./vocabulary { Token }
+
+// The most positions in a batch. A larger one needs more memory, and is hardly faster.
+internal const batch_size = 24
 
 // A key or a value is too large for a half float, or a score for a single-precision one.
 internal data Overflow {}
@@ -14,18 +21,19 @@ internal data Overflow {}
 // Every buffer that the layers need. They're made once, so that a position needs no memory.
 internal type Workspace {
   shape: Shape,
-  frequencies: List<F64>,     // for each pair of numbers in a head, in radians per position
-  rotations: List<Rotation>,  // for each pair, at the current position
-  state: List<F32>,           // what each layer reads and adds to
-  normed: List<F32>,
-  change: List<F32>,
-  queries: List<F32>,
-  keys: List<F32>,
-  values: List<F32>,
+  internal readonly positions: Size,  // how many the batch has
+  frequencies: List<F64>,             // for each pair of numbers in a head, in radians per position
   half_key: List<F16>,
   half_value: List<F16>,
   scores: List<F32>,
-  attended: List<F32>,
+
+  // Each of these has a vector for each position, end to end.
+  rotations: List<Rotation>,  // for each pair
+  states: List<F32>,          // what each layer reads and adds to
+  inputs: List<F32>,          // the normed states, and then what the heads attended to
+  outputs: List<F32>,         // the queries, and then the changes to the states
+  keys: List<F32>,
+  values: List<F32>,
   gates: List<F32>,
   hidden: List<F32>,
 }
@@ -36,87 +44,127 @@ internal fn Workspace.new(shape: Shape, window: Count) -> Workspace {
   pairs = shape.head_size() / 2
   Workspace {
     shape,
+    positions: 0,
     frequencies: List.filled_by(pairs, pair => F64(shape.rotary_base).pow(-F64(pair) / F64(pairs))),
-    rotations: List.filled(pairs, Rotation { cos: 1.0, sin: 0.0 }),
-    state: zeros(shape.width),
-    normed: zeros(shape.width),
-    change: zeros(shape.width),
-    queries: zeros(shape.width),
-    keys: zeros(shape.key_value_width()),
-    values: zeros(shape.key_value_width()),
     half_key: List.filled(shape.head_size(), F16.from_bits(0)),
     half_value: List.filled(shape.head_size(), F16.from_bits(0)),
     scores: zeros(shape.heads / shape.key_value_heads * window),
-    attended: zeros(shape.width),
-    gates: zeros(shape.hidden_width),
-    hidden: zeros(shape.hidden_width),
+    rotations: List.filled(batch_size * pairs, Rotation { cos: 1.0, sin: 0.0 }),
+    states: zeros(batch_size * shape.width),
+    inputs: zeros(batch_size * shape.width),
+    outputs: zeros(batch_size * shape.width),
+    keys: zeros(batch_size * shape.key_value_width()),
+    values: zeros(batch_size * shape.key_value_width()),
+    gates: zeros(batch_size * shape.hidden_width),
+    hidden: zeros(batch_size * shape.hidden_width),
   }
 }
 
 internal fn zeros(size: Size) -> List<F32> { List.filled(size, F32(0)) }
 
-// Starts a position from its token's embedding.
-internal fn Workspace.begin(edit self, embedding: Matrix, token: Int, position: Int) {
-  for column in 0..@state.size { @state[column] = embedding.get(token, column).to_f32() }
+// Starts a batch from its tokens' embeddings. The first of them is at position `first`.
+internal fn Workspace.begin(edit self, embedding: Matrix, tokens: [Token], first: Int) {
+  require tokens.size <= batch_size
 
-  // Positions grow without end, and single precision would blur the angles of late ones.
-  for pair, frequency in @frequencies {
-    angle = F64(position) * frequency
-    @rotations[pair] = Rotation { cos: F32(angle.cos()), sin: F32(angle.sin()) }
+  @positions = tokens.size
+  for at, token in tokens {
+    edit state = @states.chunk(at, @shape.width)
+    for column in 0..state.size { state[column] = embedding.get(token, column).to_f32() }
+
+    // Positions grow without end, and single precision would blur the angles of late ones.
+    edit rotations = @rotations.chunk(at, @frequencies.size)
+    for pair, frequency in @frequencies {
+      angle = F64(first + at) * frequency
+      rotations[pair] = Rotation { cos: F32(angle.cos()), sin: F32(angle.sin()) }
+    }
   }
 }
 
-// Runs a layer's attention, and adds this position to its caches, one for each key-value head.
-internal fn Workspace.attend(edit self, layer: Layer, edit caches: [Cache]) fails Overflow {
+// Adds the batch to a layer's caches, one for each key-value head, and runs its attention. Only the
+// last `kept` positions attend, and the others leave the batch.
+internal fn Workspace.attend(edit self, layer: Layer, edit caches: [Cache], kept: Size)
+    fails Overflow {
+  require kept <= @positions
+
   claim every group, cache in caches { cache.window() == (old caches)[group].window() }
   claim if succeeds {
-    every group, cache in caches { cache.history.size == (old caches)[group].history.size + 1 }
-  }
-
-  normalize(@state, layer.attention_norm, @shape.norm_epsilon, edit @normed)
-  layer.query.multiply(@normed, edit @queries)
-  layer.key.multiply(@normed, edit @keys)
-  layer.value.multiply(@normed, edit @values)
-  rotate(edit @queries, @rotations)
-  rotate(edit @keys, @rotations)
-
-  size = @shape.head_size()
-  group_size = @shape.heads / @shape.key_value_heads
-  for group in 0..caches.size {
-    to_halves(@keys[group * size..(group + 1) * size], edit @half_key)
-    to_halves(@values[group * size..(group + 1) * size], edit @half_value)
-    caches[group].push(@half_key, @half_value)
-
-    queries = @queries.chunk(group, group_size * size)
-    if not caches[group].attend(queries, edit @scores, edit @attended.chunk(group, queries.size)) {
-      fail Overflow {}
+    every group, cache in caches {
+      cache.history.size == (old caches)[group].history.size + old @positions
     }
   }
 
-  layer.attention_output.multiply(@attended, edit @change)
-  add(edit @state, @change)
+  (count, dropped) = (@positions, @positions - kept)
+  (width, key_width, size) = (@shape.width, @shape.key_value_width(), @shape.head_size())
+  @normalize(layer.attention_norm)
+  layer.key.multiply(@inputs[..count * width], edit @keys[..count * key_width], count)
+  layer.value.multiply(@inputs[..count * width], edit @values[..count * key_width], count)
+  if kept > 0 {
+    inputs = @inputs[dropped * width..count * width]
+    layer.query.multiply(inputs, edit @outputs[..kept * width], kept)
+  }
+
+  for at in 0..count {
+    rotations = @rotations.chunk(at, size / 2)
+    rotate(edit @keys.chunk(at, key_width), rotations)
+    if at >= dropped { rotate(edit @outputs.chunk(at - dropped, width), rotations) }
+  }
+
+  groups = caches.size
+  for group in 0..groups {
+    for at in 0..count {
+      to_halves(@keys.chunk(at * groups + group, size), edit @half_key)
+      to_halves(@values.chunk(at * groups + group, size), edit @half_value)
+      caches[group].push(@half_key, @half_value)
+      if at < dropped { continue }
+
+      heads = (at - dropped) * groups + group
+      queries = @outputs.chunk(heads, width / groups)
+      if not caches[group].attend(queries, edit @scores, edit @inputs.chunk(heads, queries.size)) {
+        fail Overflow {}
+      }
+    }
+  }
+
+  @positions = kept
+  if kept == 0 { return }
+  if dropped > 0 { @states.copy_items(dropped * width, 0, kept * width) }
+  layer.attention_output.multiply(@inputs[..kept * width], edit @outputs[..kept * width], kept)
+  add(edit @states[..kept * width], @outputs[..kept * width])
 }
 
 internal fn Workspace.feed_forward(edit self, layer: Layer) {
-  normalize(@state, layer.feed_forward_norm, @shape.norm_epsilon, edit @normed)
-  layer.gate.multiply(@normed, edit @gates)
-  layer.up.multiply(@normed, edit @hidden)
-  apply_gates(edit @hidden, @gates)
-  layer.down.multiply(@hidden, edit @change)
-  add(edit @state, @change)
+  count = @positions
+  if count == 0 { return }
+
+  (size, hidden_size) = (count * @shape.width, count * @shape.hidden_width)
+  @normalize(layer.feed_forward_norm)
+  layer.gate.multiply(@inputs[..size], edit @gates[..hidden_size], count)
+  layer.up.multiply(@inputs[..size], edit @hidden[..hidden_size], count)
+  apply_gates(edit @hidden[..hidden_size], @gates[..hidden_size])
+  layer.down.multiply(@hidden[..hidden_size], edit @outputs[..size], count)
+  add(edit @states[..size], @outputs[..size])
 }
 
-// Scores each token as the one to follow this position.
+// Scores each token as the one to follow the only position that's left.
 internal fn Workspace.predict(edit self, final_norm: [F32], output: Matrix, edit logits: [F32])
     fails Overflow {
-  normalize(@state, final_norm, @shape.norm_epsilon, edit @normed)
-  output.multiply(@normed, edit logits)
+  require @positions == 1
+
+  @normalize(final_norm)
+  output.multiply(@inputs[..@shape.width], edit logits)
   if largest(logits) is none { fail Overflow {} }
 }
 
-// RMS norm. The squares are in double precision, since one that overflowed would silently scale
-// everything to zero.
-simd fn normalize(input: [F32], weights: [F32], epsilon: F32, edit output: [F32]) {
+fn Workspace.normalize(edit self, weights: [F32]) {
+  for at in 0..@positions {
+    state = @states.chunk(at, weights.size)
+    rms_norm(state, weights, @shape.norm_epsilon, edit @inputs.chunk(at, weights.size))
+  }
+}
+
+// The squares are in double precision, since one that overflowed would silently scale everything to
+// zero.
+simd fn rms_norm(input: [F32], weights: [F32], epsilon: F32, edit output: [F32]) {
   require weights.size == input.size, output.size == input.size
 
   mean_square = math.sum_of(input, x => F64(x) * F64(x)) / F64(input.size)

@@ -1,7 +1,7 @@
 // One conversation with a model.
 
 import ./cache { Cache }
-import ./layers { Overflow, Workspace, zeros }
+import ./layers { Overflow, Workspace, batch_size, zeros }
 import ./marker { MarkerFilter }
 import ./matrix { Count }
 import ./model { Model }
@@ -90,9 +90,12 @@ pub fn Session.feed(edit self, tokens: [Token]) fails Problem uses nothing {
 
   if tokens.is_empty() { return }
   {
-    for token in tokens {
-      run_layers(@model, token, @length, edit @workspace, edit @caches)
-      @length += 1
+    var fed: Size = 0
+    while fed < tokens.size {
+      batch = tokens[fed..min(fed + batch_size, tokens.size)]
+      fed += batch.size
+      run_layers(@model, batch, @length, fed == tokens.size, edit @workspace, edit @caches)
+      @length += batch.size
     }
 
     @workspace.predict(@model.final_norm, @model.output_matrix(), edit @next_logits)
@@ -171,10 +174,13 @@ fn clear_all(edit caches: [List<Cache>]) {
   }
 }
 
+// Adds tokens to every cache. If `will_predict` is set, the last one's state is left in the
+// workspace.
 fn run_layers(
   model: Model,
-  token: Token,
+  tokens: [Token],
   position: Size,
+  will_predict: Bool,
   edit workspace: Workspace,
   edit caches: [List<Cache>],
 ) fails Overflow {
@@ -184,14 +190,18 @@ fn run_layers(
   claim if succeeds {
     every index, layer_caches in caches {
       every head, cache in layer_caches {
-        cache.history.size == (old caches)[index][head].history.size + 1
+        cache.history.size == (old caches)[index][head].history.size + tokens.size
       }
     }
   }
 
-  workspace.begin(model.embedding, token, position)
+  workspace.begin(model.embedding, tokens, position)
   for index, layer in model.layers {
-    workspace.attend(layer, edit caches[index])
+    // Only a prediction reads the last layer's states, so the other positions stop at its caches.
+    // That hides no overflow. A state that isn't finite gives a key that isn't, and a normed state
+    // and half-float weights can't make a query large enough to overflow a score.
+    kept = if index + 1 < model.layers.size { tokens.size } else if will_predict { 1 } else { 0 }
+    workspace.attend(layer, edit caches[index], kept)
     workspace.feed_forward(layer)
   }
 }
