@@ -5,8 +5,9 @@
 
 import half { F16 }
 import math
+import cpu/simd512
 import ./cache { Cache }
-import ./matrix { Count, Matrix }
+import ./matrix { Count, Matrix, all_finite }
 import ./model { Layer }
 import ./shape { Shape }
 import ./softmax { largest }
@@ -26,6 +27,7 @@ internal type Workspace {
   half_key: List<F16>,
   half_value: List<F16>,
   scores: List<F32>,
+  squares: List<F64>,
 
   // Each of these has a vector for each position, end to end.
   rotations: List<Rotation>,  // for each pair
@@ -49,6 +51,7 @@ internal fn Workspace.new(shape: Shape, window: Count) -> Workspace {
     half_key: List.filled(shape.head_size(), F16.from_bits(0)),
     half_value: List.filled(shape.head_size(), F16.from_bits(0)),
     scores: zeros(shape.heads / shape.key_value_heads * window),
+    squares: List.filled(shape.width, 0.0),
     rotations: List.filled(batch_size * pairs, Rotation { cos: 1.0, sin: 0.0 }),
     states: zeros(batch_size * shape.width),
     inputs: zeros(batch_size * shape.width),
@@ -68,8 +71,7 @@ internal fn Workspace.begin(edit self, embedding: Matrix, tokens: [Token], first
 
   @positions = tokens.size
   for at, token in tokens {
-    edit state = @states.chunk(at, @shape.width)
-    for column in 0..state.size { state[column] = embedding.get(token, column).to_f32() }
+    embedding.copy_row(token, edit @states.chunk(at, @shape.width))
 
     // Positions grow without end, and single precision would blur the angles of late ones.
     edit rotations = @rotations.chunk(at, @frequencies.size)
@@ -157,17 +159,30 @@ internal fn Workspace.predict(edit self, final_norm: [F32], output: Matrix, edit
 
 fn Workspace.normalize(edit self, weights: [F32]) {
   for at in 0..@positions {
-    state = @states.chunk(at, weights.size)
-    rms_norm(state, weights, @shape.norm_epsilon, edit @inputs.chunk(at, weights.size))
+    edit output = @inputs.chunk(at, weights.size)
+    rms_norm(
+      @states.chunk(at, weights.size),
+      weights,
+      @shape.norm_epsilon,
+      edit @squares,
+      edit output,
+    )
   }
 }
 
 // The squares are in double precision, since one that overflowed would silently scale everything to
-// zero.
-simd fn rms_norm(input: [F32], weights: [F32], epsilon: F32, edit output: [F32]) {
-  require weights.size == input.size, output.size == input.size
+// zero. They're stored first, because a sum that widens as it goes isn't vectorized.
+simd fn rms_norm(
+  input: [F32],
+  weights: [F32],
+  epsilon: F32,
+  edit squares: [F64],
+  edit output: [F32],
+) {
+  require weights.size == input.size, squares.size == input.size, output.size == input.size
 
-  mean_square = math.sum_of(input, x => F64(x) * F64(x)) / F64(input.size)
+  for at, x in input { squares[at] = F64(x) * F64(x) }
+  mean_square = math.sum(squares) / F64(input.size)
   scale = F32(1.0 / (mean_square + F64(epsilon)).sqrt())
   for at, x in input { output[at] = x * scale * weights[at] }
 }
@@ -191,13 +206,14 @@ simd fn to_halves(numbers: [F32], edit halves: [F16]) fails Overflow {
   require halves.size == numbers.size
 
   for at, number in numbers { halves[at] = F16.from_f32(number) }
-  if halves.any(number => not number.to_f32().is_finite()) { fail Overflow {} }
+  if not all_finite(halves) { fail Overflow {} }
 }
 
 // Multiplies each number by the SiLU of its gate.
 simd fn apply_gates(edit hidden: [F32], gates: [F32]) {
   require gates.size == hidden.size
 
+  simd512.enable()
   for at, gate in gates { hidden[at] *= gate / (1.0 + (-gate).exp()) }
 }
 

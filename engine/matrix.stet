@@ -31,6 +31,14 @@ pub fn Matrix.get(self, row: Int, column: Int) -> F16 {
   @cells[row / panel_rows * @columns + column][row % panel_rows]
 }
 
+pub simd fn Matrix.copy_row(self, row: Int, edit numbers: [F32]) {
+  require 0 <= row < @rows, numbers.size == @columns
+
+  for at, column in @cells.chunk(row / panel_rows, @columns) {
+    numbers[at] = column[row % panel_rows].to_f32()
+  }
+}
+
 pub fn Matrix.set_row(edit self, row: Int, numbers: [F16]) {
   require 0 <= row < @rows, numbers.size == @columns
 
@@ -41,9 +49,8 @@ pub fn Matrix.set_row(edit self, row: Int, numbers: [F16]) {
     }
   }
 
-  for column, number in numbers {
-    @cells[row / panel_rows * @columns + column][row % panel_rows] = number
-  }
+  edit panel = @cells.chunk(row / panel_rows, @columns)
+  for column, number in numbers { panel[column][row % panel_rows] = number }
 }
 
 pub fn Matrix.set_column(edit self, column: Int, numbers: [F16]) {
@@ -59,6 +66,13 @@ pub fn Matrix.set_column(edit self, column: Int, numbers: [F16]) {
   for row, number in numbers {
     @cells[row / panel_rows * @columns + column][row % panel_rows] = number
   }
+}
+
+pub simd fn all_finite(numbers: [F16]) -> Bool {
+  // Without its sign, an infinity has these bits, and a NaN has larger ones.
+  var most: u16 = 0
+  for number in numbers { most = max(most, number.bits() & 0x7fff) }
+  most < 0x7c00
 }
 
 // Multiplies the matrix by `count` vectors, which lie end to end in `inputs`, and lays the products

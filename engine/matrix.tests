@@ -22,8 +22,11 @@ test "rows and columns are read back as they were written" {
     by_columns.set_column(column, List.filled_by(rows, row => F16.from_f32(cell(row, column))))
   }
 
+  var copied = List.filled(columns, F32.nan())
   for row in 0..rows {
+    by_rows.copy_row(row, edit copied)
     for column in 0..columns {
+      expect copied[column] == cell(row, column)
       expect by_rows.get(row, column).to_f32() == cell(row, column)
       expect by_columns.get(row, column).to_f32() == cell(row, column)
     }
@@ -67,4 +70,12 @@ test "a sum may be larger than any half float" {
   matrix.set_row(0, [F16.from_f32(65504.0); 3])
   matrix.multiply([1.0, 1.0, 1.0], edit output)
   expect output[0] == 196512.0
+}
+
+test "every half float that isn't finite is noticed" {
+  for bits in 0..=0xffff {
+    number = F16.from_bits(u16(bits))
+    expect all_finite([F16.from_f32(-1.0), number, F16.from_f32(2.0)])
+      == number.to_f32().is_finite()
+  }
 }

@@ -24,8 +24,7 @@ pub simd fn softmax(edit row: [F32], temperature: Temperature) -> Bool {
 
   // With the largest score taken off, every power is at most 1, and one of them is exactly 1. So
   // nothing overflows, and the total can't be zero.
-  for edit score in row { score = ((score - top) / temperature).exp() }
-  total = compensated_sum(row)
+  total = exponentiate(edit row, top, temperature)
   for edit power in row { power /= total }
   true
 }
@@ -57,19 +56,28 @@ pub simd fn largest(row: [F32]) -> F32? {
   top
 }
 
-// Kahan's sum, in each lane. A plain sum's error grows with the row, and would pass the tolerance
-// for an ordinary vocabulary. This one is off by six roundings: two in a lane and four in the tree.
-inline fn compensated_sum(row: [F32]) -> F32 {
+// Replaces each score with its power, and returns their total. Adding in the same pass is almost
+// free, since each addition has to wait for the last.
+//
+// It's Kahan's sum, in each lane. A plain sum's error grows with the row, and would pass the
+// tolerance for an ordinary vocabulary. This one is off by six roundings: two in a lane and four in
+// the tree.
+inline fn exponentiate(edit row: [F32], top: F32, temperature: Temperature) -> F32 {
   var sums = [F32(0); lanes], excess = [F32(0); lanes]
   for block in 0..row.size / lanes {
+    edit scores = row[block * lanes..][..lanes]
+    var powers = [F32(0); lanes]
+    for lane in 0..lanes { powers[lane] = ((scores[lane] - top) / temperature).exp() }
     for lane in 0..lanes {
-      add_compensated(edit sums[lane], edit excess[lane], row[block * lanes + lane])
+      add_compensated(edit sums[lane], edit excess[lane], powers[lane])
     }
+
+    scores.copy_from(powers)
   }
 
-  for lane, term in row[row.size - row.size % lanes..] {
-    add_compensated(edit sums[lane], edit excess[lane], term)
-  }
+  edit rest = row[row.size - row.size % lanes..]
+  for edit score in rest { score = ((score - top) / temperature).exp() }
+  for lane, power in rest { add_compensated(edit sums[lane], edit excess[lane], power) }
 
   for half in [8, 4, 2, 1] {
     for lane in 0..half { sums[lane] += sums[lane + half] }

@@ -1,5 +1,6 @@
 import math
 import random
+import ./stepwise { stepwise_softmax }
 
 fn probabilities(scores: [F32], temperature: Temperature = 1.0) -> List<F32>? {
   var row = copy scores
@@ -18,6 +19,7 @@ test "softmax agrees with its definition in double precision" (seed: u32) {
   powers = scores.map(score => (F64(score) / F64(temperature)).exp())
   row = try probabilities(scores, temperature)
   expect is_distribution(row)
+  expect row == stepwise_softmax(scores, temperature)
   for at, power in powers {
     expected = power / math.exact_sum(powers)
     expect (F64(row[at]) - expected).abs() <= expected * 0.00001
