@@ -3,12 +3,12 @@
 import half { F16 }
 import io
 import ./header { BadFile, header_size, parse_header }
-import ./matrix { Count, Matrix }
+import ./matrix { Count, Matrix, all_finite }
 import ./shape { Shape, Tensor }
 import ./vocabulary { Vocabulary }
 
 // A file is read this many rows at a time, so that loading needs little more memory than the model.
-const rows_per_read = 32
+const rows_per_read = 16
 
 // A model never changes, so any number of sessions can share it.
 pub type Model {
@@ -82,19 +82,11 @@ fn Reader.vocabulary<E>(
 ) -> Vocabulary fails E | BadFile {
   count = @shape.vocabulary_size
   table = read_at(@advance(4 * count), 4 * count)
-  sizes = List.filled_by(count, token => table.load_le32(4 * token))
+  sizes = List.filled_by(count, token => Size(table.load_le32(4 * token)))
 
   var total: i128 = 0
   for size in sizes { total += size }
-  text = read_at(@advance(total), Size(total))
-
-  var pieces = List<List<u8>>(), start = 0
-  for size in sizes {
-    pieces.push(copy text[start..start + size])
-    start += size
-  }
-
-  Vocabulary.new(pieces)
+  Vocabulary.of_joined(read_at(@advance(total), Size(total)), sizes)
 }
 
 fn Reader.layer<E>(
@@ -147,11 +139,10 @@ fn Reader.matrix<E>(
 }
 
 // `offset` is where the bytes were in the file.
-fn parse_weights(bytes: [u8], offset: Size) -> List<F16> fails BadFile {
+simd fn parse_weights(bytes: [u8], offset: Size) -> List<F16> fails BadFile {
   weights = List.filled_by(bytes.size / 2, at => F16.from_bits(bytes.load_le16(2 * at)))
-  if weights.find_where(weight => not weight.to_f32().is_finite()) is some(at) {
-    fail :not_finite(offset + 2 * at)
-  }
+  if all_finite(weights) { return weights }
 
-  weights
+  at = weights.find_where(weight => not weight.to_f32().is_finite()) else panic("one isn't finite")
+  fail :not_finite(offset + 2 * at)
 }

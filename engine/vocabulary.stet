@@ -2,7 +2,12 @@
 
 pub type Token = u32
 
-pub type Vocabulary { pieces: List<List<u8>>, in_piece_order: List<Token> }
+pub type Vocabulary {
+  bytes: List<u8>,     // the pieces, end to end
+  bounds: List<Size>,  // where each piece starts, and then where the last one ends
+  in_piece_order: List<Token>,
+  for_byte: List<Token?>,  // the token that stands for each byte by itself
+} where bounds.size > 0
 
 // The text has a byte that no token stands for by itself.
 pub data UnknownByte { offset: Size, byte: u8 }
@@ -16,29 +21,48 @@ UnknownByte is Shown {
 pub fn Vocabulary.new(take pieces: List<List<u8>>) -> Vocabulary {
   require pieces.size <= 0xffff_ffff
 
-  var in_piece_order = List.filled_by(pieces.size, index => Token(index))
-  in_piece_order.sort_by(token => pieces[token][..])
-  Vocabulary { pieces, in_piece_order }
+  Vocabulary.of_joined(pieces.flatten(), pieces.map(piece => piece.size))
 }
 
-pub fn Vocabulary.size(self) -> Size { @pieces.size }
+// Takes the pieces end to end, with the size of each.
+internal fn Vocabulary.of_joined(take bytes: List<u8>, sizes: [Size]) -> Vocabulary {
+  require sizes.size <= 0xffff_ffff
+
+  var bounds = List<Size>.filled(sizes.size + 1, 0), for_byte = List<Token?>.filled(256, none)
+  for token, size in sizes {
+    bounds[token + 1] = bounds[token] + size
+    if size == 1 and for_byte[bytes[bounds[token]]] is none {
+      for_byte[bytes[bounds[token]]] = Token(token)
+    }
+  }
+
+  var in_piece_order = List.filled_by(sizes.size, index => Token(index))
+  in_piece_order.sort_with((a, b) => {
+    bytes[bounds[a]..bounds[Int(a) + 1]] < bytes[bounds[b]..bounds[Int(b) + 1]]
+  })
+
+  Vocabulary { bytes, bounds, in_piece_order, for_byte }
+}
+
+pub fn Vocabulary.size(self) -> Size { @bounds.size - 1 }
 
 // Returns a token's bytes. They may be part of a character, or empty for a control token.
 pub fn Vocabulary.piece(self, token: Token) -> [u8] {
   require token < @size()
 
-  @pieces[token]
+  @bytes[@bounds[token]..@bounds[Int(token) + 1]]
 }
 
 // Returns the lowest token that stands for exactly these bytes.
 pub fn Vocabulary.find(self, piece: [u8]) -> Token? {
-  at = @in_piece_order.partition_point(token => @pieces[token][..] < piece)
+  at = @in_piece_order.partition_point(token => @piece(token) < piece)
   token = try @in_piece_order.get(at)
-  if @pieces[token][..] == piece { token } else { none }
+  if @piece(token) == piece { token } else { none }
 }
 
-// A stretch of the text that's one token so far. Parts are kept at the offsets where they start.
-type Part { token: Token, end: Size, previous: Size?, is_absorbed: Bool = false }
+// A stretch of the text that's one token so far. Parts are kept at the offsets where they start,
+// and the first one has no previous part.
+type Part { token: Token, end: Size, previous: Int, is_absorbed: Bool = false }
 
 // Two neighboring parts that together spell `token`.
 type Merge { token: Token, start: Size, end: Size }
@@ -46,12 +70,12 @@ type Merge { token: Token, start: Size, end: Size }
 // Starts with a token for each byte, and then keeps joining the two neighbors that spell the lowest
 // token, taking the leftmost if there's a tie. It takes O(n log n) steps.
 pub fn Vocabulary.encode(self, text: [u8]) -> List<Token> fails UnknownByte {
-  var parts = List<Part>(), merges = Heap<Merge>()
-  for offset, byte in text {
-    token = @find([byte]) else fail UnknownByte { offset, byte }
-    parts.push(Part { token, end: offset + 1, previous: Size.of(offset - 1) })
-  }
+  var parts = List.filled_by(text.size, offset => {
+    token = @for_byte[text[offset]] else fail UnknownByte { offset, byte: text[offset] }
+    Part { token, end: offset + 1, previous: offset - 1 }
+  })
 
+  var merges = Heap<Merge>()
   for start in 1..text.size { @offer(edit merges, text, start - 1, start + 1) }
   while merges.pop(comes_first) is some(merge) {
     Merge { token, start, end } = merge
@@ -63,7 +87,7 @@ pub fn Vocabulary.encode(self, text: [u8]) -> List<Token> fails UnknownByte {
     parts[middle].is_absorbed = true
     parts[start].token = token
     parts[start].end = end
-    if parts[start].previous is some(previous) { @offer(edit merges, text, previous, end) }
+    if start > 0 { @offer(edit merges, text, parts[start].previous, end) }
     if end < text.size {
       parts[end].previous = start
       @offer(edit merges, text, start, parts[end].end)
