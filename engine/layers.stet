@@ -69,6 +69,8 @@ internal fn zeros(size: Size) -> List<F32> { List.filled(size, F32(0)) }
 internal fn Workspace.begin(edit self, embedding: Matrix, tokens: [Token], first: Int) {
   require tokens.size <= batch_size
 
+  claim @positions == tokens.size
+
   @positions = tokens.size
   for at, token in tokens {
     embedding.copy_row(token, edit @states.chunk(at, @shape.width))
@@ -88,6 +90,7 @@ internal fn Workspace.attend(edit self, layer: Layer, edit caches: [Cache], kept
     fails Overflow {
   require kept <= @positions
 
+  claim if succeeds { @positions == kept }
   claim every group, cache in caches { cache.window() == (old caches)[group].window() }
   claim if succeeds {
     every group, cache in caches {
@@ -135,6 +138,8 @@ internal fn Workspace.attend(edit self, layer: Layer, edit caches: [Cache], kept
 }
 
 internal fn Workspace.feed_forward(edit self, layer: Layer) {
+  claim @positions == old @positions
+
   count = @positions
   if count == 0 { return }
 

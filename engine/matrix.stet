@@ -16,10 +16,10 @@ type Lanes = [F32; panel_rows]
 
 // The panels are in one list, since the heap would round up the size of each.
 pub type Matrix { pub readonly rows: Count, pub readonly columns: Count, cells: List<Column> }
-  tested claim @cells.size == @rows.ceil_div(panel_rows) * @columns
+  claim @cells.size == @rows.ceil_div(panel_rows) * @columns
 
 pub fn Matrix.zeros(rows: Count, columns: Count) -> Matrix {
-  tested claim result.rows == rows and result.columns == columns
+  claim result.rows == rows and result.columns == columns
 
   cells = List.filled(rows.ceil_div(panel_rows) * columns, [F16.from_bits(0); panel_rows])
   Matrix { rows, columns, cells }
@@ -42,8 +42,8 @@ pub simd fn Matrix.copy_row(self, row: Int, edit numbers: [F32]) {
 pub fn Matrix.set_row(edit self, row: Int, numbers: [F16]) {
   require 0 <= row < @rows, numbers.size == @columns
 
-  tested claim @rows == old @rows and @columns == old @columns
-  tested claim every r in 0..@rows {
+  claim @rows == old @rows and @columns == old @columns
+  claim every r in 0..@rows {
     every c in 0..@columns {
       @get(r, c) == if r == row { numbers[c] } else { (old self).get(r, c) }
     }
@@ -56,14 +56,20 @@ pub fn Matrix.set_row(edit self, row: Int, numbers: [F16]) {
 pub fn Matrix.set_column(edit self, column: Int, numbers: [F16]) {
   require 0 <= column < @columns, numbers.size == @rows
 
-  tested claim @rows == old @rows and @columns == old @columns
-  tested claim every r in 0..@rows {
+  claim @rows == old @rows and @columns == old @columns
+  claim every r in 0..@rows {
     every c in 0..@columns {
       @get(r, c) == if c == column { numbers[r] } else { (old self).get(r, c) }
     }
   }
 
   for row, number in numbers {
+    invariant every r in 0..@rows {
+      every c in 0..@columns {
+        @get(r, c) == if c == column and r < row { numbers[r] } else { (old self).get(r, c) }
+      }
+    }
+
     @cells[row / panel_rows * @columns + column][row % panel_rows] = number
   }
 }
@@ -123,6 +129,10 @@ simd fn Matrix.multiply_groups<panels, vectors>(
   edit outputs: [F32],
   groups: Size,
 ) {
+  require corner.rows <= @rows, corner.columns <= @columns
+  require inputs.size == groups * vectors * corner.columns
+  require outputs.size == groups * vectors * corner.rows
+
   simd512.enable()
 
   var top: Size = 0

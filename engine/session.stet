@@ -197,6 +197,8 @@ fn run_layers(
 
   workspace.begin(model.embedding, tokens, position)
   for index, layer in model.layers {
+    invariant index == model.layers.size or workspace.positions == tokens.size
+
     // Only a prediction reads the last layer's states, so the other positions stop at its caches.
     // That hides no overflow. A state that isn't finite gives a key that isn't, and a normed state
     // and half-float weights can't make a query large enough to overflow a score.
