@@ -168,7 +168,8 @@ inline fn Matrix.multiply_tile<panels, vectors>(
   for p in 0..panels { weights[p] = @cells[start + p * @columns..][..size] }
   for v in 0..vectors { factors[v] = inputs[(group * vectors + v) * size..][..size] }
 
-  // The groups share the job of fetching the next tile's weights.
+  // The largest tiles compute for long enough to fetch the next tile's weights meanwhile, and the
+  // groups share that job. Smaller ones wait for memory anyway, and a prefetch only slows them.
   ahead = start + panels * @columns + group * (size / 2)
 
   // Even and odd columns have their own sums, so that each addition needn't wait for the last.
@@ -186,6 +187,7 @@ inline fn Matrix.multiply_tile<panels, vectors>(
   for v in 0..vectors {
     edit output = outputs[(group * vectors + v) * corner.rows..][top..corner.rows]
     for p in 0..panels {
+      // Only a tile of one panel can run past the last row.
       sums = add_lanes(even[v][p], odd[v][p])
       if panels > 1 or output.size >= panel_rows {
         output[p * panel_rows..][..panel_rows].copy_from(sums)

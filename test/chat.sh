@@ -1,0 +1,17 @@
+#!/bin/sh
+# Runs the benchmark's whole chat through an optimized build, since tests run vector code a lane at
+# a time. Its 6,000 tokens have to be the ones that the untuned engine produced.
+set -eu
+
+folder=$(mktemp -d)
+trap 'rm -rf "$folder"' EXIT
+
+stet build bench/chat.stet -o "$folder/chat"
+"$folder/chat" make "$folder/model.tfmr"
+"$folder/chat" run "$folder/model.tfmr" > "$folder/replies.txt"
+
+found=$(cksum < "$folder/replies.txt")
+if [ "$found" != "3859867561 52738" ]; then
+  echo "the replies have changed: their checksum and size are $found" >&2
+  exit 1
+fi
