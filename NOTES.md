@@ -1,6 +1,8 @@
 # Notes
 
 ## Open questions
+- **May it use several cores?** It uses one. A parallel loop allocates when it starts its threads, and Stet refuses one under `claim never allocates`, so it would cost rule 4. In a trial that only read the weights, four cores were a little over twice as fast.
+- **Does "one token at a time" cover a prompt?** I took it to be about the results. A prompt's tokens share each pass over the weights, but they enter the cache and attend one at a time, and every logit is what it would have been.
 - **Which transformer?** SPEC.md names only attention and feed-forward layers. This runs the Llama design (RMS norm, rotary positions, grouped key-value heads and a gated SiLU feed-forward), since most small published models use it, and rotary positions let a window slide without recomputing the cache.
 - **Who turns text into tokens?** SPEC.md doesn't say. The weights file carries its vocabulary, and the package has a byte-pair encoder for it. A caller with another tokenizer can feed token numbers.
 - **Is a marker a token or text?** It can be either, or both at once.

@@ -1,7 +1,9 @@
 # tinyformer
 A Stet package that runs a small text model on the CPU. Weights and the key-value cache are half floats. The cache is a sliding window, so a conversation can go on for ever in the memory that it started with.
 
-The model has the Llama design: RMS norm, rotary positions, grouped key-value heads and a gated SiLU feed-forward layer. With 5.5 million parameters and a window of 256, a token takes about 0.23 ms on one core of an AMD EPYC (0.3 ms without AVX-512), and the whole program needs 13 MB for the 11 MB file.
+The model has the Llama design: RMS norm, rotary positions, grouped key-value heads and a gated SiLU feed-forward layer.
+
+It runs on one core. With 6.5 million parameters and a window of 512, a Xeon takes about 0.17 ms to feed a token of a prompt and 0.7 ms to produce one, or 0.4 and 0.8 ms without AVX-512. Producing a token reads every weight, so the speed of memory sets its time. The whole program needs 15 MB for the 13 MB file. bench/chat.stet times that on your machine.
 
 ## Try it
 The demo has a tiny storyteller built in. `--model FILE` runs your own weights, and `--help` lists the rest.
@@ -34,7 +36,7 @@ fn main() {
 | `load(file)`, `Model.from_bytes(bytes)` | Reads a model, or fails with a `BadFile` that says what's wrong. |
 | `vocabulary.encode(text)` | Turns text into tokens. `piece(token)` gives a token's bytes, and `find(bytes)` its number. |
 | `Session.new(model, window)` | Sets aside all of a conversation's memory. Sessions can share a model. |
-| `session.feed(tokens)` | Adds a prompt, or the next turn. |
+| `session.feed(tokens)` | Adds a prompt, or the next turn. One call is several times faster than a call for each token, and gives the same result. |
 | `session.next(edit sampler)` | Produces one token. Call it in a loop to stream tokens. |
 | `session.generate(edit sampler, stop, write)` | Streams text until a limit, a stop token or a text marker, and returns which it was. A write may end inside a UTF-8 character. |
 | `session.logits()` | Returns the next token's scores, for sampling of your own. |
@@ -94,6 +96,7 @@ Rotary positions turn neighboring numbers (0 with 1, 2 with 3), so weights that 
 ## What's only tested
 - Softmax's outputs are finite, non-negative and sum to one within 0.000001.
 - Logits agree with a plain double-precision transformer that has no cache, within 0.005 on small models, well past the window.
+- Logits are the same to the last bit as an untuned engine's that takes one token at a time, however a prompt is split, and the two overflow on the same prompts.
 - The same weights, prompt and seed give the same tokens, and tokens are drawn as often as their probabilities say.
 - A reply ends at the first marker, with all of the text before it and none of the marker.
 - Broken files are refused, overflow is reported, and the encoder agrees with a plain one.
