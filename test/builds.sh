@@ -1,0 +1,17 @@
+#!/bin/sh
+# A seed has to give the same tokens whichever instructions run. This compares three builds with
+# what the untuned engine printed: one that uses AVX-512 if the processor has it, one that never
+# does, and one with no vectors at all.
+set -eu
+
+folder=$(mktemp -d)
+trap 'rm -rf "$folder"' EXIT
+
+for option in "" --no-avx512 --dev; do
+  stet build samples/shapes.stet $option -o "$folder/shapes"
+  "$folder/shapes" > "$folder/shapes.txt"
+  if ! diff samples/shapes.txt "$folder/shapes.txt" >&2; then
+    echo "the build ${option:-with no options} gives other tokens or logits" >&2
+    exit 1
+  fi
+done
