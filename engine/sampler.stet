@@ -1,7 +1,7 @@
 // Chooses the next token from its scores.
 
 import random
-import ./softmax { Temperature, largest, softmax }
+import ./softmax { Temperature, are_finite, largest, softmax }
 
 // A sampler carries its own random numbers, so a copy of one makes the same choices.
 pub type Sampler { method: Method }
@@ -19,6 +19,16 @@ pub fn Sampler.with_temperature(temperature: Temperature, seed: u64) -> Sampler 
 // Returns the index of the chosen logit, or none if one of them isn't finite.
 internal fn Sampler.choose(edit self, logits: [F32], edit scratch: [F32]) -> Size? {
   require logits.size > 0, scratch.size == logits.size
+
+  claim never panics
+  claim (result is not none) == are_finite(logits)
+  claim if result is some(index) { index < logits.size }
+
+  // A greedy choice has the highest score, and no lower token has the same one.
+  claim if old @method is :greedy and result is some(index) {
+    (every logit in logits { logit <= logits[index] })
+      and every lower in 0..index { logits[lower] < logits[index] }
+  }
 
   if edit @method is :random(temperature, rng) {
     scratch.copy_from(logits)

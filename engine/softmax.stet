@@ -13,7 +13,9 @@ pub type Temperature = F32 where it > 0.0 and it.is_finite()
 pub simd fn softmax(edit row: [F32], temperature: Temperature) -> Bool {
   require row.size > 0
 
-  tested claim result == every score in old row { score.is_finite() }
+  claim never panics
+  claim result == are_finite(old row)
+  claim if not result { identical(row, old row) }
   tested claim if result {
     every probability in row { 0.0 <= probability <= 1.0 }
   }
@@ -33,9 +35,19 @@ pub simd fn softmax(edit row: [F32], temperature: Temperature) -> Bool {
 pub simd fn largest(row: [F32]) -> F32? {
   require row.size > 0
 
+  claim never panics
+  claim (result is not none) == are_finite(row)
+  claim if result is some(top) {
+    row.has(top) and every score in row { score <= top }
+  }
+
   var tops = [row[0]; lanes], bad = [u32(0); lanes]
   for block in 0..row.size / lanes {
+    invariant has_scanned(row, block * lanes, tops, bad)
+
     for lane in 0..lanes {
+      invariant has_scanned(row, block * lanes + lane, tops, bad)
+
       score = row[block * lanes + lane]
       tops[lane] = if score > tops[lane] { score } else { tops[lane] }
       bad[lane] |= if score.is_finite() { 0 } else { 1 }
@@ -44,16 +56,44 @@ pub simd fn largest(row: [F32]) -> F32? {
 
   var top = row[0]
   for lane in 0..lanes {
+    invariant every k in 0..lane { bad[k] == 0 }
+    invariant if are_finite(row) {
+      row.has(top) and every k in 0..lane { tops[k] <= top }
+    }
+
     if bad[lane] != 0 { return none }
     if tops[lane] > top { top = tops[lane] }
   }
 
-  for score in row[row.size - row.size % lanes..] {
+  spec whole = row.size - row.size % lanes
+  for at, score in row[row.size - row.size % lanes..] {
+    invariant every k in 0..whole + at { row[k].is_finite() }
+    invariant if are_finite(row) {
+      row.has(top) and every k in 0..whole + at { row[k] <= top }
+    }
+
     if not score.is_finite() { return none }
     if score > top { top = score }
   }
 
   top
+}
+
+pub spec fn are_finite(row: [F32]) -> Bool {
+  every score in row { score.is_finite() }
+}
+
+// A bad score among the first `count` has marked its lane. If the row has none, each lane holds the
+// largest of its share.
+spec fn has_scanned(row: [F32], count: Int, tops: [F32; lanes], bad: [u32; lanes]) -> Bool {
+  count <= row.size
+    and (every at in 0..count { row[at].is_finite() or bad[at % lanes] != 0 })
+    and if are_finite(row) {
+      (every lane in 0..lanes { bad[lane] == 0 and row.has(tops[lane]) })
+        and every at in 0..count { row[at] <= tops[at % lanes] }
+    } else {
+      true
+    }
 }
 
 // Replaces each score with its power, and returns their total. Adding in the same pass is almost
