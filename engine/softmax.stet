@@ -1,9 +1,14 @@
 // Turns scores into probabilities, in single precision.
 
+part proofs/softmax
+
 const lanes = 16
 
 // How far from one the exact sum of softmax's outputs may be.
 pub const tolerance = 0.000001
+
+// The proof's bound on the error grows slowly with the row, and is inside the tolerance up to here.
+const longest_proved_row = 1 << 22
 
 // Scores are divided by this, so a higher temperature evens out the probabilities.
 pub type Temperature = F32 where it > 0.0 and it.is_finite()
@@ -16,6 +21,11 @@ pub simd fn softmax(edit row: [F32], temperature: Temperature) -> Bool {
   claim never panics
   claim result == are_finite(old row)
   claim if not result { identical(row, old row) }
+  claim if result and row.size <= longest_proved_row and exp_gives_fractions() {
+    (every probability in row { probability.is_finite() and probability >= 0.0 })
+      and (exact_total(row) - 1.0).abs() <= tolerance
+  }
+
   tested claim if result {
     every probability in row { 0.0 <= probability <= 1.0 }
   }
@@ -27,8 +37,26 @@ pub simd fn softmax(edit row: [F32], temperature: Temperature) -> Bool {
   // With the largest score taken off, every power is at most 1, and one of them is exactly 1. So
   // nothing overflows, and the total can't be zero.
   total = exponentiate(edit row, top, temperature)
+  spec powers = row
   for edit power in row { power /= total }
+  proof if row.size <= longest_proved_row and exp_gives_fractions() {
+    prove every at in 0..row.size {
+      0.0 <= powers[at] <= 1.0 and ((old row)[at] != top or powers[at] == 1.0)
+    } by {
+      power_is_a_fraction((old row)[at], top, temperature)
+    }
+
+    if (old row).find(top) is some(at) { is_normalized(row, powers, at) }
+  }
+
   true
+}
+
+// The prover can't follow `exp`, so test/exp.sh tries this on every float.
+spec fn exp_gives_fractions() -> Bool {
+  every x: F32 {
+    if x <= 0.0 { 0.0 <= x.exp() <= 1.0 }
+  }
 }
 
 // Returns the largest score, or none if any is infinite or NaN.
@@ -103,12 +131,24 @@ spec fn has_scanned(row: [F32], count: Int, tops: [F32; lanes], bad: [u32; lanes
 // tolerance for an ordinary vocabulary. This one is off by six roundings: two in a lane and four in
 // the tree.
 inline fn exponentiate(edit row: [F32], top: F32, temperature: Temperature) -> F32 {
+  spec all = (old row).map(score => power_of(score, top, temperature))
+  claim identical(row, all)
+  claim identical(result, tree_sum(all, 0, 1))
+
   var sums = [F32(0); lanes], excess = [F32(0); lanes]
   for block in 0..row.size / lanes {
+    invariant have_summed(sums, excess, all, block * lanes)
+    invariant every at in 0..row.size {
+      identical(row[at], if at < block * lanes { all[at] } else { (old row)[at] })
+    }
+
     edit scores = row[block * lanes..][..lanes]
     var powers = [F32(0); lanes]
     for lane in 0..lanes { powers[lane] = ((scores[lane] - top) / temperature).exp() }
+    prove every lane in 0..lanes { identical(powers[lane], all[block * lanes + lane]) }
     for lane in 0..lanes {
+      invariant have_summed(sums, excess, all, block * lanes + lane)
+
       add_compensated(edit sums[lane], edit excess[lane], powers[lane])
     }
 
@@ -117,10 +157,17 @@ inline fn exponentiate(edit row: [F32], top: F32, temperature: Temperature) -> F
 
   edit rest = row[row.size - row.size % lanes..]
   for edit score in rest { score = ((score - top) / temperature).exp() }
-  for lane, power in rest { add_compensated(edit sums[lane], edit excess[lane], power) }
+  spec whole = all.size - all.size % lanes
+  prove every lane in 0..rest.size { identical(rest[lane], all[whole + lane]) }
+  for lane, power in rest {
+    invariant have_summed(sums, excess, all, whole + lane)
+
+    add_compensated(edit sums[lane], edit excess[lane], power)
+  }
 
   for half in [8, 4, 2, 1] {
     for lane in 0..half { sums[lane] += sums[lane + half] }
+    prove every lane in 0..half { identical(sums[lane], tree_sum(all, lane, half)) }
   }
 
   sums[0]
@@ -135,7 +182,14 @@ inline fn add_compensated(edit sum: F32, edit excess: F32, term: F32) {
 
 // Double precision's own error is far below the tolerance.
 fn exact_total(row: [F32]) -> F64 {
+  claim identical(result, share(row, 0, 1, row.size))
+
   var total = 0.0
-  for probability in row { total += F64(probability) }
+  for at, probability in row {
+    invariant identical(total, share(row, 0, 1, at))
+
+    total += F64(probability)
+  }
+
   total
 }

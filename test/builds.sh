@@ -8,9 +8,9 @@ folder=$(mktemp -d)
 trap 'rm -rf "$folder"' EXIT
 
 for option in "" --no-avx512 --dev; do
-  stet build samples/shapes.stet $option -o "$folder/shapes"
+  stet build checks/shapes.stet $option -o "$folder/shapes"
   "$folder/shapes" > "$folder/shapes.txt"
-  if ! diff samples/shapes.txt "$folder/shapes.txt" >&2; then
+  if ! diff checks/shapes.txt "$folder/shapes.txt" >&2; then
     echo "the build ${option:-with no options} gives other tokens or logits" >&2
     exit 1
   fi
