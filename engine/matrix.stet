@@ -3,6 +3,8 @@
 // The rows are grouped in panels, and each panel is stored a column at a time. A product then reads
 // memory straight through, with one row in each vector lane, and never has to add across lanes.
 
+part proofs/matrix
+
 import half { F16 }
 import cpu/simd512
 
@@ -33,6 +35,9 @@ pub fn Matrix.get(self, row: Int, column: Int) -> F16 {
 
 pub simd fn Matrix.copy_row(self, row: Int, edit numbers: [F32]) {
   require 0 <= row < @rows, numbers.size == @columns
+
+  claim never panics
+  claim every column in 0..@columns { identical(numbers[column], @get(row, column).to_f32()) }
 
   for at, column in @cells.chunk(row / panel_rows, @columns) {
     numbers[at] = column[row % panel_rows].to_f32()
@@ -81,6 +86,33 @@ pub simd fn all_finite(numbers: [F16]) -> Bool {
   most < 0x7c00
 }
 
+// The first `size` numbers of a row.
+pub spec fn Matrix.row(self, row: Int, size: Int) -> [F16] {
+  require 0 <= row < @rows, 0 <= size <= @columns
+
+  range_list(0, size).map(column => @get(row, column))
+}
+
+// A dot product, with each step rounded once. Even and odd terms have their own sums.
+pub spec fn dot_product(weights: [F16], input: [F32]) -> F32 {
+  opaque
+
+  require weights.size == input.size
+
+  last_even = (input.size + 1) / 2 * 2 - 2
+  last_odd = input.size / 2 * 2 - 1
+  chain(weights, input, last_even) + chain(weights, input, last_odd)
+}
+
+// Adds up every other term, as far as `last`.
+spec fn chain(weights: [F16], input: [F32], last: Int) -> F32 {
+  require last < weights.size, last < input.size
+  decreases max(last + 2, 0)
+
+  if last < 0 { return 0.0 }
+  weights[last].to_f32().mul_add(input[last], chain(weights, input, last - 2))
+}
+
 // Multiplies the matrix by `count` vectors, which lie end to end in `inputs`, and lays the products
 // end to end in `outputs`. Short vectors use just the first columns, or the first rows.
 //
@@ -89,6 +121,19 @@ pub simd fn all_finite(numbers: [F16]) -> Bool {
 pub fn Matrix.multiply(self, inputs: [F32], edit outputs: [F32], count: Count = 1) {
   require inputs.size % count == 0, inputs.size / count <= @columns
   require outputs.size % count == 0, outputs.size / count <= @rows
+
+  spec rows = old outputs.size / count
+  spec columns = inputs.size / count
+
+  claim never panics
+  claim every v in 0..count {
+    every r in 0..rows {
+      identical(
+        outputs[v * rows + r],
+        dot_product(@row(r, columns), inputs[v * columns..v * columns + columns]),
+      )
+    }
+  }
 
   corner = Corner { rows: outputs.size / count, columns: inputs.size / count }
 
@@ -113,12 +158,36 @@ inline fn Matrix.multiply_in_tiles<panels, vectors>(
   edit done: Int,
   count: Count,
 ) {
+  proved require corner.rows <= @rows, corner.columns <= @columns, 0 <= done <= count
+  proved require inputs.size == count * corner.columns, outputs.size == count * corner.rows
+  proved require every v in 0..done {
+    every r in 0..corner.rows { @has_product(corner, inputs, outputs, v, r) }
+  }
+
+  claim old done <= done <= count and count - done < vectors
+  claim every v in 0..done {
+    every r in 0..corner.rows { @has_product(corner, inputs, outputs, v, r) }
+  }
+
   end = count - (count - done) % vectors
   if end == done { return }
 
   some_inputs = inputs[done * corner.columns..end * corner.columns]
   edit some_outputs = outputs[done * corner.rows..end * corner.rows]
   @multiply_groups<panels, vectors>(corner, some_inputs, edit some_outputs, (end - done) / vectors)
+  spec written = some_outputs
+  prove every v in 0..end {
+    every r in 0..corner.rows { @has_product(corner, inputs, outputs, v, r) }
+  } by {
+    if v < done {
+      mul_monotonic(v + 1, done, corner.rows)
+      prove @has_product(corner, inputs, old outputs, v, r)
+    } else {
+      prove @has_product(corner, some_inputs, written, v - done, r)
+      product_is_moved(self, corner, inputs, outputs, done, end, v, r)
+    }
+  }
+
   done = end
 }
 
@@ -133,11 +202,28 @@ simd fn Matrix.multiply_groups<panels, vectors>(
   require inputs.size == groups * vectors * corner.columns
   require outputs.size == groups * vectors * corner.rows
 
+  claim every v in 0..groups * vectors {
+    every r in 0..corner.rows { @has_product(corner, inputs, outputs, v, r) }
+  }
+
   simd512.enable()
 
   var top: Size = 0
   while top + panels * panel_rows <= corner.rows {
+    invariant top % panel_rows == 0
+    invariant every v in 0..groups * vectors {
+      every r in 0..min(top, corner.rows) { @has_product(corner, inputs, outputs, v, r) }
+    }
+
     for group in 0..groups {
+      invariant every v in 0..groups * vectors {
+        every r in 0..corner.rows {
+          if r < top or (v < group * vectors and r < top + panels * panel_rows) {
+            @has_product(corner, inputs, outputs, v, r)
+          }
+        }
+      }
+
       @multiply_tile<panels, vectors>(corner, top, group, inputs, edit outputs)
     }
 
@@ -145,7 +231,20 @@ simd fn Matrix.multiply_groups<panels, vectors>(
   }
 
   while top < corner.rows {
+    invariant top % panel_rows == 0
+    invariant every v in 0..groups * vectors {
+      every r in 0..min(top, corner.rows) { @has_product(corner, inputs, outputs, v, r) }
+    }
+
     for group in 0..groups {
+      invariant every v in 0..groups * vectors {
+        every r in 0..corner.rows {
+          if r < top or (v < group * vectors and r < top + panel_rows) {
+            @has_product(corner, inputs, outputs, v, r)
+          }
+        }
+      }
+
       @multiply_tile<1, vectors>(corner, top, group, inputs, edit outputs)
     }
 
@@ -162,6 +261,20 @@ inline fn Matrix.multiply_tile<panels, vectors>(
   inputs: [F32],
   edit outputs: [F32],
 ) {
+  proved require corner.rows <= @rows, corner.columns <= @columns, top % panel_rows == 0
+  proved require top < corner.rows, panels == 1 or top + panels * panel_rows <= corner.rows
+  proved require (group + 1) * vectors * corner.columns <= inputs.size
+  proved require (group + 1) * vectors * corner.rows <= outputs.size
+
+  claim every v: Size {
+    every r in 0..corner.rows {
+      if (group * vectors <= v < (group + 1) * vectors and top <= r < top + panels * panel_rows)
+          or @has_product(corner, inputs, old outputs, v, r) {
+        @has_product(corner, inputs, outputs, v, r)
+      }
+    }
+  }
+
   size = corner.columns
   start = top / panel_rows * @columns
   var weights = [@cells[..size]; panels], factors = [inputs[..size]; vectors]
@@ -175,6 +288,9 @@ inline fn Matrix.multiply_tile<panels, vectors>(
   // Even and odd columns have their own sums, so that each addition needn't wait for the last.
   var even = [[[F32(0); panel_rows]; panels]; vectors], odd = copy even
   for pair in 0..size / 2 {
+    invariant have_chains<panels, vectors>(even, weights, factors, 2 * pair - 2)
+    invariant have_chains<panels, vectors>(odd, weights, factors, 2 * pair - 1)
+
     if vectors == 6 { @cells.prefetch(ahead + pair) }
     add_column<panels, vectors>(edit even, weights, factors, 2 * pair)
     add_column<panels, vectors>(edit odd, weights, factors, 2 * pair + 1)
@@ -184,7 +300,32 @@ inline fn Matrix.multiply_tile<panels, vectors>(
     add_column<panels, vectors>(edit even, weights, factors, size - 1)
   }
 
+  prove every v in 0..vectors {
+    every r in top..min(top + panels * panel_rows, corner.rows) {
+      identical(
+        even[v][(r - top) / panel_rows][r % panel_rows]
+          + odd[v][(r - top) / panel_rows][r % panel_rows],
+        dot_product(@row(r, size), factors[v]),
+      )
+    }
+  } by {
+    chain_is_the_rows(self, weights[(r - top) / panel_rows], r, factors[v], (size + 1) / 2 * 2 - 2)
+    chain_is_the_rows(self, weights[(r - top) / panel_rows], r, factors[v], size / 2 * 2 - 1)
+  }
+
+  spec bottom = min(top + panels * panel_rows, corner.rows)
   for v in 0..vectors {
+    invariant every w: Size {
+      every r in 0..corner.rows {
+        if (group * vectors <= w < group * vectors + v and top <= r < bottom)
+            or @has_product(corner, inputs, old outputs, w, r) {
+          @has_product(corner, inputs, outputs, w, r)
+        }
+      }
+    }
+
+    spec before = outputs
+    spec first = (group * vectors + v) * corner.rows
     edit output = outputs[(group * vectors + v) * corner.rows..][top..corner.rows]
     for p in 0..panels {
       // Only a tile of one panel can run past the last row.
@@ -195,6 +336,19 @@ inline fn Matrix.multiply_tile<panels, vectors>(
         output.copy_from(sums[..output.size])
       }
     }
+
+    prove every r in top..bottom {
+      identical(outputs[first + r], dot_product(@row(r, size), factors[v]))
+    }
+
+    prove every at in 0..outputs.size {
+      first + top <= at < first + bottom or identical(outputs[at], before[at])
+    }
+
+    proof others_are_kept(self, corner, inputs, before, outputs, group * vectors + v, top, bottom)
+    prove every r in top..bottom {
+      @has_product(corner, inputs, outputs, group * vectors + v, r)
+    }
   }
 }
 
@@ -204,9 +358,34 @@ inline fn add_column<panels, vectors>(
   factors: [[F32]; vectors],
   column: Int,
 ) {
+  proved require 0 <= column, have_chains<panels, vectors>(sums, weights, factors, column - 2)
+  proved require (every p in 0..panels { column < weights[p].size }),
+    every v in 0..vectors { column < factors[v].size }
+
+  claim have_chains<panels, vectors>(sums, weights, factors, column)
+
   for p in 0..panels {
+    invariant every w in 0..vectors {
+      every q in 0..panels {
+        is_chain(sums[w][q], weights[q], factors[w], if q < p { column } else { column - 2 })
+      }
+    }
+
     wide = widen(weights[p][column])
-    for v in 0..vectors { add_product(edit sums[v][p], wide, factors[v][column]) }
+    for v in 0..vectors {
+      invariant every w in 0..vectors {
+        every q in 0..panels {
+          is_chain(
+            sums[w][q],
+            weights[q],
+            factors[w],
+            if q < p or (q == p and w < v) { column } else { column - 2 },
+          )
+        }
+      }
+
+      add_product(edit sums[v][p], wide, factors[v][column])
+    }
   }
 }
 
@@ -217,6 +396,10 @@ inline fn widen(column: Column) -> Lanes {
 }
 
 inline fn add_product(edit sums: Lanes, weights: Lanes, factor: F32) {
+  claim every lane in 0..panel_rows {
+    identical(sums[lane], weights[lane].mul_add(factor, (old sums)[lane]))
+  }
+
   for lane in 0..panel_rows { sums[lane] = weights[lane].mul_add(factor, sums[lane]) }
 }
 
