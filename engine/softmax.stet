@@ -23,14 +23,8 @@ pub simd fn softmax(edit row: [F32], temperature: Temperature) -> Bool {
   claim if not result { identical(row, old row) }
   claim if result and row.size <= longest_proved_row and exp_gives_fractions() {
     (every probability in row { probability.is_finite() and probability >= 0.0 })
-      and (exact_total(row) - 1.0).abs() <= tolerance
+      and (total_of(row) - 1.0).abs() <= tolerance
   }
-
-  tested claim if result {
-    every probability in row { 0.0 <= probability <= 1.0 }
-  }
-
-  tested claim if result { (exact_total(row) - 1.0).abs() <= tolerance }
 
   top = largest(row) else return false
 
@@ -51,6 +45,9 @@ pub simd fn softmax(edit row: [F32], temperature: Temperature) -> Bool {
 
   true
 }
+
+// Adds a row in order. Double precision's own error is far below the tolerance.
+spec fn total_of(row: [F32]) -> F64 { share(row, 0, 1, row.size) }
 
 // The prover can't follow `exp`, so test/exp.sh tries this on every float.
 spec fn exp_gives_fractions() -> Bool {
@@ -178,18 +175,4 @@ inline fn add_compensated(edit sum: F32, edit excess: F32, term: F32) {
   next = sum + corrected
   excess = (next - sum) - corrected
   sum = next
-}
-
-// Double precision's own error is far below the tolerance.
-fn exact_total(row: [F32]) -> F64 {
-  claim identical(result, share(row, 0, 1, row.size))
-
-  var total = 0.0
-  for at, probability in row {
-    invariant identical(total, share(row, 0, 1, at))
-
-    total += F64(probability)
-  }
-
-  total
 }

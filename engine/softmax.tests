@@ -8,8 +8,7 @@ fn probabilities(scores: [F32], temperature: Temperature = 1.0) -> List<F32>? {
 }
 
 fn is_distribution(row: [F32]) -> Bool {
-  row.all(p => p.is_finite() and p >= 0.0)
-    and (math.exact_sum(row.map(p => F64(p))) - 1.0).abs() <= 0.000001
+  row.all(p => 0.0 <= p <= 1.0) and (math.exact_sum(row.map(p => F64(p))) - 1.0).abs() <= 0.000001
 }
 
 test "softmax agrees with its definition in double precision" (seed: u32) {
@@ -24,6 +23,18 @@ test "softmax agrees with its definition in double precision" (seed: u32) {
     expected = power / math.exact_sum(powers)
     expect (F64(row[at]) - expected).abs() <= expected * 0.00001
   }
+}
+
+test "any finite scores give a distribution" (scores: List<F32>, temperature: Temperature) {
+  row = scores.filter(score => score.is_finite())
+  if row.is_empty() { return }
+  expect is_distribution(try probabilities(row, temperature))
+}
+
+test "a row that's longer than the proof covers gives a distribution" {
+  set_time_limit(120s)
+  scores = List.filled_by(longest_proved_row + 1, at => F32(at % 1013) / -64.0)
+  expect is_distribution(try probabilities(scores))
 }
 
 test "scores whose powers would overflow or vanish still share the probability" {
