@@ -2,9 +2,11 @@
 //
 // It's a ring. Once it's full, each new position takes the slot of the oldest, so nothing moves.
 
+part proofs/cache
+
 import half { F16 }
-import ./matrix { Count, Matrix }
-import ./softmax { softmax }
+import ./matrix { Count, Matrix, dot_product }
+import ./softmax { are_finite, softmax, softmax_of }
 
 pub spec data Entry { key: List<F16>, value: List<F16> }
 
@@ -36,6 +38,37 @@ spec fn Cache.holds(self, slot: Int, entry: Entry) -> Bool {
     and every at in 0..@keys.columns {
       @keys.get(slot, at) == entry.key[at] and @values.get(at, slot) == entry.value[at]
     }
+}
+
+// The latest entries that fit in the window, each once. They're in the order of their slots, which
+// is the order that attention adds them in.
+pub spec fn Cache.visible(self) -> [Entry] {
+  claim result.size == @size and all_have_size(result, @head_size())
+
+  latest = @history[@history.size - @size..]
+  prove every at in 0..@size { @holds(@slot_of(@size - 1 - at), latest[at]) }
+  latest[@size - @next_slot..] + latest[..@size - @next_slot]
+}
+
+spec fn all_have_size(entries: [Entry], size: Int) -> Bool {
+  every entry in entries { entry.key.size == size and entry.value.size == size }
+}
+
+spec fn scores_of(entries: [Entry], query: [F32]) -> [F32] {
+  require all_have_size(entries, query.size)
+
+  entries.map(entry => dot_product(entry.key, query))
+}
+
+// Whether `output` is the mean of the entries' values, weighted by the softmax of their scores.
+spec fn is_attention(output: [F32], entries: [Entry], query: [F32]) -> Bool {
+  require all_have_size(entries, query.size), output.size == query.size
+  require 0 < query.size <= 0xffff_ffff
+
+  shares = softmax_of(scores_of(entries, query), F32(query.size).sqrt())
+  every at in 0..query.size {
+    identical(output[at], dot_product(entries.map(entry => entry.value[at]), shares))
+  }
 }
 
 pub fn Cache.new(window: Count, head_size: Count) -> Cache {
@@ -82,13 +115,59 @@ pub fn Cache.clear(edit self) {
 pub fn Cache.attend(self, queries: [F32], edit scores: [F32], edit outputs: [F32]) -> Bool {
   require @size > 0, queries.size > 0, queries.size % @head_size() == 0
   require scores.size >= queries.size / @head_size() * @size, outputs.size == queries.size
+  require queries.size <= 0xffff_ffff
+
+  spec size = @head_size()
+
+  claim never panics
+
+  // The answer is worked out from the latest entries alone, whatever else the slots held before.
+  claim result == every query in 0..queries.size / size {
+    are_finite(scores_of(@visible(), queries[query * size..query * size + size]))
+  }
+
+  claim if result {
+    every query in 0..queries.size / size {
+      is_attention(
+        outputs[query * size..query * size + size],
+        @visible(),
+        queries[query * size..query * size + size],
+      )
+    }
+  }
 
   // The slots in use are always the first ones. They needn't be visited from oldest to newest,
   // since each key was rotated by its position before it was stored.
   count = queries.size / @head_size()
   edit rows = scores[..count * @size]
   @keys.multiply(queries, edit rows, count)
+  spec raw = rows
+  proof slots_are_visible(self)
+  prove rows.size / count == @size and queries.size / count == size
+  prove every q in 0..count {
+    identical(
+      raw[q * @size..q * @size + @size],
+      scores_of(@visible(), queries[q * size..q * size + size]),
+    )
+  }
+
   for query in 0..count {
+    invariant rows.size == raw.size
+    invariant every at in query * @size..rows.size { identical(rows[at], raw[at]) }
+    invariant every q in 0..query {
+      are_finite(raw[q * @size..q * @size + @size])
+        and identical(
+          rows[q * @size..q * @size + @size],
+          softmax_of(raw[q * @size..q * @size + @size], F32(size).sqrt()),
+        )
+    }
+
+    prove identical(
+      rows[query * @size..query * @size + @size],
+      raw[query * @size..query * @size + @size],
+    )
+    prove are_finite(rows[query * @size..query * @size + @size])
+      == are_finite(scores_of(@visible(), queries[query * size..query * size + size]))
     if not softmax(edit rows.chunk(query, @size), F32(@head_size()).sqrt()) { return false }
   }
 

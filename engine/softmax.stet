@@ -20,7 +20,7 @@ pub simd fn softmax(edit row: [F32], temperature: Temperature) -> Bool {
 
   claim never panics
   claim result == are_finite(old row)
-  claim if not result { identical(row, old row) }
+  claim identical(row, if result { softmax_of(old row, temperature) } else { old row })
   claim if result and row.size <= longest_proved_row and exp_gives_fractions() {
     (every probability in row { probability.is_finite() and probability >= 0.0 })
       and (total_of(row) - 1.0).abs() <= tolerance
@@ -44,6 +44,18 @@ pub simd fn softmax(edit row: [F32], temperature: Temperature) -> Bool {
   }
 
   true
+}
+
+// Each score's power over the total of them all, with the largest score taken off first.
+pub spec fn softmax_of(scores: [F32], temperature: Temperature) -> [F32] {
+  opaque
+
+  claim result.size == scores.size
+
+  if not 0 < scores.size <= 1 << 48 { return scores }
+  top = largest(scores) else return scores
+  powers = scores.map(score => power_of(score, top, temperature))
+  powers.map(power => power / tree_sum(powers, 0, 1))
 }
 
 // Adds a row in order. Double precision's own error is far below the tolerance.
