@@ -50,6 +50,8 @@ pub fn put_header(edit file: List<u8>, shape: Shape) {
 
 // Reads the header from a file's first bytes.
 pub fn parse_header(start: [u8]) -> Shape fails BadFile {
+  claim if succeeds { start.size >= header_size }
+
   if not start.starts_with(magic) { fail :not_a_model }
   found = word_at(start, 4)
   if found != version { fail :unknown_version(found) }

@@ -79,10 +79,19 @@ pub fn Matrix.set_column(edit self, column: Int, numbers: [F16]) {
   }
 }
 
+// Without its sign, an infinity has these bits, and a NaN has larger ones.
+pub spec fn is_finite_half(number: F16) -> Bool { number.bits() & 0x7fff < 0x7c00 }
+
 pub simd fn all_finite(numbers: [F16]) -> Bool {
-  // Without its sign, an infinity has these bits, and a NaN has larger ones.
+  claim result == every number in numbers { is_finite_half(number) }
+
   var most: u16 = 0
-  for number in numbers { most = max(most, number.bits() & 0x7fff) }
+  for at, number in numbers {
+    invariant (most < 0x7c00) == every k in 0..at { is_finite_half(numbers[k]) }
+
+    most = max(most, number.bits() & 0x7fff)
+  }
+
   most < 0x7c00
 }
 

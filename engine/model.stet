@@ -3,7 +3,7 @@
 import half { F16 }
 import io
 import ./header { BadFile, header_size, parse_header }
-import ./matrix { Count, Matrix, all_finite }
+import ./matrix { Count, Matrix, all_finite, is_finite_half }
 import ./shape { Shape, Tensor }
 import ./vocabulary { Vocabulary }
 
@@ -19,6 +19,11 @@ pub type Model {
   internal readonly final_norm: List<F32>,
   output: Matrix?,
 }
+  // Every tensor has the size that the shape calls for.
+  claim @vocabulary.size() == @shape.vocabulary_size and @final_norm.size == @shape.width
+  claim has_size(@embedding, @shape.vocabulary_size, @shape.width)
+  claim if @output is some(output) { has_size(output, @shape.vocabulary_size, @shape.width) }
+  claim @layers.size == @shape.layers and every layer in @layers { layer.fits(@shape) }
 
 internal data Layer {
   attention_norm: List<F32>,
@@ -32,7 +37,25 @@ internal data Layer {
   down: Matrix,
 }
 
+internal spec fn Layer.fits(self, shape: Shape) -> Bool {
+  @attention_norm.size == shape.width
+    and has_size(@query, shape.width, shape.width)
+    and has_size(@key, shape.key_value_width(), shape.width)
+    and has_size(@value, shape.key_value_width(), shape.width)
+    and has_size(@attention_output, shape.width, shape.width)
+    and @feed_forward_norm.size == shape.width
+    and has_size(@gate, shape.hidden_width, shape.width)
+    and has_size(@up, shape.hidden_width, shape.width)
+    and has_size(@down, shape.width, shape.hidden_width)
+}
+
+internal spec fn has_size(matrix: Matrix, rows: Int, columns: Int) -> Bool {
+  matrix.rows == rows and matrix.columns == columns
+}
+
 pub fn load(file: io.File) -> Model fails BadFile | io.Error {
+  claim never panics
+
   read_model(file.size(), (offset, size) => {
     file.read_exact(offset, size) else fail BadFile.truncated
   })
@@ -40,7 +63,11 @@ pub fn load(file: io.File) -> Model fails BadFile | io.Error {
 
 // Loads a model from the bytes of a weights file, such as one that's embedded in the program.
 pub fn Model.from_bytes(file: [u8]) -> Model fails BadFile {
-  read_model(file.size, (offset, size) => copy file[offset..offset + size])
+  claim never panics
+
+  read_model(file.size, (offset, size) => {
+    copy (file.slice(offset, offset + size) else fail BadFile.truncated)
+  })
 }
 
 internal fn Model.output_matrix(self) -> read Matrix {
@@ -55,7 +82,13 @@ fn read_model<E>(file_size: Size, read_at: fn(Size, Size) -> List<u8> fails E | 
   vocabulary = reader.vocabulary(read_at)
   embedding = reader.matrix(:embedding, read_at)
   var layers = List<Layer>()
-  for index in 0..shape.layers { layers.push(reader.layer(index, read_at)) }
+  for index in 0..shape.layers {
+    invariant identical(reader.shape, shape) and reader.file_size == file_size
+    invariant layers.size == index and every layer in layers { layer.fits(shape) }
+
+    layers.push(reader.layer(index, read_at))
+  }
+
   final_norm = reader.vector(:final_norm, read_at)
   output: Matrix? = if shape.shares_embedding { none } else { reader.matrix(:output, read_at) }
 
@@ -64,6 +97,9 @@ fn read_model<E>(file_size: Size, read_at: fn(Size, Size) -> List<u8> fails E | 
 }
 
 type Reader { shape: Shape, offset: Size, file_size: Size } where offset <= file_size
+  claim every method {
+    identical(@shape, old @shape) and @file_size == old @file_size
+  }
 
 // Moves past some bytes, and returns the offset where they start. Each size from the file goes
 // through here before any memory is set aside for it.
@@ -80,6 +116,9 @@ fn Reader.vocabulary<E>(
   edit self,
   read_at: fn(Size, Size) -> List<u8> fails E | BadFile,
 ) -> Vocabulary fails E | BadFile {
+  claim never panics
+  claim if succeeds { result.size() == @shape.vocabulary_size }
+
   count = @shape.vocabulary_size
   table = read_at(@advance(4 * count), 4 * count)
   sizes = List.filled_by(count, token => Size(table.load_le32(4 * token)))
@@ -94,6 +133,9 @@ fn Reader.layer<E>(
   index: Int,
   read_at: fn(Size, Size) -> List<u8> fails E | BadFile,
 ) -> Layer fails E | BadFile {
+  claim never panics
+  claim if succeeds { result.fits(@shape) }
+
   Layer {
     attention_norm: @vector(:layer(index, :attention_norm), read_at),
     query: @matrix(:layer(index, :query), read_at),
@@ -112,6 +154,9 @@ fn Reader.vector<E>(
   tensor: Tensor,
   read_at: fn(Size, Size) -> List<u8> fails E | BadFile,
 ) -> List<F32> fails E | BadFile {
+  claim never panics
+  claim if succeeds { result.size == @shape.size_of(tensor).1 }
+
   (_, size) = @shape.size_of(tensor)
   start = @advance(2 * size)
   parse_weights(read_at(start, 2 * size), start).map(weight => weight.to_f32())
@@ -122,6 +167,9 @@ fn Reader.matrix<E>(
   tensor: Tensor,
   read_at: fn(Size, Size) -> List<u8> fails E | BadFile,
 ) -> Matrix fails E | BadFile {
+  claim never panics
+  claim if succeeds { (result.rows, result.columns) == @shape.size_of(tensor) }
+
   (rows, columns) = @shape.size_of(tensor)
   start = @advance(2 * i128(rows) * columns)
 
@@ -140,9 +188,16 @@ fn Reader.matrix<E>(
 
 // `offset` is where the bytes were in the file.
 simd fn parse_weights(bytes: [u8], offset: Size) -> List<F16> fails BadFile {
+  proved require offset + bytes.size <= 1 << 56
+
+  claim never panics
+  claim if succeeds {
+    result.size == bytes.size / 2 and every weight in result { is_finite_half(weight) }
+  }
+
   weights = List.filled_by(bytes.size / 2, at => F16.from_bits(bytes.load_le16(2 * at)))
   if all_finite(weights) { return weights }
 
-  at = weights.find_where(weight => not weight.to_f32().is_finite()) else panic("one isn't finite")
+  at = weights.find_where(weight => not all_finite([weight])) else panic("one isn't finite")
   fail :not_finite(offset + 2 * at)
 }

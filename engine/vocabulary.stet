@@ -8,6 +8,18 @@ pub type Vocabulary {
   in_piece_order: List<Token>,
   for_byte: List<Token?>,  // the token that stands for each byte by itself
 } where bounds.size > 0
+  claim are_bounds(@bounds, @bytes.size) and @for_byte.size == 256
+  claim every token in @in_piece_order { token < @bounds.size - 1 }
+  claim every byte, found in @for_byte {
+    if found is some(token) {
+      token < @bounds.size - 1 and @bytes[@bounds[token]..@bounds[token + 1]] == [u8(byte)]
+    }
+  }
+
+spec fn are_bounds(bounds: [Size], size: Int) -> Bool {
+  (every bound in bounds { bound <= size })
+    and every at in 1..bounds.size { bounds[at - 1] <= bounds[at] }
+}
 
 // The text has a byte that no token stands for by itself.
 pub data UnknownByte { offset: Size, byte: u8 }
@@ -21,15 +33,33 @@ UnknownByte is Shown {
 pub fn Vocabulary.new(take pieces: List<List<u8>>) -> Vocabulary {
   require pieces.size <= 0xffff_ffff
 
+  claim result.size() == pieces.size
+
   Vocabulary.of_joined(pieces.flatten(), pieces.map(piece => piece.size))
 }
 
 // Takes the pieces end to end, with the size of each.
 internal fn Vocabulary.of_joined(take bytes: List<u8>, sizes: [Size]) -> Vocabulary {
   require sizes.size <= 0xffff_ffff
+  proved require sizes.sum() == bytes.size
+
+  claim never panics
+  claim result.size() == sizes.size
+  claim every token in 0..sizes.size {
+    result.piece(Token(token)) == bytes[sizes[..token].sum()..sizes[..token + 1].sum()]
+  }
 
   var bounds = List<Size>.filled(sizes.size + 1, 0), for_byte = List<Token?>.filled(256, none)
   for token, size in sizes {
+    invariant bounds.size == sizes.size + 1 and for_byte.size == 256
+    invariant every at in 0..token + 1 { bounds[at] == sizes[..at].sum() }
+    invariant are_bounds(bounds[..token + 1], bytes.size)
+    invariant every byte, found in for_byte {
+      if found is some(other) {
+        other < token and bytes[bounds[other]..bounds[other + 1]] == [u8(byte)]
+      }
+    }
+
     bounds[token + 1] = bounds[token] + size
     if size == 1 and for_byte[bytes[bounds[token]]] is none {
       for_byte[bytes[bounds[token]]] = Token(token)
@@ -50,11 +80,16 @@ pub fn Vocabulary.size(self) -> Size { @bounds.size - 1 }
 pub fn Vocabulary.piece(self, token: Token) -> [u8] {
   require token < @size()
 
+  claim never panics
+
   @bytes[@bounds[token]..@bounds[Int(token) + 1]]
 }
 
 // Returns the lowest token that stands for exactly these bytes.
 pub fn Vocabulary.find(self, piece: [u8]) -> Token? {
+  claim never panics
+  claim if result is some(token) { token < @size() and @piece(token) == piece }
+
   at = @in_piece_order.partition_point(token => @piece(token) < piece)
   token = try @in_piece_order.get(at)
   if @piece(token) == piece { token } else { none }
@@ -70,6 +105,11 @@ type Merge { token: Token, start: Size, end: Size }
 // Starts with a token for each byte, and then keeps joining the two neighbors that spell the lowest
 // token, taking the leftmost if there's a tie. It takes O(n log n) steps.
 pub fn Vocabulary.encode(self, text: [u8]) -> List<Token> fails UnknownByte {
+  claim never panics
+  claim if succeeds {
+    every token in result { token < @size() }
+  }
+
   var parts = List.filled_by(text.size, offset => {
     token = @for_byte[text[offset]] else fail UnknownByte { offset, byte: text[offset] }
     Part { token, end: offset + 1, previous: offset - 1 }
@@ -78,6 +118,18 @@ pub fn Vocabulary.encode(self, text: [u8]) -> List<Token> fails UnknownByte {
   var merges = Heap<Merge>()
   for start in 1..text.size { @offer(edit merges, text, start - 1, start + 1) }
   while merges.pop(comes_first) is some(merge) {
+    invariant parts.size == text.size
+    invariant every at, part in parts {
+      part.token < @size()
+        and at < part.end <= text.size
+        and part.previous < at
+        and (at == 0 or part.previous >= 0)
+    }
+
+    invariant every other in merges.items() {
+      other.token < @size() and other.start < other.end <= text.size
+    }
+
     Merge { token, start, end } = merge
     middle = parts[start].end
 
