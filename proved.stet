@@ -1,5 +1,6 @@
 // Rules about the package that need a caller to state them.
 
+import ./engine/marker { MarkerFilter, is_before_marker }
 import ./tinyformer { Reply, Sampler, Session, Stop }
 
 // `generate` can't make this claim itself, since a caller's writer may allocate.
@@ -15,4 +16,21 @@ pub fn reply_needs_no_heap(
   session.generate(edit sampler, stop, text => {
     for byte in text { checksum ^= byte }
   })
+}
+
+// The filter's claims go by its own record of what it wrote. Here the text is what a real writer
+// got.
+pub fn filtered_text(marker: [u8], pieces: [List<u8>]) -> List<u8> {
+  claim is_before_marker(result, pieces.flat_map(piece => piece), marker)
+
+  var filter = MarkerFilter.new(marker), text = List<u8>()
+  for at, piece in pieces {
+    invariant filter.is_in_step() and filter.marker == marker and filter.written == text
+    invariant filter.given == pieces[..at].flat_map(each => each)
+
+    filter.push(piece, part => text.extend(part))
+  }
+
+  filter.finish(part => text.extend(part))
+  text
 }

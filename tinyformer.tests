@@ -49,6 +49,15 @@ test "the start of a marker is written if the reply ends some other way" {
     == (" two\nUser: hi", :token, 4)
 }
 
+test "the writer gets all the text before any marker, and nothing else" {
+  whole = " two\nUser: hi<end>one two\nUs"
+  start = each(0..whole.size)
+  marker = whole[start..min(start + each(1, 2, 5, 9), whole.size)]
+  (text, ending, _) = reply_to_one(Stop { max_tokens: 7, text: marker })
+  expect ending == :text and text == whole.cut_text(marker).0
+  expect reply_to_one(Stop { max_tokens: 7, text: "{marker}?" }) == (whole, :max_tokens, 7)
+}
+
 type Interrupted {}
 
 test "text is written as it appears, and a failure in the writer ends the reply" {

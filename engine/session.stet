@@ -2,7 +2,7 @@
 
 import ./cache { Cache }
 import ./layers { Overflow, Workspace, batch_size, zeros }
-import ./marker { MarkerFilter }
+import ./marker { MarkerFilter, has_marker, is_before_marker }
 import ./matrix { Count }
 import ./model { Model }
 import ./sampler { Sampler }
@@ -39,9 +39,16 @@ pub type Session {
   workspace: Workspace,
   next_logits: List<F32>,
   probabilities: List<F32>,
+  pub readonly tokens: ProofOnly<List<Token>>,   // the whole conversation
+  pub readonly last_reply: ProofOnly<List<u8>>,  // what the last `generate` to succeed wrote
 }
+  claim @tokens.size == @length and every token in @tokens { token < @model.vocabulary.size() }
+  claim @next_logits.size == @model.vocabulary.size() and @probabilities.size == @next_logits.size
+
   // Every cache has the session's window, and has been given every position.
   claim @caches.size == @model.layers.size and all_have(@caches, @window, @length)
+
+  claim every method { @window == old @window and identical(@model, old @model) }
 
 spec fn all_have(caches: [List<Cache>], window: Int, length: Int) -> Bool {
   every layer_caches in caches {
@@ -71,6 +78,8 @@ pub fn Session.new(model: Model, window: Count) -> Session {
     workspace: Workspace.new(shape, window),
     next_logits: zeros(shape.vocabulary_size),
     probabilities: zeros(shape.vocabulary_size),
+    tokens: proof_only([]),
+    last_reply: proof_only([]),
   }
 }
 
@@ -78,11 +87,14 @@ pub fn Session.new(model: Model, window: Count) -> Session {
 pub fn Session.feed(edit self, tokens: [Token]) fails Problem uses nothing {
   claim never allocates
   claim never frees
-  claim @window == old @window
-  claim if succeeds { @length == old @length + tokens.size }
+  claim if succeeds {
+    @length == old @length + tokens.size and @tokens == old @tokens + tokens
+  }
+
   claim (fails :unknown_token(_)) == tokens.any(token => token >= @model.shape.vocabulary_size)
   claim if fails :unknown_token(_) { identical(self, old self) }
   claim if fails :overflow { @length == 0 }
+  claim never fails :no_prompt
 
   for token in tokens {
     if token >= @model.shape.vocabulary_size { fail :unknown_token(token) }
@@ -96,6 +108,7 @@ pub fn Session.feed(edit self, tokens: [Token]) fails Problem uses nothing {
       fed += batch.size
       run_layers(@model, batch, @length, fed == tokens.size, edit @workspace, edit @caches)
       @length += batch.size
+      @tokens = proof_only(@tokens + batch)
     }
 
     @workspace.predict(@model.final_norm, @model.output_matrix(), edit @next_logits)
@@ -103,6 +116,7 @@ pub fn Session.feed(edit self, tokens: [Token]) fails Problem uses nothing {
     // Some layers have already dropped their oldest position, so there's no way back.
     clear_all(edit @caches)
     @length = 0
+    @tokens = proof_only([])
     fail :overflow
   }
 }
@@ -111,16 +125,60 @@ pub fn Session.feed(edit self, tokens: [Token]) fails Problem uses nothing {
 pub fn Session.next(edit self, edit sampler: Sampler) -> Token fails Problem uses nothing {
   claim never allocates
   claim never frees
-  claim @window == old @window
   claim if succeeds {
     result < @model.shape.vocabulary_size and @length == old @length + 1
   }
+
+  claim if succeeds { @tokens == old @tokens + [result] }
+  claim (fails :no_prompt) == (old @length == 0)
+  claim if fails { @length == 0 }
+  claim never fails :unknown_token(_)
 
   if @length == 0 { fail :no_prompt }
   index = sampler.choose(@next_logits, edit @probabilities) else panic("logits are kept finite")
   token = Token(index)
   @feed([token])
   token
+}
+
+spec fn text_of(model: Model, tokens: [Token]) -> [u8] {
+  tokens.flat_map(token => if token < model.vocabulary.size() {
+    model.vocabulary.piece(token)
+  } else {
+    []
+  })
+}
+
+// Whether a reply that has produced these tokens has met neither its stop token nor its marker.
+spec fn is_unfinished(model: Model, produced: [Token], stop: Stop) -> Bool {
+  (every token in produced { token != stop.token })
+    and not has_marker(text_of(model, produced), stop.text)
+}
+
+// Whether a reply with these tokens ended as soon as it should have, and wrote all it should have.
+spec fn is_reply(
+  model: Model,
+  produced: [Token],
+  stop: Stop,
+  ending: Ending,
+  written: [u8],
+) -> Bool {
+  if ending is :max_tokens {
+    return produced.size == stop.max_tokens
+      and is_unfinished(model, produced, stop)
+      and written == text_of(model, produced)
+  }
+
+  last = produced.last() else return false
+  earlier = produced[..produced.size - 1]
+  is_unfinished(model, earlier, stop)
+    and if ending is :token {
+      last == stop.token and written == text_of(model, earlier)
+    } else {
+      last != stop.token
+        and has_marker(text_of(model, produced), stop.text)
+        and is_before_marker(written, text_of(model, produced), stop.text)
+    }
 }
 
 // Produces tokens until `stop` applies, and passes their text to `write` as it appears. The marker
@@ -132,19 +190,45 @@ pub fn Session.generate<E>(
   stop: Stop,
   write: fn([u8]) fails E | Problem,
 ) -> Reply fails E | Problem uses nothing {
+  claim @length <= old @length + stop.max_tokens
+  claim if succeeds {
+    @length == old @length + result.token_count and (old @tokens).is_prefix_of(@tokens)
+  }
+
+  claim if succeeds {
+    is_reply(@model, @tokens[old @length..], stop, result.ending, @last_reply)
+  }
+
   var filter = MarkerFilter.new(stop.text)
-  for token_count in 1..=stop.max_tokens {
+  spec var produced: [Token] = []
+  for token_count in 1..stop.max_tokens + 1 {
+    invariant @window == old @window and identical(@model, old @model)
+    invariant @tokens == old @tokens + produced and produced.size == token_count - 1
+    invariant filter.is_in_step()
+      and filter.marker == stop.text
+      and filter.given == text_of(@model, produced)
+    invariant is_unfinished(@model, produced, stop)
+
     token = @next(edit sampler)
+    spec earlier = produced
+    spec produced = earlier + [token]
+    prove @tokens[old @length..] == produced and produced[..produced.size - 1] == earlier
     if token == stop.token {
       filter.finish(write)
+      @last_reply = filter.written
       return Reply { ending: :token, token_count }
     }
 
     filter.push(@model.vocabulary.piece(token), write)
-    if filter.is_found() { return Reply { ending: :text, token_count } }
+    prove filter.given == text_of(@model, produced)
+    if filter.is_found() {
+      @last_reply = filter.written
+      return Reply { ending: :text, token_count }
+    }
   }
 
   filter.finish(write)
+  @last_reply = filter.written
   Reply { ending: :max_tokens, token_count: stop.max_tokens }
 }
 
@@ -157,10 +241,11 @@ pub fn Session.logits(self) -> [F32]? {
 pub fn Session.reset(edit self) {
   claim never allocates
   claim never frees
-  claim @length == 0 and @window == old @window
+  claim @length == 0
 
   clear_all(edit @caches)
   @length = 0
+  @tokens = proof_only([])
 }
 
 fn clear_all(edit caches: [List<Cache>]) {
