@@ -27,6 +27,10 @@ pub type Cache {
   // Going back round the ring from the newest slot gives the newest positions, in order.
   claim every age in 0..@size { @holds(@slot_of(age), @history[@history.size - 1 - age]) }
 
+  claim every method {
+    @window() == (old self).window() and @head_size() == (old self).head_size()
+  }
+
 spec fn Cache.slot_of(self, age: Int) -> Int {
   if age < @next_slot { @next_slot - 1 - age } else { @next_slot - 1 - age + @keys.rows }
 }
@@ -90,8 +94,8 @@ pub fn Cache.head_size(self) -> Count { @keys.columns }
 pub fn Cache.push(edit self, key: [F16], value: [F16]) {
   require key.size == @head_size(), value.size == @head_size()
 
+  claim never panics
   claim @history == old @history + [Entry { key, value }]
-  claim @window() == (old self).window()
 
   window = @window()
   @keys.set_row(@next_slot, key)
@@ -102,7 +106,7 @@ pub fn Cache.push(edit self, key: [F16], value: [F16]) {
 }
 
 pub fn Cache.clear(edit self) {
-  claim @history.size == 0 and @window() == (old self).window()
+  claim @history.size == 0
 
   @next_slot = 0
   @size = 0

@@ -8,9 +8,9 @@ import math
 import cpu/simd512
 import ./cache { Cache }
 import ./matrix { Count, Matrix, all_finite }
-import ./model { Layer }
-import ./shape { Shape }
-import ./softmax { largest }
+import ./model { Layer, has_size }
+import ./shape { Shape, heads_divide }
+import ./softmax { are_finite, largest }
 import ./vocabulary { Token }
 
 // The most positions in a batch. A larger one needs more memory, and is hardly faster.
@@ -21,7 +21,8 @@ internal data Overflow {}
 
 // Every buffer that the layers need. They're made once, so that a position needs no memory.
 internal type Workspace {
-  shape: Shape,
+  internal readonly shape: Shape,
+  internal readonly window: Count,
   internal readonly positions: Size,  // how many the batch has
   frequencies: List<F64>,             // for each pair of numbers in a head, in radians per position
   half_key: List<F16>,
@@ -39,13 +40,33 @@ internal type Workspace {
   gates: List<F32>,
   hidden: List<F32>,
 }
+  claim @positions <= batch_size and @squares.size == @shape.width
+  claim 2 * @frequencies.size == @shape.head_size()
+    and @rotations.size == batch_size * @frequencies.size
+  claim @half_key.size == @shape.head_size() and @half_value.size == @shape.head_size()
+  claim @scores.size == @shape.heads / @shape.key_value_heads * @window
+  claim @states.size == batch_size * @shape.width
+  claim @inputs.size == @states.size and @outputs.size == @states.size
+  claim @keys.size == batch_size * @shape.key_value_width() and @values.size == @keys.size
+  claim @gates.size == batch_size * @shape.hidden_width and @hidden.size == @gates.size
+  claim every method { identical(@shape, old @shape) and @window == old @window }
+
+// There's a cache for each key-value head.
+internal spec fn are_layer_caches(caches: [Cache], shape: Shape, window: Int) -> Bool {
+  caches.size == shape.key_value_heads and every cache in caches {
+    cache.window() == window and cache.head_size() == shape.head_size()
+  }
+}
 
 type Rotation { cos: F32, sin: F32 }
 
 internal fn Workspace.new(shape: Shape, window: Count) -> Workspace {
+  claim identical(result.shape, shape) and result.window == window
+
   pairs = shape.head_size() / 2
   Workspace {
     shape,
+    window,
     positions: 0,
     frequencies: List.filled_by(pairs, pair => F64(shape.rotary_base).pow(-F64(pair) / F64(pairs))),
     half_key: List.filled(shape.head_size(), F16.from_bits(0)),
@@ -66,9 +87,11 @@ internal fn Workspace.new(shape: Shape, window: Count) -> Workspace {
 internal fn zeros(size: Size) -> List<F32> { List.filled(size, F32(0)) }
 
 // Starts a batch from its tokens' embeddings. The first of them is at position `first`.
-internal fn Workspace.begin(edit self, embedding: Matrix, tokens: [Token], first: Int) {
+internal fn Workspace.begin(edit self, embedding: Matrix, tokens: [Token], first: Size) {
   require tokens.size <= batch_size
+  proved require embedding.columns == @shape.width, every token in tokens { token < embedding.rows }
 
+  claim never panics
   claim @positions == tokens.size
 
   @positions = tokens.size
@@ -89,9 +112,11 @@ internal fn Workspace.begin(edit self, embedding: Matrix, tokens: [Token], first
 internal fn Workspace.attend(edit self, layer: Layer, edit caches: [Cache], kept: Size)
     fails Overflow {
   require kept <= @positions
+  proved require @positions > 0, layer.fits(@shape), are_layer_caches(caches, @shape, @window)
 
+  claim never panics
   claim if succeeds { @positions == kept }
-  claim every group, cache in caches { cache.window() == (old caches)[group].window() }
+  claim are_layer_caches(caches, @shape, @window)
   claim if succeeds {
     every group, cache in caches {
       cache.history.size == (old caches)[group].history.size + old @positions
@@ -100,6 +125,7 @@ internal fn Workspace.attend(edit self, layer: Layer, edit caches: [Cache], kept
 
   (count, dropped) = (@positions, @positions - kept)
   (width, key_width, size) = (@shape.width, @shape.key_value_width(), @shape.head_size())
+  proof heads_divide(@shape)
   @normalize(layer.attention_norm)
   layer.key.multiply(@inputs[..count * width], edit @keys[..count * key_width], count)
   layer.value.multiply(@inputs[..count * width], edit @values[..count * key_width], count)
@@ -138,6 +164,9 @@ internal fn Workspace.attend(edit self, layer: Layer, edit caches: [Cache], kept
 }
 
 internal fn Workspace.feed_forward(edit self, layer: Layer) {
+  proved require layer.fits(@shape)
+
+  claim never panics
   claim @positions == old @positions
 
   count = @positions
@@ -156,6 +185,10 @@ internal fn Workspace.feed_forward(edit self, layer: Layer) {
 internal fn Workspace.predict(edit self, final_norm: [F32], output: Matrix, edit logits: [F32])
     fails Overflow {
   require @positions == 1
+  proved require final_norm.size == @shape.width, has_size(output, logits.size, @shape.width)
+
+  claim never panics
+  claim succeeds == are_finite(logits)
 
   @normalize(final_norm)
   output.multiply(@inputs[..@shape.width], edit logits)
@@ -163,6 +196,11 @@ internal fn Workspace.predict(edit self, final_norm: [F32], output: Matrix, edit
 }
 
 fn Workspace.normalize(edit self, weights: [F32]) {
+  proved require weights.size == @shape.width
+
+  claim never panics
+  claim @positions == old @positions
+
   for at in 0..@positions {
     edit output = @inputs.chunk(at, weights.size)
     rms_norm(
@@ -195,9 +233,15 @@ simd fn rms_norm(
 // Rotates each pair of neighbors in each head.
 simd fn rotate(edit heads: [F32], rotations: [Rotation]) {
   require rotations.size > 0
+  proved require heads.size % (2 * rotations.size) == 0
+
+  claim never panics
 
   size = 2 * rotations.size
   for start in 0..heads.size by size {
+    invariant start % size == 0
+
+    proof mul_monotonic(start / size + 1, heads.size / size, size)
     edit head = heads[start..start + size]
     for pair, rotation in rotations {
       (x, y) = (head[2 * pair], head[2 * pair + 1])

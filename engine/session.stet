@@ -1,11 +1,13 @@
 // One conversation with a model.
 
 import ./cache { Cache }
-import ./layers { Overflow, Workspace, batch_size, zeros }
+import ./layers { Overflow, Workspace, are_layer_caches, batch_size, zeros }
 import ./marker { MarkerFilter, has_marker, is_before_marker }
 import ./matrix { Count }
 import ./model { Model }
 import ./sampler { Sampler }
+import ./shape { Shape }
+import ./softmax { are_finite }
 import ./vocabulary { Token }
 
 pub type Problem = unknown_token(Token) | no_prompt | overflow
@@ -45,21 +47,23 @@ pub type Session {
   claim @tokens.size == @length and every token in @tokens { token < @model.vocabulary.size() }
   claim @next_logits.size == @model.vocabulary.size() and @probabilities.size == @next_logits.size
 
-  // Every cache has the session's window, and has been given every position.
-  claim @caches.size == @model.layers.size and all_have(@caches, @window, @length)
+  claim identical(@workspace.shape, @model.shape) and @workspace.window == @window
+  claim @length == 0 or are_finite(@next_logits)
+
+  // Each head of each layer has a cache with the session's window, which has been given every
+  // position.
+  claim are_caches(@caches, @model.shape, @window) and all_have(@caches, @length)
 
   claim every method { @window == old @window and identical(@model, old @model) }
 
-spec fn all_have(caches: [List<Cache>], window: Int, length: Int) -> Bool {
-  every layer_caches in caches {
-    every cache in layer_caches { cache.window() == window and cache.history.size == length }
-  }
+spec fn are_caches(caches: [List<Cache>], shape: Shape, window: Int) -> Bool {
+  caches.size == shape.layers
+    and every layer_caches in caches { are_layer_caches(layer_caches, shape, window) }
 }
 
-spec fn have_same_windows(caches: [List<Cache>], before: [List<Cache>]) -> Bool {
-  caches.size == before.size and every index, layer_caches in caches {
-    layer_caches.size == before[index].size
-      and every head, cache in layer_caches { cache.window() == before[index][head].window() }
+spec fn all_have(caches: [List<Cache>], length: Int) -> Bool {
+  every layer_caches in caches {
+    every cache in layer_caches { cache.history.size == length }
   }
 }
 
@@ -87,6 +91,7 @@ pub fn Session.new(model: Model, window: Count) -> Session {
 pub fn Session.feed(edit self, tokens: [Token]) fails Problem uses nothing {
   claim never allocates
   claim never frees
+  claim never panics except [panic_too_long]
   claim if succeeds {
     @length == old @length + tokens.size and @tokens == old @tokens + tokens
   }
@@ -107,7 +112,7 @@ pub fn Session.feed(edit self, tokens: [Token]) fails Problem uses nothing {
       batch = tokens[fed..min(fed + batch_size, tokens.size)]
       fed += batch.size
       run_layers(@model, batch, @length, fed == tokens.size, edit @workspace, edit @caches)
-      @length += batch.size
+      @length = Size.of(@length + batch.size) else panic_too_long()
       @tokens = proof_only(@tokens + batch)
     }
 
@@ -121,10 +126,14 @@ pub fn Session.feed(edit self, tokens: [Token]) fails Problem uses nothing {
   }
 }
 
+// At a microsecond a token, this would take two thousand years.
+fn panic_too_long() -> never { panic("the conversation has more than 2^56 tokens") }
+
 // Produces one token, and adds it to the conversation.
 pub fn Session.next(edit self, edit sampler: Sampler) -> Token fails Problem uses nothing {
   claim never allocates
   claim never frees
+  claim never panics except [panic_too_long]
   claim if succeeds {
     result < @model.shape.vocabulary_size and @length == old @length + 1
   }
@@ -190,6 +199,7 @@ pub fn Session.generate<E>(
   stop: Stop,
   write: fn([u8]) fails E | Problem,
 ) -> Reply fails E | Problem uses nothing {
+  claim never panics except [panic_too_long]
   claim @length <= old @length + stop.max_tokens
   claim if succeeds {
     @length == old @length + result.token_count and (old @tokens).is_prefix_of(@tokens)
@@ -249,9 +259,12 @@ pub fn Session.reset(edit self) {
 }
 
 fn clear_all(edit caches: [List<Cache>]) {
-  claim have_same_windows(caches, old caches)
-  claim every layer_caches in caches {
-    every cache in layer_caches { cache.history.size == 0 }
+  claim all_have(caches, 0)
+  claim every index, layer_caches in caches {
+    layer_caches.size == (old caches)[index].size and every head, cache in layer_caches {
+      cache.window() == (old caches)[index][head].window()
+        and cache.head_size() == (old caches)[index][head].head_size()
+    }
   }
 
   for edit layer_caches in caches {
@@ -269,16 +282,17 @@ fn run_layers(
   edit workspace: Workspace,
   edit caches: [List<Cache>],
 ) fails Overflow {
-  require caches.size == model.layers.size
+  proved require 0 < tokens.size <= batch_size,
+    every token in tokens { token < model.vocabulary.size() }
+  proved require identical(workspace.shape, model.shape),
+    are_caches(caches, model.shape, workspace.window)
+  proved require all_have(caches, position)
 
-  claim have_same_windows(caches, old caches)
-  claim if succeeds {
-    every index, layer_caches in caches {
-      every head, cache in layer_caches {
-        cache.history.size == (old caches)[index][head].history.size + tokens.size
-      }
-    }
-  }
+  claim never panics
+  claim identical(workspace.shape, model.shape) and workspace.window == old workspace.window
+  claim are_caches(caches, model.shape, workspace.window)
+  claim if succeeds { all_have(caches, position + tokens.size) }
+  claim if succeeds and will_predict { workspace.positions == 1 }
 
   workspace.begin(model.embedding, tokens, position)
   for index, layer in model.layers {

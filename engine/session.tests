@@ -272,3 +272,20 @@ test "an overflow in a reply is reported, and text that was held back isn't writ
   ) fails :overflow
   expect written == expected and session.length == 0
 }
+
+test "extreme weights overflow just when the stepwise engine does" (seed: u32) {
+  var rng = random.new(seed)
+  shape = Shape {
+    ..small,
+    rotary_base: try rng.choice([F32.from_bits(1), 10_000.0, F32.max_value()]),
+    norm_epsilon: try rng.choice([F32.from_bits(1), 0.00001, F32.max_value()]),
+  }
+
+  // Each kind of tensor is all zeros, nearly zero, ordinary, large or as large as it can be.
+  scales = List.filled_by(10, _ => [F32(0), 0.000001, 1.0, 1.0, 100.0, 65_504.0][rng.below(6)])
+  tokens = random_tokens(edit rng, shape, 30)
+  expect agrees_with_stepwise(shape, (tensor, row, column) => {
+    kind = if tensor is :layer(_, part) { Int(part) } else { 9 }
+    sample_weight(tensor, row, column) * scales[kind]
+  }, 3, tokens, edit rng)
+}

@@ -25,6 +25,16 @@ pub fn heads_fit(width: Count, heads: Count, key_value_heads: Count) -> Bool {
 pub fn Shape.head_size(self) -> Count { @width / @heads }
 pub fn Shape.key_value_width(self) -> Count { @head_size() * @key_value_heads }
 
+pub proof fn heads_divide(shape: Shape) {
+  spec size = shape.head_size()
+  spec groups = shape.key_value_heads
+  spec sharing = shape.heads / groups
+  claim size % 2 == 0 and shape.width == shape.heads * size and shape.width % size == 0
+  claim shape.key_value_width() == size * groups and shape.key_value_width() % size == 0
+  claim shape.width == groups * (shape.width / groups) and shape.width / groups == sharing * size
+  claim shape.width / groups % size == 0 and shape.width / groups / size == sharing and sharing > 0
+}
+
 // These are in the order that the file has them.
 pub type LayerTensor =
   | attention_norm
