@@ -18,6 +18,18 @@ data Options {
 
 Options is cli.Cli { prompt as "PROMPT" }
 
+// A window longer than the conversation gives the same text, and a damaged file can ask for one
+// that fills the memory.
+fn needed_window(wanted: Count, prompt_size: Size, reply_size: Size) -> Count {
+  min(wanted, max(prompt_size + reply_size, 1))
+}
+
+test needed_window {
+  0xffff_ffff, 3, 60 => 63
+  16, 3, 60          => 16
+  16, 0, 0           => 1
+}
+
 fn main() -> u8 {
   options = cli.read<Options>("demo") catch e { return cli.report(e) }
   model = match options.model {
@@ -30,8 +42,10 @@ fn main() -> u8 {
     none => Sampler.greedy()
   }
 
-  var session = Session.new(model, options.window else model.shape.context_length)
-  session.feed(model.vocabulary.encode(options.prompt))
+  prompt = model.vocabulary.encode(options.prompt)
+  wanted = options.window else model.shape.context_length
+  var session = Session.new(model, needed_window(wanted, prompt.size, options.tokens))
+  session.feed(prompt)
   io.write_stdout(options.prompt)
 
   stop = Stop { max_tokens: options.tokens, text: options.stop }
