@@ -8,7 +8,10 @@ import half { F16 }
 import ./matrix { Count, Matrix, dot_product }
 import ./softmax { are_finite, softmax, softmax_of }
 
-pub spec data Entry { key: List<F16>, value: List<F16> }
+pub spec data Entry { key: List<F16>, value: List<F16>, source: Source }
+
+// The token and the key-value head that an entry was made for.
+pub spec data Source { position: Int, token: Int, head: Int }
 
 pub type Cache {
   keys: Matrix,    // a row for each slot
@@ -91,18 +94,18 @@ pub fn Cache.window(self) -> Count { @keys.rows }
 pub fn Cache.head_size(self) -> Count { @keys.columns }
 
 // Adds the newest position, and drops the oldest if the window is full.
-pub fn Cache.push(edit self, key: [F16], value: [F16]) {
+pub fn Cache.push(edit self, key: [F16], value: [F16], source: ProofOnly<Source>) {
   require key.size == @head_size(), value.size == @head_size()
 
   claim never panics
-  claim @history == old @history + [Entry { key, value }]
+  claim @history == old @history + [Entry { key, value, source }]
 
   window = @window()
   @keys.set_row(@next_slot, key)
   @values.set_column(@next_slot, value)
   @next_slot = if @next_slot + 1 == window { 0 } else { @next_slot + 1 }
   @size = min(@size + 1, window)
-  @history = proof_only(@history + [Entry { key, value }])
+  @history = proof_only(@history + [Entry { key, value, source }])
 }
 
 pub fn Cache.clear(edit self) {

@@ -6,7 +6,7 @@
 import half { F16 }
 import math
 import cpu/simd512
-import ./cache { Cache }
+import ./cache { Cache, Entry, Source }
 import ./matrix { Count, Matrix, all_finite }
 import ./model { Layer, has_size }
 import ./shape { Shape, heads_divide }
@@ -30,6 +30,10 @@ internal type Workspace {
   scores: List<F32>,
   squares: List<F64>,
 
+  // What the batch began with, for saying whose entries the caches get.
+  internal readonly first: ProofOnly<Int>,
+  internal readonly tokens: ProofOnly<List<Token>>,
+
   // Each of these has a vector for each position, end to end.
   rotations: List<Rotation>,  // for each pair
   states: List<F32>,          // what each layer reads and adds to
@@ -50,6 +54,7 @@ internal type Workspace {
   claim @keys.size == batch_size * @shape.key_value_width() and @values.size == @keys.size
   claim @gates.size == batch_size * @shape.hidden_width and @hidden.size == @gates.size
   claim every method { identical(@shape, old @shape) and @window == old @window }
+  claim every method except [begin] { @first == old @first and @tokens == old @tokens }
 
 // There's a cache for each key-value head.
 internal spec fn are_layer_caches(caches: [Cache], shape: Shape, window: Int) -> Bool {
@@ -73,6 +78,8 @@ internal fn Workspace.new(shape: Shape, window: Count) -> Workspace {
     half_value: List.filled(shape.head_size(), F16.from_bits(0)),
     scores: zeros(shape.heads / shape.key_value_heads * window),
     squares: List.filled(shape.width, 0.0),
+    first: proof_only(0),
+    tokens: proof_only([]),
     rotations: List.filled(batch_size * pairs, Rotation { cos: 1.0, sin: 0.0 }),
     states: zeros(batch_size * shape.width),
     inputs: zeros(batch_size * shape.width),
@@ -86,16 +93,29 @@ internal fn Workspace.new(shape: Shape, window: Count) -> Workspace {
 
 internal fn zeros(size: Size) -> List<F32> { List.filled(size, F32(0)) }
 
+spec fn Workspace.has_embedding(self, at: Int, embedding: Matrix, token: Int) -> Bool {
+  0 <= token < embedding.rows
+    and 0 <= at * embedding.columns
+    and at * embedding.columns + embedding.columns <= @states.size
+    and every column in 0..embedding.columns {
+      identical(@states[at * embedding.columns + column], embedding.get(token, column).to_f32())
+    }
+}
+
 // Starts a batch from its tokens' embeddings. The first of them is at position `first`.
 internal fn Workspace.begin(edit self, embedding: Matrix, tokens: [Token], first: Size) {
   require tokens.size <= batch_size
   proved require embedding.columns == @shape.width, every token in tokens { token < embedding.rows }
 
   claim never panics
-  claim @positions == tokens.size
+  claim @positions == tokens.size and @first == first and @tokens == tokens
+  claim every at, token in tokens { @has_embedding(at, embedding, token) }
 
   @positions = tokens.size
+  (@first, @tokens) = (proof_only(first), proof_only(tokens))
   for at, token in tokens {
+    invariant every done in 0..at { @has_embedding(done, embedding, tokens[done]) }
+
     embedding.copy_row(token, edit @states.chunk(at, @shape.width))
 
     // Positions grow without end, and single precision would blur the angles of late ones.
@@ -107,19 +127,50 @@ internal fn Workspace.begin(edit self, embedding: Matrix, tokens: [Token], first
   }
 }
 
+// The batch's first `count` entries for a key-value head.
+internal spec fn Workspace.entries(self, head: Int, count: Int) -> [Entry] {
+  entries_of(@keys, @values, @shape, @first, @tokens, head, count)
+}
+
+internal spec fn entries_of(
+  keys: [F32],
+  values: [F32],
+  shape: Shape,
+  first: Int,
+  tokens: [Token],
+  head: Int,
+  count: Int,
+) -> [Entry] {
+  range_list(0, min(count, tokens.size)).map(at => Entry {
+    key: head_of(keys, shape, at, head),
+    value: head_of(values, shape, at, head),
+    source: Source { position: first + at, token: tokens[at], head },
+  })
+}
+
+// One head's part of one position's key or value, as half floats.
+spec fn head_of(numbers: [F32], shape: Shape, at: Int, head: Int) -> [F16] {
+  start = at * shape.key_value_width() + head * shape.head_size()
+  if not 0 <= start <= numbers.size - shape.head_size() { return [] }
+  numbers[start..start + shape.head_size()].map(number => F16.from_f32(number))
+}
+
 // Adds the batch to a layer's caches, one for each key-value head, and runs its attention. Only the
 // last `kept` positions attend, and the others leave the batch.
 internal fn Workspace.attend(edit self, layer: Layer, edit caches: [Cache], kept: Size)
     fails Overflow {
   require kept <= @positions
-  proved require @positions > 0, layer.fits(@shape), are_layer_caches(caches, @shape, @window)
+  proved require @positions > 0, @positions == @tokens.size
+  proved require layer.fits(@shape), are_layer_caches(caches, @shape, @window)
 
   claim never panics
   claim if succeeds { @positions == kept }
   claim are_layer_caches(caches, @shape, @window)
+
+  // Each cache gets its own head's part of each position's key and value, once and in order.
   claim if succeeds {
     every group, cache in caches {
-      cache.history.size == (old caches)[group].history.size + old @positions
+      cache.history == (old caches)[group].history + @entries(group, @tokens.size)
     }
   }
 
@@ -141,11 +192,49 @@ internal fn Workspace.attend(edit self, layer: Layer, edit caches: [Cache], kept
   }
 
   groups = caches.size
+  spec (keys, values) = (@keys, @values)
   for group in 0..groups {
+    invariant are_layer_caches(caches, @shape, @window)
+    invariant every head, cache in caches {
+      cache.history
+        == (old caches)[head].history + entries_of(
+          keys,
+          values,
+          @shape,
+          @first,
+          @tokens,
+          head,
+          if head < group { count } else { 0 },
+        )
+    }
+
     for at in 0..count {
+      invariant are_layer_caches(caches, @shape, @window)
+      invariant every head, cache in caches {
+        cache.history
+          == (old caches)[head].history + entries_of(
+            keys,
+            values,
+            @shape,
+            @first,
+            @tokens,
+            head,
+            if head < group { count } else if head == group { at } else { 0 },
+          )
+      }
+
       to_halves(@keys.chunk(at * groups + group, size), edit @half_key)
       to_halves(@values.chunk(at * groups + group, size), edit @half_value)
-      caches[group].push(@half_key, @half_value)
+      prove @half_key == head_of(keys, @shape, at, group)
+        and @half_value == head_of(values, @shape, at, group)
+      caches[group].push(
+        @half_key,
+        @half_value,
+        proof_only(Source { position: @first + at, token: @tokens[at], head: group }),
+      )
+      prove caches[group].history
+        == (old caches)[group].history
+          + entries_of(keys, values, @shape, @first, @tokens, group, at + 1)
       if at < dropped { continue }
 
       heads = (at - dropped) * groups + group
@@ -253,6 +342,8 @@ simd fn rotate(edit heads: [F32], rotations: [Rotation]) {
 
 simd fn to_halves(numbers: [F32], edit halves: [F16]) fails Overflow {
   require halves.size == numbers.size
+
+  claim halves == numbers.map(number => F16.from_f32(number))
 
   for at, number in numbers { halves[at] = F16.from_f32(number) }
   if not all_finite(halves) { fail Overflow {} }

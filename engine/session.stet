@@ -1,6 +1,6 @@
 // One conversation with a model.
 
-import ./cache { Cache }
+import ./cache { Cache, Source }
 import ./layers { Overflow, Workspace, are_layer_caches, batch_size, zeros }
 import ./marker { MarkerFilter, has_marker, is_before_marker }
 import ./matrix { Count }
@@ -50,9 +50,9 @@ pub type Session {
   claim identical(@workspace.shape, @model.shape) and @workspace.window == @window
   claim @length == 0 or are_finite(@next_logits)
 
-  // Each head of each layer has a cache with the session's window, which has been given every
-  // position.
-  claim are_caches(@caches, @model.shape, @window) and all_have(@caches, @length)
+  // Each head of each layer has a cache with the session's window. It has been given that head's
+  // entry for each token, once and in order.
+  claim are_caches(@caches, @model.shape, @window) and all_follow(@caches, @tokens)
 
   claim every method { @window == old @window and identical(@model, old @model) }
 
@@ -61,9 +61,15 @@ spec fn are_caches(caches: [List<Cache>], shape: Shape, window: Int) -> Bool {
     and every layer_caches in caches { are_layer_caches(layer_caches, shape, window) }
 }
 
-spec fn all_have(caches: [List<Cache>], length: Int) -> Bool {
-  every layer_caches in caches {
-    every cache in layer_caches { cache.history.size == length }
+spec fn all_follow(caches: [List<Cache>], tokens: [Token]) -> Bool {
+  every layer_caches in caches { layer_follows(layer_caches, tokens) }
+}
+
+spec fn layer_follows(caches: [Cache], tokens: [Token]) -> Bool {
+  every head, cache in caches {
+    cache.history.size == tokens.size and every position, token in tokens {
+      cache.history[position].source == Source { position, token, head }
+    }
   }
 }
 
@@ -111,7 +117,7 @@ pub fn Session.feed(edit self, tokens: [Token]) fails Problem uses nothing {
     while fed < tokens.size {
       batch = tokens[fed..min(fed + batch_size, tokens.size)]
       fed += batch.size
-      run_layers(@model, batch, @length, fed == tokens.size, edit @workspace, edit @caches)
+      run_layers(@model, batch, @length, @tokens, fed == tokens.size, edit @workspace, edit @caches)
       @length = Size.of(@length + batch.size) else panic_too_long()
       @tokens = proof_only(@tokens + batch)
     }
@@ -259,7 +265,7 @@ pub fn Session.reset(edit self) {
 }
 
 fn clear_all(edit caches: [List<Cache>]) {
-  claim all_have(caches, 0)
+  claim all_follow(caches, [])
   claim every index, layer_caches in caches {
     layer_caches.size == (old caches)[index].size and every head, cache in layer_caches {
       cache.window() == (old caches)[index][head].window()
@@ -278,6 +284,7 @@ fn run_layers(
   model: Model,
   tokens: [Token],
   position: Size,
+  earlier: ProofOnly<List<Token>>,
   will_predict: Bool,
   edit workspace: Workspace,
   edit caches: [List<Cache>],
@@ -286,17 +293,21 @@ fn run_layers(
     every token in tokens { token < model.vocabulary.size() }
   proved require identical(workspace.shape, model.shape),
     are_caches(caches, model.shape, workspace.window)
-  proved require all_have(caches, position)
+  proved require position == earlier.size, all_follow(caches, earlier)
 
   claim never panics
   claim identical(workspace.shape, model.shape) and workspace.window == old workspace.window
   claim are_caches(caches, model.shape, workspace.window)
-  claim if succeeds { all_have(caches, position + tokens.size) }
+  claim if succeeds { all_follow(caches, earlier + tokens) }
   claim if succeeds and will_predict { workspace.positions == 1 }
 
   workspace.begin(model.embedding, tokens, position)
   for index, layer in model.layers {
     invariant index == model.layers.size or workspace.positions == tokens.size
+    invariant workspace.first == position and workspace.tokens == tokens
+    invariant every at, layer_caches in caches {
+      layer_follows(layer_caches, if at < index { earlier + tokens } else { earlier })
+    }
 
     // Only a prediction reads the last layer's states, so the other positions stop at its caches.
     // That hides no overflow. A state that isn't finite gives a key that isn't, and a normed state
