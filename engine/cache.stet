@@ -150,7 +150,6 @@ pub fn Cache.attend(self, queries: [F32], edit scores: [F32], edit outputs: [F32
   @keys.multiply(queries, edit rows, count)
   spec raw = rows
   proof slots_are_visible(self)
-  prove rows.size / count == @size and queries.size / count == size
   prove every q in 0..count {
     identical(
       raw[q * @size..q * @size + @size],
@@ -159,7 +158,6 @@ pub fn Cache.attend(self, queries: [F32], edit scores: [F32], edit outputs: [F32
   }
 
   for query in 0..count {
-    invariant rows.size == raw.size
     invariant every at in query * @size..rows.size { identical(rows[at], raw[at]) }
     invariant every q in 0..query {
       are_finite(raw[q * @size..q * @size + @size])

@@ -114,8 +114,6 @@ internal fn Workspace.begin(edit self, embedding: Matrix, tokens: [Token], first
   @positions = tokens.size
   (@first, @tokens) = (proof_only(first), proof_only(tokens))
   for at, token in tokens {
-    invariant every done in 0..at { @has_embedding(done, embedding, tokens[done]) }
-
     embedding.copy_row(token, edit @states.chunk(at, @shape.width))
 
     // Positions grow without end, and single precision would blur the angles of late ones.
@@ -129,22 +127,10 @@ internal fn Workspace.begin(edit self, embedding: Matrix, tokens: [Token], first
 
 // The batch's first `count` entries for a key-value head.
 internal spec fn Workspace.entries(self, head: Int, count: Int) -> [Entry] {
-  entries_of(@keys, @values, @shape, @first, @tokens, head, count)
-}
-
-internal spec fn entries_of(
-  keys: [F32],
-  values: [F32],
-  shape: Shape,
-  first: Int,
-  tokens: [Token],
-  head: Int,
-  count: Int,
-) -> [Entry] {
-  range_list(0, min(count, tokens.size)).map(at => Entry {
-    key: head_of(keys, shape, at, head),
-    value: head_of(values, shape, at, head),
-    source: Source { position: first + at, token: tokens[at], head },
+  range_list(0, min(count, @tokens.size)).map(at => Entry {
+    key: head_of(@keys, @shape, at, head),
+    value: head_of(@values, @shape, at, head),
+    source: Source { position: @first + at, token: @tokens[at], head },
   })
 }
 
@@ -192,49 +178,32 @@ internal fn Workspace.attend(edit self, layer: Layer, edit caches: [Cache], kept
   }
 
   groups = caches.size
-  spec (keys, values) = (@keys, @values)
+  spec batch = self
   for group in 0..groups {
     invariant are_layer_caches(caches, @shape, @window)
     invariant every head, cache in caches {
       cache.history
-        == (old caches)[head].history + entries_of(
-          keys,
-          values,
-          @shape,
-          @first,
-          @tokens,
-          head,
-          if head < group { count } else { 0 },
-        )
+        == (old caches)[head].history + batch.entries(head, if head < group { count } else { 0 })
     }
 
     for at in 0..count {
       invariant are_layer_caches(caches, @shape, @window)
       invariant every head, cache in caches {
         cache.history
-          == (old caches)[head].history + entries_of(
-            keys,
-            values,
-            @shape,
-            @first,
-            @tokens,
-            head,
-            if head < group { count } else if head == group { at } else { 0 },
-          )
+          == (old caches)[head].history
+            + batch.entries(head, if head < group { count } else if head == group { at } else { 0 })
       }
 
       to_halves(@keys.chunk(at * groups + group, size), edit @half_key)
       to_halves(@values.chunk(at * groups + group, size), edit @half_value)
-      prove @half_key == head_of(keys, @shape, at, group)
-        and @half_value == head_of(values, @shape, at, group)
+      prove @half_key == head_of(batch.keys, @shape, at, group)
+        and @half_value == head_of(batch.values, @shape, at, group)
       caches[group].push(
         @half_key,
         @half_value,
         proof_only(Source { position: @first + at, token: @tokens[at], head: group }),
       )
-      prove caches[group].history
-        == (old caches)[group].history
-          + entries_of(keys, values, @shape, @first, @tokens, group, at + 1)
+      prove caches[group].history == (old caches)[group].history + batch.entries(group, at + 1)
       if at < dropped { continue }
 
       heads = (at - dropped) * groups + group
@@ -330,7 +299,6 @@ simd fn rotate(edit heads: [F32], rotations: [Rotation]) {
   for start in 0..heads.size by size {
     invariant start % size == 0
 
-    proof mul_monotonic(start / size + 1, heads.size / size, size)
     edit head = heads[start..start + size]
     for pair, rotation in rotations {
       (x, y) = (head[2 * pair], head[2 * pair + 1])

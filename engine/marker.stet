@@ -38,7 +38,6 @@ pub fn MarkerFilter.is_found(self) -> Bool {
   claim if @is_in_step() { result == has_marker(@given, @marker) }
   claim if @is_in_step() and result { is_before_marker(@written, @given, @marker) }
 
-  proof if @is_in_step() { found_is_first(self) }
   @held > 0 and @held == @marker.size
 }
 
@@ -57,11 +56,11 @@ pub fn MarkerFilter.push<E>(edit self, piece: [u8], write: fn([u8]) fails E) fai
   while used < piece.size and not @is_found() {
     invariant 0 <= used <= piece.size and @held <= was_held + used
     invariant used == 0 or end == @given.size
+
+    // What's held is the earliest place where the marker could still start.
     invariant holds_first_candidate(text, @marker, end + used, @held)
 
-    spec before = @held
     @held = overlap_after(@marker, @held, piece[used])
-    proof candidate_moves_on(text, @marker, end + used, before, @held)
     used += 1
   }
 
@@ -83,7 +82,6 @@ pub fn MarkerFilter.finish<E>(edit self, write: fn([u8]) fails E) fails E {
   claim if succeeds { is_before_marker(@written, old @given, old @marker) }
   claim if succeeds and not has_marker(old @given, old @marker) { @written == old @given }
 
-  proof found_is_first(self)
   if @held > 0 and not @is_found() { deliver(@marker[..@held], write, edit @written) }
 }
 
@@ -103,10 +101,6 @@ fn overlap_after(marker: [u8], held: Size, byte: u8) -> Size {
   claim every size in result..min(held + 1, marker.size) { not overlaps(marker, held, byte, size) }
 
   for size in reverse 0..min(held + 1, marker.size) {
-    invariant every longer in size..min(held + 1, marker.size) {
-      not overlaps(marker, held, byte, longer)
-    }
-
     if marker[size] == byte and marker[..size] == marker[held - size..held] { return size + 1 }
   }
 

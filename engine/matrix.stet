@@ -86,12 +86,7 @@ pub simd fn all_finite(numbers: [F16]) -> Bool {
   claim result == every number in numbers { is_finite_half(number) }
 
   var most: u16 = 0
-  for at, number in numbers {
-    invariant (most < 0x7c00) == every k in 0..at { is_finite_half(numbers[k]) }
-
-    most = max(most, number.bits() & 0x7fff)
-  }
-
+  for number in numbers { most = max(most, number.bits() & 0x7fff) }
   most < 0x7c00
 }
 
@@ -188,12 +183,8 @@ inline fn Matrix.multiply_in_tiles<panels, vectors>(
   prove every v in 0..end {
     every r in 0..corner.rows { @has_product(corner, inputs, outputs, v, r) }
   } by {
-    if v < done {
-      mul_monotonic(v + 1, done, corner.rows)
-      prove @has_product(corner, inputs, old outputs, v, r)
-    } else {
+    if v >= done {
       prove @has_product(corner, some_inputs, written, v - done, r)
-      product_is_moved(self, corner, inputs, outputs, done, end, v, r)
     }
   }
 
@@ -219,11 +210,6 @@ simd fn Matrix.multiply_groups<panels, vectors>(
 
   var top: Size = 0
   while top + panels * panel_rows <= corner.rows {
-    invariant top % panel_rows == 0
-    invariant every v in 0..groups * vectors {
-      every r in 0..min(top, corner.rows) { @has_product(corner, inputs, outputs, v, r) }
-    }
-
     for group in 0..groups {
       invariant every v in 0..groups * vectors {
         every r in 0..corner.rows {
@@ -240,11 +226,6 @@ simd fn Matrix.multiply_groups<panels, vectors>(
   }
 
   while top < corner.rows {
-    invariant top % panel_rows == 0
-    invariant every v in 0..groups * vectors {
-      every r in 0..min(top, corner.rows) { @has_product(corner, inputs, outputs, v, r) }
-    }
-
     for group in 0..groups {
       invariant every v in 0..groups * vectors {
         every r in 0..corner.rows {
@@ -353,11 +334,6 @@ inline fn Matrix.multiply_tile<panels, vectors>(
     prove every at in 0..outputs.size {
       first + top <= at < first + bottom or identical(outputs[at], before[at])
     }
-
-    proof others_are_kept(self, corner, inputs, before, outputs, group * vectors + v, top, bottom)
-    prove every r in top..bottom {
-      @has_product(corner, inputs, outputs, group * vectors + v, r)
-    }
   }
 }
 
@@ -374,12 +350,6 @@ inline fn add_column<panels, vectors>(
   claim have_chains<panels, vectors>(sums, weights, factors, column)
 
   for p in 0..panels {
-    invariant every w in 0..vectors {
-      every q in 0..panels {
-        is_chain(sums[w][q], weights[q], factors[w], if q < p { column } else { column - 2 })
-      }
-    }
-
     wide = widen(weights[p][column])
     for v in 0..vectors {
       invariant every w in 0..vectors {

@@ -82,13 +82,7 @@ fn read_model<E>(file_size: Size, read_at: fn(Size, Size) -> List<u8> fails E | 
   vocabulary = reader.vocabulary(read_at)
   embedding = reader.matrix(:embedding, read_at)
   var layers = List<Layer>()
-  for index in 0..shape.layers {
-    invariant identical(reader.shape, shape) and reader.file_size == file_size
-    invariant layers.size == index and every layer in layers { layer.fits(shape) }
-
-    layers.push(reader.layer(index, read_at))
-  }
-
+  for index in 0..shape.layers { layers.push(reader.layer(index, read_at)) }
   final_norm = reader.vector(:final_norm, read_at)
   output: Matrix? = if shape.shares_embedding { none } else { reader.matrix(:output, read_at) }
 

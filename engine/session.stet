@@ -218,7 +218,6 @@ pub fn Session.generate<E>(
   var filter = MarkerFilter.new(stop.text)
   spec var produced: [Token] = []
   for token_count in 1..stop.max_tokens + 1 {
-    invariant @window == old @window and identical(@model, old @model)
     invariant @tokens == old @tokens + produced and produced.size == token_count - 1
     invariant filter.is_in_step()
       and filter.marker == stop.text
@@ -228,7 +227,6 @@ pub fn Session.generate<E>(
     token = @next(edit sampler)
     spec earlier = produced
     spec produced = earlier + [token]
-    prove @tokens[old @length..] == produced and produced[..produced.size - 1] == earlier
     if token == stop.token {
       filter.finish(write)
       @last_reply = filter.written
@@ -236,7 +234,6 @@ pub fn Session.generate<E>(
     }
 
     filter.push(@model.vocabulary.piece(token), write)
-    prove filter.given == text_of(@model, produced)
     if filter.is_found() {
       @last_reply = filter.written
       return Reply { ending: :text, token_count }
@@ -304,7 +301,8 @@ fn run_layers(
   workspace.begin(model.embedding, tokens, position)
   for index, layer in model.layers {
     invariant index == model.layers.size or workspace.positions == tokens.size
-    invariant workspace.first == position and workspace.tokens == tokens
+
+    // The layers so far have had the batch, and the others haven't.
     invariant every at, layer_caches in caches {
       layer_follows(layer_caches, if at < index { earlier + tokens } else { earlier })
     }

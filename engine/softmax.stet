@@ -83,8 +83,6 @@ pub simd fn largest(row: [F32]) -> F32? {
     invariant has_scanned(row, block * lanes, tops, bad)
 
     for lane in 0..lanes {
-      invariant has_scanned(row, block * lanes + lane, tops, bad)
-
       score = row[block * lanes + lane]
       tops[lane] = if score > tops[lane] { score } else { tops[lane] }
       bad[lane] |= if score.is_finite() { 0 } else { 1 }
@@ -93,7 +91,6 @@ pub simd fn largest(row: [F32]) -> F32? {
 
   var top = row[0]
   for lane in 0..lanes {
-    invariant every k in 0..lane { bad[k] == 0 }
     invariant if are_finite(row) {
       row.has(top) and every k in 0..lane { tops[k] <= top }
     }
@@ -104,7 +101,6 @@ pub simd fn largest(row: [F32]) -> F32? {
 
   spec whole = row.size - row.size % lanes
   for at, score in row[row.size - row.size % lanes..] {
-    invariant every k in 0..whole + at { row[k].is_finite() }
     invariant if are_finite(row) {
       row.has(top) and every k in 0..whole + at { row[k] <= top }
     }

@@ -51,9 +51,7 @@ internal fn Vocabulary.of_joined(take bytes: List<u8>, sizes: [Size]) -> Vocabul
 
   var bounds = List<Size>.filled(sizes.size + 1, 0), for_byte = List<Token?>.filled(256, none)
   for token, size in sizes {
-    invariant bounds.size == sizes.size + 1 and for_byte.size == 256
     invariant every at in 0..token + 1 { bounds[at] == sizes[..at].sum() }
-    invariant are_bounds(bounds[..token + 1], bytes.size)
     invariant every byte, found in for_byte {
       if found is some(other) {
         other < token and bytes[bounds[other]..bounds[other + 1]] == [u8(byte)]

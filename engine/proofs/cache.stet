@@ -8,9 +8,4 @@ proof fn slots_are_visible(cache: Cache) {
   claim every at in 0..cache.head_size() {
     cache.values.row(at, cache.size) == entries.map(entry => entry.value[at])
   }
-
-  prove every slot in 0..cache.size { cache.holds(slot, entries[slot]) } by {
-    age = cache.next_slot - 1 - slot + if slot < cache.next_slot { 0 } else { cache.size }
-    prove cache.holds(cache.slot_of(age), cache.history[cache.history.size - 1 - age])
-  }
 }

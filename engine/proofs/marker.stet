@@ -31,33 +31,3 @@ spec fn overlaps(marker: [u8], held: Int, byte: u8, size: Int) -> Bool {
     and marker[size] == byte
     and marker[..size] == marker[held - size..held]
 }
-
-proof fn candidate_moves_on(text: [u8], marker: [u8], end: Int, held: Int, next: Int) {
-  require holds_first_candidate(text, marker, end, held), end < text.size
-  require held < marker.size or marker.size == 0
-  require 0 <= next <= min(held + 1, marker.size),
-    next == 0 or overlaps(marker, held, text[end], next - 1)
-  require every size in next..min(held + 1, marker.size) {
-    not overlaps(marker, held, text[end], size)
-  }
-
-  claim holds_first_candidate(text, marker, end + 1, next)
-
-  prove every at in 0..end + 1 - next { not could_start(text, marker, at, end + 1) } by {
-    if at < end - held {
-      prove not could_start(text, marker, at, end)
-    } else if marker.size > 0 {
-      prove not overlaps(marker, held, text[end], end - at)
-    }
-  }
-}
-
-proof fn found_is_first(filter: MarkerFilter) {
-  require filter.is_in_step()
-  claim every at in 0..filter.written.size { not is_at(filter.given, filter.marker, at) } by {
-    prove not could_start(filter.given, filter.marker, at, filter.written.size + filter.held)
-  }
-
-  claim is_at(filter.given, filter.marker, filter.written.size)
-    == (0 < filter.held == filter.marker.size)
-}

@@ -51,40 +51,6 @@ spec fn is_chain(sums: Lanes, panel: [Column], factors: [F32], last: Int) -> Boo
   }
 }
 
-// A product in a stretch of the vectors is a product among them all.
-proof fn product_is_moved(
-  matrix: Matrix,
-  corner: Corner,
-  inputs: [F32],
-  outputs: [F32],
-  from: Int,
-  to: Int,
-  v: Int,
-  r: Int,
-) {
-  require 0 <= from <= v < to, 0 <= r < corner.rows
-  require 0 <= from * corner.columns <= to * corner.columns <= inputs.size
-  require 0 <= from * corner.rows <= to * corner.rows <= outputs.size
-
-  spec some_inputs = inputs[from * corner.columns..to * corner.columns]
-
-  require matrix.has_product(
-    corner,
-    some_inputs,
-    outputs[from * corner.rows..to * corner.rows],
-    v - from,
-    r,
-  )
-
-  claim matrix.has_product(corner, inputs, outputs, v, r)
-
-  size = corner.columns
-  prove identical(
-    some_inputs[(v - from) * size..(v - from) * size + size],
-    inputs[v * size..v * size + size],
-  )
-}
-
 proof fn chain_is_the_rows(matrix: Matrix, panel: [Column], row: Int, factors: [F32], last: Int) {
   require 0 <= row < matrix.rows, last < factors.size, factors.size == panel.size <= matrix.columns
   require every c in 0..panel.size { panel[c][row % panel_rows] == matrix.get(row, c) }
@@ -95,32 +61,4 @@ proof fn chain_is_the_rows(matrix: Matrix, panel: [Column], row: Int, factors: [
   )
 
   if last >= 0 { chain_is_the_rows(matrix, panel, row, factors, last - 2) }
-}
-
-// Writing some of one vector's products spoils no others.
-proof fn others_are_kept(
-  matrix: Matrix,
-  corner: Corner,
-  inputs: [F32],
-  before: [F32],
-  outputs: [F32],
-  v: Int,
-  top: Int,
-  bottom: Int,
-) {
-  require 0 <= v, 0 <= top <= bottom <= corner.rows, before.size == outputs.size
-  require every at in 0..outputs.size {
-    v * corner.rows + top <= at < v * corner.rows + bottom or identical(outputs[at], before[at])
-  }
-
-  claim every w: Size {
-    every r in 0..corner.rows {
-      if not (w == v and top <= r < bottom) and matrix.has_product(corner, inputs, before, w, r) {
-        matrix.has_product(corner, inputs, outputs, w, r)
-      }
-    }
-  } by {
-    if w < v { mul_monotonic(w + 1, v, corner.rows) }
-    if w > v { mul_monotonic(v + 1, w, corner.rows) }
-  }
 }

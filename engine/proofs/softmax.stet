@@ -83,13 +83,6 @@ proof fn allowance_is_small(total: F64, count: Int) {
   claim 0.0 <= allowance(total, count) <= 3.7e-7 * (total + 0.001)
 }
 
-proof fn allowance_grows(total: F64, term: F64, count: Int) {
-  require 0 <= count < longest_proved_row, 0.0 <= total <= 1e7, 0.0 <= term <= 1.0
-  claim allowance(total, count) + 1.45e-7 * term + 4.4e-14 * (total + 0.001)
-    <= allowance(total + term, count + 1)
-  claim allowance(total + term, count + 1) <= 100.0
-}
-
 proof fn errors_add(x: F64, next: F64, total: F64, term: F64, bound: F64, later: F64) {
   require 0.0 <= bound <= 1e-6 * (total + 0.001), 0.0 <= total <= 1e7, 0.0 <= term <= 1.0
   require bound + 1.45e-7 * term + 4.4e-14 * (total + 0.001) <= later <= 100.0
@@ -108,9 +101,7 @@ proof fn correction_rounds(excess: F32, term: F32, scale: F64) {
     cases excess >= 0.0, term - excess >= 0.0
   }
 
-  claim F64(term - excess).abs() <= 1.001 * F64(term) + 1.5e-7 * scale by {
-    cases excess >= 0.0, term - excess >= 0.0
-  }
+  claim F64(term - excess).abs() <= 1.001 * F64(term) + 1.5e-7 * scale
 }
 
 // The excess holds the addition's error, all but a rounding of the small number that was added.
@@ -176,8 +167,6 @@ proof fn step_tracks(lane: Kahan, term: F32, total: F64, count: Int) {
   scale = total + 0.001
   corrected = term - lane.excess
   next = F64(lane.plus(term).sum) - F64(lane.plus(term).excess)
-  allowance_is_small(total, count)
-  allowance_grows(total, F64(term), count)
   sum_is_near(lane, total, allowance(total, count))
   correction_rounds(lane.excess, term, scale)
   excess_is_kept(lane.sum, corrected, term, scale)
@@ -396,9 +385,6 @@ proof fn ratio_is_near_one(ratio: F64, divisor: F32, total: F64, count: Int) {
   require is_within(F64(divisor), total, tree_error(total, 1))
   require is_within(ratio * F64(divisor), total, quotient_error(total, count))
   claim (ratio - 1.0).abs() <= tolerance
-
-  prove 0.0 <= quotient_error(total, count) <= 9e-8 * total
-  prove is_within(ratio * F64(divisor), F64(divisor), 9.5e-7 * F64(divisor))
 }
 
 proof fn power_is_a_fraction(score: F32, top: F32, temperature: Temperature) {
@@ -410,7 +396,6 @@ proof fn power_is_a_fraction(score: F32, top: F32, temperature: Temperature) {
   prove exponent <= 0.0
   prove if score == top { exponent == 0.0 }
   exp_is_a_fraction(exponent)
-  unfold power_of(score, top, temperature)
 }
 
 proof fn exp_is_a_fraction(x: F32) {
