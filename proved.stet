@@ -1,11 +1,12 @@
 // Rules about the package that need a caller to state them.
 
 import ./engine/marker { MarkerFilter, is_before_marker }
+import ./engine/session
 import ./tinyformer { Reply, Sampler, Session, Stop }
 
 // `generate` can't make this claim itself, since a caller's writer may allocate.
 pub fn reply_needs_no_heap(
-  edit session: Session,
+  edit chat: Session,
   edit sampler: Sampler,
   stop: Stop,
   edit checksum: u8,
@@ -13,9 +14,25 @@ pub fn reply_needs_no_heap(
   claim never allocates
   claim never frees
 
-  session.generate(edit sampler, stop, text => {
+  chat.generate(edit sampler, stop, text => {
     for byte in text { checksum ^= byte }
   })
+}
+
+pub data TooLong {}
+
+// `generate` is proved for the writers that it's given here, so this one can fail partway.
+pub fn reply_up_to(edit chat: Session, edit sampler: Sampler, stop: Stop, limit: Size) -> List<u8> {
+  claim never panics except [session.panic_too_long]
+  claim chat.length <= (old chat).length + stop.max_tokens
+
+  var text = List<u8>()
+  _ = chat.generate(edit sampler, stop, part => {
+    if part.size > limit - text.size { fail TooLong {} }
+    text.extend(part)
+  })
+
+  text
 }
 
 // The filter's claims go by its own record of what it wrote. Here the text is what a real writer

@@ -254,6 +254,7 @@ pub fn Session.logits(self) -> [F32]? {
 pub fn Session.reset(edit self) {
   claim never allocates
   claim never frees
+  claim never panics
   claim @length == 0
 
   clear_all(edit @caches)
