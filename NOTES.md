@@ -26,4 +26,5 @@
 - If a reply fails, text that was held back as a possible start of the marker isn't written.
 - A window may be longer than the model's context length, though the model wasn't trained for that.
 - Text with a byte that has no token of its own can't be encoded.
+- A window's memory is set aside at once, and has no limit of its own. The demo asks for no more than its prompt and reply can fill.
 - A weights file has no checksum, so damage that leaves a weight finite isn't noticed.
