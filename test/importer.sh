@@ -1,0 +1,34 @@
+#!/bin/sh
+# Uses the package as README.md says to: adds it to a new project, and releases programs there. An
+# importer proves the package's claims again, and may take less for granted than we may, so a proof
+# can pass here and still stop every user's release.
+set -eu
+
+package=$PWD
+folder=$(mktemp -d)
+trap 'rm -rf "$folder"' EXIT
+
+readme_example() {
+  awk -v wanted="$1" '/^```/ { inside = /stet/ && ++seen == wanted; next } inside' "$package/README.md"
+}
+
+# Releases the program that's on standard input, and runs it.
+release_and_run() {
+  cat > src/main.stet
+  stet needs src/main.stet --fix >&2
+  stet release >&2
+  out/main
+}
+
+stet new "$folder/user" tool empty
+cd "$folder/user"
+stet add "$package" local/tinyformer
+echo "  may use files.read" >> package.stet
+
+# The second example writes the file that the first one reads.
+readme_example 2 | release_and_run
+reply=$(readme_example 1 | release_and_run)
+if ! echo "$reply" | grep -Eqx '[ab]{200}'; then
+  echo "README.md's example printed $reply, and not 200 of its model's tokens" >&2
+  exit 1
+fi
