@@ -32,3 +32,5 @@ if ! echo "$reply" | grep -Eqx '[ab]{200}'; then
   echo "README.md's example printed $reply, and not 200 of its model's tokens" >&2
   exit 1
 fi
+
+sed 's|^import tinyformer|import local/tinyformer|' "$package/checks/caller.stet" | release_and_run
