@@ -1,3 +1,5 @@
+import ./samples { row_of }
+
 type Window = Int where 1 <= it <= 40
 type Step = push(count: SmallCount) | clear
 type SmallCount = Int where 1 <= it <= 50
@@ -13,7 +15,7 @@ fn Cache.add(edit self, key: [F32], value: [F32]) {
 fn Cache.contents(self) -> List<(F32, F32)> {
   List.filled_by(@size, index => {
     slot = (@next_slot - @size + index).floor_mod(@window())
-    (@keys.get(slot, 0).to_f32(), @values.get(0, slot).to_f32())
+    (row_of(@keys, slot)[0], row_of(@values, 0)[slot])
   })
 }
 

@@ -27,7 +27,8 @@ pub fn Matrix.zeros(rows: Count, columns: Count) -> Matrix {
   Matrix { rows, columns, cells }
 }
 
-pub fn Matrix.get(self, row: Int, column: Int) -> F16 {
+// It has to be a spec function, or an importer can't prove the claims about `row` again.
+pub spec fn Matrix.get(self, row: Int, column: Int) -> F16 {
   require 0 <= row < @rows, 0 <= column < @columns
 
   @cells[row / panel_rows * @columns + column][row % panel_rows]

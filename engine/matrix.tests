@@ -1,4 +1,5 @@
 import random
+import ./samples { row_of }
 import ./stepwise { dot }
 
 // These are small whole numbers, so their products and sums are exact in any order.
@@ -22,14 +23,10 @@ test "rows and columns are read back as they were written" {
     by_columns.set_column(column, List.filled_by(rows, row => F16.from_f32(cell(row, column))))
   }
 
-  var copied = List.filled(columns, F32.nan())
   for row in 0..rows {
-    by_rows.copy_row(row, edit copied)
-    for column in 0..columns {
-      expect copied[column] == cell(row, column)
-      expect by_rows.get(row, column).to_f32() == cell(row, column)
-      expect by_columns.get(row, column).to_f32() == cell(row, column)
-    }
+    expected = List.filled_by(columns, column => cell(row, column))
+    expect row_of(by_rows, row) == expected
+    expect row_of(by_columns, row) == expected
   }
 }
 

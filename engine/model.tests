@@ -1,13 +1,13 @@
 import system { FakeDisk }
-import ./samples { sample_file, sample_weight, small }
+import ./samples { row_of, sample_file, sample_weight, small }
 
 with Fs, Disk, FileInfo, FileControl = FakeDisk.new()
 
 fn is_sample(matrix: Matrix, shape: Shape, tensor: Tensor) -> Bool {
   if (matrix.rows, matrix.columns) != shape.size_of(tensor) { return false }
   for row in 0..matrix.rows {
-    for column in 0..matrix.columns {
-      if matrix.get(row, column).to_f32() != sample_weight(tensor, row, column) { return false }
+    for column, weight in row_of(matrix, row) {
+      if weight != sample_weight(tensor, row, column) { return false }
     }
   }
 

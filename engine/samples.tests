@@ -2,6 +2,7 @@
 
 import half { F16 }
 import random
+import ./matrix { Matrix }
 import ./shape { Shape, Tensor }
 import ./writer { encode_model }
 
@@ -34,3 +35,9 @@ pub fn letters(shape: Shape) -> List<List<u8>> {
 }
 
 pub fn sample_file(shape: Shape) -> List<u8> { encode_model(shape, letters(shape), sample_weight) }
+
+pub fn row_of(matrix: Matrix, row: Int) -> List<F32> {
+  var numbers = List.filled(matrix.columns, F32.nan())
+  matrix.copy_row(row, edit numbers)
+  numbers
+}
