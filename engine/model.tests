@@ -1,5 +1,7 @@
-import system { FakeDisk }
-import ./samples { row_of, sample_file, sample_weight, small }
+import system { FakeDisk, OpenFile }
+import tasks
+import ./samples { letters, row_of, sample_file, sample_weight, small }
+import ./writer { encode_model }
 
 with Fs, Disk, FileInfo, FileControl = FakeDisk.new()
 
@@ -38,6 +40,32 @@ test "a model is loaded from a file" {
   io.save("small.tfmr", sample_file(small))
   model = load(io.open("small.tfmr"))
   expect model.shape == small and is_sample(model.output_matrix(), small, :output)
+}
+
+// Stands for another program, which saves over the file just before one of the reads.
+type Rewriter { contents: List<u8>, reads_left: Int }
+
+Rewriter is Disk {
+  fn read_at(edit self, f: OpenFile, at: Int, edit into: [u8]) -> Disk.read_at {
+    if @reads_left == 0 { Fs.write_file("small.tfmr", @contents) }
+    @reads_left -= 1
+    Disk.read_at(f, at, edit into)
+  }
+
+  forward open, open_like, open_to_change, open_above, save_target, draft, draft_in_turn, draft_like
+  forward create_to_replace, publish, copy_range, read_at_yielding, write_at, sync, sync_yielding
+  forward resize, reserve, truncate_and_reopen, size, stat_file, lock, is_locked, sync_parent
+  forward unlink, keep_open, free_space, close, real_path
+}
+
+test "a file that's rewritten while it's being loaded is refused" {
+  Fs.files["small.tfmr"] = sample_file(small)
+  _ = tasks.sleep(1s)  // The rewrite has to get a later time.
+  file = io.open("small.tfmr")
+  contents = encode_model(small, letters(small), (_, _, _) => 0.5)
+  with Disk = Rewriter { contents, reads_left: each(1, 4, 10, 23) } {
+    expect load(file) fails io.Error { reason: :changed, .. }
+  }
 }
 
 test "a file that's cut short anywhere is refused" {
