@@ -27,4 +27,5 @@
 - A window may be longer than the model's context length, though the model wasn't trained for that.
 - Text with a byte that has no token of its own can't be encoded.
 - A window's memory is set aside at once, and has no limit of its own. The demo asks for no more than its prompt and reply can fill.
+- `load` refuses a file whose size or time changes while it's being read, and a pipe. It can't tell that a writer has paused, so save new weights under another name, and then rename them.
 - A weights file has no checksum, so damage that leaves a weight finite isn't noticed.

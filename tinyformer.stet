@@ -41,7 +41,8 @@ pub type Tensor = shape.Tensor
 pub type LayerTensor = shape.LayerTensor
 pub type BadWeight = writer.BadWeight
 
-// Loads a model from an open weights file, a piece at a time.
+// Loads a model from an open weights file, a piece at a time. It fails if the file changes
+// meanwhile.
 pub fn load(file: io.File) -> Model fails BadFile | io.Error uses files.read { model.load(file) }
 
 // Returns the bytes of a weights file. `pieces` has the bytes of each token, and `weight` is asked

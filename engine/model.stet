@@ -56,8 +56,11 @@ internal spec fn has_size(matrix: Matrix, rows: Int, columns: Int) -> Bool {
 pub fn load(file: io.File) -> Model fails BadFile | io.Error {
   claim never panics
 
-  read_model(file.size(), (offset, size) => {
-    file.read_exact(offset, size) else fail BadFile.truncated
+  // Pieces of two versions of a file would make a model that looks sound.
+  file.fail_if_changed(() => {
+    read_model(file.size(), (offset, size) => {
+      file.read_exact(offset, size) else fail BadFile.truncated
+    })
   })
 }
 
