@@ -8,8 +8,21 @@ pub type Sampler { method: Method }
 
 type Method = greedy | random(Temperature, random.Rng)
 
+pub spec fn Sampler.is_greedy(self) -> Bool { @method is :greedy }
+
+// Whether this token has the highest score, and no lower token has the same one.
+pub spec fn is_greedy_choice(logits: [F32], index: Int) -> Bool {
+  0 <= index < logits.size
+    and (every logit in logits { logit <= logits[index] })
+    and every lower in 0..index { logits[lower] < logits[index] }
+}
+
 // Always chooses the highest score, and the lowest token if there's a tie.
-pub fn Sampler.greedy() -> Sampler { Sampler { method: :greedy } }
+pub fn Sampler.greedy() -> Sampler {
+  claim result.is_greedy()
+
+  Sampler { method: :greedy }
+}
 
 // Chooses each token with the probability that softmax gives to its score over the temperature.
 pub fn Sampler.with_temperature(temperature: Temperature, seed: u64) -> Sampler {
@@ -23,12 +36,8 @@ internal fn Sampler.choose(edit self, logits: [F32], edit scratch: [F32]) -> Siz
   claim never panics
   claim (result is not none) == are_finite(logits)
   claim if result is some(index) { index < logits.size }
-
-  // A greedy choice has the highest score, and no lower token has the same one.
-  claim if old @method is :greedy and result is some(index) {
-    (every logit in logits { logit <= logits[index] })
-      and every lower in 0..index { logits[lower] < logits[index] }
-  }
+  claim @is_greedy() == (old self).is_greedy()
+  claim if @is_greedy() and result is some(index) { is_greedy_choice(logits, index) }
 
   if edit @method is :random(temperature, rng) {
     scratch.copy_from(logits)

@@ -5,7 +5,7 @@ import ./layers { Overflow, Workspace, are_layer_caches, batch_size, zeros }
 import ./marker { MarkerFilter, has_marker, is_before_marker }
 import ./matrix { Count }
 import ./model { Model }
-import ./sampler { Sampler }
+import ./sampler { Sampler, is_greedy_choice }
 import ./shape { Shape }
 import ./softmax { are_finite }
 import ./vocabulary { Token }
@@ -145,6 +145,11 @@ pub fn Session.next(edit self, edit sampler: Sampler) -> Token fails Problem use
   }
 
   claim if succeeds { @tokens == old @tokens + [result] }
+  claim sampler.is_greedy() == (old sampler).is_greedy()
+  claim if succeeds and sampler.is_greedy() {
+    (old self).logits() is some(logits) and is_greedy_choice(logits, result)
+  }
+
   claim (fails :no_prompt) == (old @length == 0)
   claim if fails { @length == 0 }
   claim never fails :unknown_token(_)
