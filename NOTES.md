@@ -1,6 +1,11 @@
 # Notes
 
 ## Open questions
+- **Should the encoder handle vocabularies that are built on characters,** as SentencePiece's are? It starts from single bytes, and only joins pairs that spell a token. So it never reaches a three-byte "中" whose first two bytes and last two aren't tokens, and it takes a fallback byte "a" over a later token "a". The tokens spell the text, but aren't the ones that such a model was trained on, and nothing warns of it. For now, those models need their own tokenizer.
+- **Should a weights file have a checksum?** One of the right size whose second half is zeros, as an unfinished download can be, loads and gives nonsense. A checksum would need a version 2 of the layout.
+- **Should a window's memory be taken at once, or as it fills?** It's taken at once, so a window that's too large ends the program in `Session.new`, and not during a reply. That also needs room for one more layer's caches, which is double for a model of one layer. Taking it as it fills would make a long window nearly free until it's used.
+- **Should an overflow lose the conversation?** It's reset, and the reply's held-back text is dropped, so a caller who wants to carry on has to keep the tokens and feed them again. Undoing just that call would need a copy of the positions that it drops.
+- **Should a reply only write whole UTF-8 characters?** It writes tokens' bytes as they are, so a write, or a reply that reaches its limit, can end inside a character. A caller who decodes each write by itself will garble those.
 - **May it use several cores?** It uses one. A parallel loop allocates when it starts its threads, and Stet refuses one under `claim never allocates`, so it would cost rule 4. In a trial that only read the weights, four cores were a little over twice as fast.
 - **Does "one token at a time" cover a prompt?** I took it to be about the results. A prompt's tokens share each pass over the weights, but they enter the cache and attend one at a time, and every logit is what it would have been.
 - **Which transformer?** SPEC.md names only attention and feed-forward layers. This runs the Llama design (RMS norm, rotary positions, grouped key-value heads and a gated SiLU feed-forward), since most small published models use it, and rotary positions let a window slide without recomputing the cache.

@@ -14,7 +14,7 @@ The demo has a tiny storyteller built in. `--model FILE` runs your own weights, 
 That prints ` the little owl flew to the sea and waited for the moon`.
 
 ## Use it
-Add it with `stet add FOLDER local/tinyformer`. To let it read the file that you hand it, put `may use files.read` under its entry in package.stet.
+Add it with `stet add FOLDER local/tinyformer`. To let it read the file that you hand it, put `may use files.read` under its entry in package.stet. Your first `stet release` proves some of the package's claims again, which takes about half a minute.
 
 ```stet
 import io
@@ -33,7 +33,7 @@ fn main() {
 
 | Call | What it does |
 |-|-|
-| `load(file)`, `Model.from_bytes(bytes)` | Reads a model, or fails with a `BadFile` that says what's wrong. |
+| `load(file)`, `Model.from_bytes(bytes)` | Reads a model, or fails with a `BadFile` that says what's wrong. `load` fails with an `io.Error` if the file can't be read, or changes meanwhile. |
 | `vocabulary.encode(text)` | Turns text into tokens. `piece(token)` gives a token's bytes, and `find(bytes)` its number. |
 | `Session.new(model, window)` | Sets aside all of a conversation's memory. Sessions can share a model. |
 | `session.feed(tokens)` | Adds a prompt, or the next turn. One call is several times faster than a call for each token, and gives the same result. |
@@ -87,14 +87,14 @@ The head size, D / heads, has to be whole and even, and the key-value heads have
 Rotary positions turn neighboring numbers (0 with 1, 2 with 3), so weights that pair a head's two halves need their query and key rows reordered. The encoder starts from single bytes, and keeps joining the two neighbors that spell the lowest token, so list tokens in the order of their merges.
 
 ## What's proved
-Each proof is followed by where it stops. None covers running out of memory.
+Each proof is followed by where it stops. None covers running out of memory, or says that a call ends. That the logits are the right ones for the weights is only tested.
 
 - **Softmax.** Its outputs are finite and non-negative, and added up in double precision they're within 0.000001 of one. That's for rows of up to 4,194,304 scores, and assumes that `exp` of a number up to zero is between 0 and 1. The prover can't follow `exp`, so test/exp.sh tries that on every such float. A row is refused just when a score is infinite or NaN, and is then left unchanged.
 - **The caches.** Each key-value head of each layer has one, and it never holds more positions than the window. It has been given its own head's entry for each token of the conversation, once and in order, and holds exactly the latest that fit, unchanged. How a key or a value is worked out is only tested.
 - **Attention** over a cache is the mean of just those latest values, weighted by the softmax of their keys' scores. That the layers give it the right queries, at the right time, is only tested.
 - **A matrix product** is each row's dot product, with the same roundings whichever tile computes it.
-- **A reply** ends at its first stop token, its first marker or `max_tokens`, whichever comes first, and says which it was. The conversation grows by `token_count`. The text that's written is all that came before the ending, and none of the marker. That text is what the marker filter writes, and it's only tested that `generate` writes nothing else.
-- **Tokens.** One that `next` or `encode` returns is in the vocabulary. A prompt with a token that isn't is refused, and changes nothing. Greedy sampling picks the highest of the scores that it's given, and the lowest token in a tie.
+- **A reply** ends at its first stop token, its first marker or `max_tokens`, whichever comes first, and says which it was. The conversation grows by `token_count`. The text that's written is all that came before the ending, and none of the marker. That text is what the marker filter writes, and it's only tested that `generate` writes nothing else, and that each token's text is the file's.
+- **Tokens.** One that `next` or `encode` returns is in the vocabulary. A prompt with a token that isn't is refused, and changes nothing. With a greedy sampler, `next` returns the token with the highest logit, and the lowest such token in a tie.
 - **No crashes.** No file can crash `load` or `Model.from_bytes`, and no text can crash `encode`. On any model that loads, `feed`, `next`, `generate` and `reset` can't crash, short of a conversation of 2^56 tokens. A conversation's logits are always finite, and an `:overflow` leaves it empty. Which files are refused, and which prompts overflow, are only tested.
 - **No heap.** `feed`, `next` and `reset` never allocate or free memory. Nor does `generate`, with a writer that doesn't.
 - **No outside state.** `feed`, `next` and `generate` reach nothing outside their arguments, such as a clock or the system's random numbers.
@@ -107,11 +107,13 @@ Each proof is followed by where it stops. None covers running out of memory.
 - Logits are the same to the last bit as an untuned engine's that takes one token at a time, however a prompt is split, and the two overflow on the same prompts, even with extreme weights.
 - The same weights, prompt and seed give the same tokens. For eight shapes of awkward sizes, the tokens and logits are pinned, and are the same in builds with AVX-512, without it and with no vectors. The AVX-512 code only runs if the testing machine has it, and none of this has been run on arm64.
 - Tokens are drawn as often as their probabilities say.
-- A model is read back as it was written, and broken files are refused.
+- A model is read back as it was written. Broken files are refused, and so is one that's rewritten while it's being loaded.
 - The encoder agrees with a plain one, and its tokens spell the text.
+- Another project can add the package, release the examples above, and prove claims of its own from the package's.
 
 ## What's checked at run time
 These mistakes of a caller's panic:
+- Giving a temperature that isn't finite and above zero, a window under 1, or a `Shape` that breaks the layout's rules. `Temperature.of` and `Count.of` test a user's number first.
 - Asking `piece` for a token that isn't in the vocabulary.
 - Giving `encode_model` the wrong number of pieces, or a piece of 4 GiB.
 - Giving `Session.new` a window that's too large for memory. A file's context length can be up to 2^32 - 1, so limit it before you use it as one, as the example above does.
