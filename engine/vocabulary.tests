@@ -1,4 +1,8 @@
 import random
+import ./model { Model }
+import ./samples { small }
+import ./shape { Shape }
+import ./writer { encode_model }
 
 fn vocabulary_of(pieces: [Str]) -> Vocabulary {
   Vocabulary.new(pieces.map(piece => copy piece.bytes))
@@ -53,4 +57,35 @@ test "encoding agrees with a plain version, and spells the text" (seed: u32) {
 
 fn letters(edit rng: random.Rng, count: Size) -> List<u8> {
   List.filled_by(count, _ => u8('a' + rng.below(2)))
+}
+
+// Returns the vocabulary of a weights file that has these pieces.
+fn loaded(pieces: [List<u8>], is_built_on_characters: Bool) -> Vocabulary {
+  shape = Shape { ..small, vocabulary_size: pieces.size, width: 2, layers: 1, heads: 1 }
+  var file = encode_model(shape, pieces, (_, _, _) => 0.0)
+  if is_built_on_characters { file.store_le32(36, 2) }
+  Model.from_bytes(file).vocabulary
+}
+
+// Three control tokens, the fallback bytes, two merges and then single characters.
+fn published_pieces() -> List<List<u8>> {
+  List.filled(3, List<u8>())
+    + List.filled_by(256, byte => concat([[u8(byte)]]))
+    + [" a", "中文", " ", "a", ".", "中", "文"].map(piece => copy piece.bytes)
+}
+
+test "a vocabulary that's built on characters starts from them, and falls back on bytes" {
+  vocabulary = loaded(published_pieces(), is_built_on_characters: true)
+  expect vocabulary.encode("a a.") == [262, 259, 263]
+  expect vocabulary.encode("中文中") == [260, 264]
+  expect vocabulary.find(".") == 263
+  expect vocabulary.encode("aé\n") == [262, 198, 172, 13]
+  expect vocabulary.encode([0xe4, 0xb8, 'a']) == [231, 187, 262]
+}
+
+test "any other vocabulary starts from bytes" {
+  vocabulary = loaded(published_pieces(), is_built_on_characters: false)
+  expect vocabulary.encode("a a.") == [100, 259, 49]
+  expect vocabulary.encode("中文中") == [231, 187, 176, 233, 153, 138, 231, 187, 176]
+  expect vocabulary.find(".") == 49
 }
