@@ -8,9 +8,36 @@ fn vocabulary_of(pieces: [Str]) -> Vocabulary {
   Vocabulary.new(pieces.map(piece => copy piece.bytes))
 }
 
+fn is_one_character(bytes: [u8]) -> Bool { bytes.utf8() is some(text) and text.char_count() == 1 }
+
+fn plain_find(pieces: [List<u8>], piece: [u8], is_built_on_characters: Bool) -> Int? {
+  if is_built_on_characters and is_one_character(piece) {
+    pieces.find_last_where(other => other == piece)
+  } else {
+    pieces.find_where(other => other == piece)
+  }
+}
+
+// Cuts the text into characters that have tokens, if the vocabulary is built on them, and bytes.
+fn plain_parts(pieces: [List<u8>], text: [u8], is_built_on_characters: Bool) -> List<List<u8>> {
+  var parts = List<List<u8>>(), offset = 0
+  while offset < text.size {
+    character = pieces.first_where(piece => {
+      is_built_on_characters and is_one_character(piece) and text[offset..].starts_with(piece)
+    })
+
+    part = copy text[offset..offset + (character?.size else 1)]
+    if not pieces.has(part) { fail UnknownByte { offset, byte: text[offset] } }
+    offset += part.size
+    parts.push(part)
+  }
+
+  parts
+}
+
 // Looks through every pair of neighbors before each merge.
-fn plain_encode(pieces: [List<u8>], text: [u8]) -> List<Int> {
-  var parts = text.map(byte => concat([[byte]]))
+fn plain_encode(pieces: [List<u8>], text: [u8], is_built_on_characters: Bool = false) -> List<Int> {
+  var parts = plain_parts(pieces, text, is_built_on_characters)
   loop {
     var best: (Int, Int)? = none
     for at in 1..parts.size {
@@ -19,10 +46,12 @@ fn plain_encode(pieces: [List<u8>], text: [u8]) -> List<Int> {
       best = (token, at)
     }
 
-    (token, at) = best else return parts.filter_map(part => pieces.find(part))
+    (token, at) = best else break
     parts[at - 1] = pieces[token]
     _ = parts.remove(at)
   }
+
+  parts.filter_map(part => plain_find(pieces, part, is_built_on_characters))
 }
 
 test "lower tokens are merged first, and from the left" {
@@ -88,4 +117,41 @@ test "any other vocabulary starts from bytes" {
   expect vocabulary.encode("a a.") == [100, 259, 49]
   expect vocabulary.encode("中文中") == [231, 187, 176, 233, 153, 138, 231, 187, 176]
   expect vocabulary.find(".") == 49
+}
+
+// Characters of each size, and then a cut one, an overlong one, a surrogate and some stray bytes.
+const fragments: List<List<u8>> = ["a", "b", "é", "中", "😀"].map(text => copy text.bytes)
+  + [[0xe4, 0xb8], [0xc0, 0xad], [0xed, 0xb8, 0xad], [0xe4], [0xad], [0xff]]
+
+test "both kinds of vocabulary agree with a plain one, on any bytes" (seed: u32) {
+  is_built_on_characters = each(false, true)
+  var rng = random.new(seed)
+
+  // With only a few fragments, pieces often repeat, and often turn up in the text.
+  chosen = List.filled_by(rng.between(1, 4), _ => fragments[rng.below(fragments.size)])
+  var pieces = List.filled_by(20, _ => mixture(edit rng, chosen, rng.below(4)))
+  for byte in chosen.flatten() {
+    for _ in 0..rng.below(4) { pieces.push([byte]) }
+  }
+
+  rng.shuffle(edit pieces)
+  vocabulary = loaded(pieces, is_built_on_characters)
+  for piece in pieces + fragments {
+    found = vocabulary.find(piece).map(token => Int(token))
+    expect found == plain_find(pieces, piece, is_built_on_characters)
+  }
+
+  text = mixture(edit rng, chosen, rng.below(16))
+  expected = plain_encode(pieces, text, is_built_on_characters) catch unknown {
+    expect vocabulary.encode(text) fails UnknownByte { offset: unknown.offset, byte: unknown.byte }
+    return
+  }
+
+  tokens = vocabulary.encode(text)
+  expect tokens.map(token => Int(token)) == expected
+  expect tokens.flat_map(token => copy vocabulary.piece(token)) == text
+}
+
+fn mixture(edit rng: random.Rng, choices: [List<u8>], count: Size) -> List<u8> {
+  List.filled_by(count, _ => choices[rng.below(choices.size)]).flatten()
 }
