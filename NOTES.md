@@ -1,7 +1,6 @@
 # Notes
 
 ## Open questions
-- **Should the encoder handle vocabularies that are built on characters,** as SentencePiece's are? It starts from single bytes, and only joins pairs that spell a token. So it never reaches a three-byte "中" whose first two bytes and last two aren't tokens, and it takes a fallback byte "a" over a later token "a". The tokens spell the text, but aren't the ones that such a model was trained on, and nothing warns of it. For now, those models need their own tokenizer.
 - **Should a weights file have a checksum?** One of the right size whose second half is zeros, as an unfinished download can be, loads and gives nonsense. A checksum would need a version 2 of the layout.
 - **Should a window's memory be taken at once, or as it fills?** It's taken at once, so a window that's too large ends the program in `Session.new`, and not during a reply. That also needs room for one more layer's caches, which is double for a model of one layer. Taking it as it fills would make a long window nearly free until it's used.
 - **Should an overflow lose the conversation?** It's reset, and the reply's held-back text is dropped, so a caller who wants to carry on has to keep the tokens and feed them again. Undoing just that call would need a copy of the positions that it drops.
@@ -20,6 +19,7 @@
 5. The same weights, prompt and seed give the same tokens.
 6. A reply ends at the first marker, and all the text before it is delivered, with none of the marker.
 7. A file that breaks the layout, or a number that overflows, is reported, and never turns into a crash or made-up text.
+8. A prompt's tokens spell exactly its text, and a file that has ever loaded keeps giving the same tokens.
 
 ## Other rules
 - Greedy sampling takes the lowest token when scores tie.
@@ -30,7 +30,7 @@
 - A text marker is only looked for within one reply, and never in the prompt. An empty one is never found.
 - If a reply fails, text that was held back as a possible start of the marker isn't written.
 - A window may be longer than the model's context length, though the model wasn't trained for that.
-- Text with a byte that has no token of its own can't be encoded.
+- Text with a byte that has no token of its own can't be encoded, unless the vocabulary is built on characters and that byte's character has one.
 - A window's memory is set aside at once, and has no limit of its own. The demo asks for no more than its prompt and reply can fill.
 - `load` refuses a file whose size or time changes while it's being read, and a pipe. It can't tell that a writer has paused, so save new weights under another name, and then rename them.
 - A weights file has no checksum, so damage that leaves a weight finite isn't noticed.

@@ -74,7 +74,7 @@ To write one from another language, follow this layout. Numbers are little-endia
 |-|-|
 | 0 | `TFMR`, and the version, 1, as a u32 |
 | 8 | Seven u32s, each at least 1: vocabulary size V, width D, hidden width H, layers, heads, key-value heads and context length |
-| 36 | A u32: 1 if the embedding is also the output matrix, or else 0 |
+| 36 | A u32 from 0 to 3: 1 if the embedding is also the output matrix, plus 2 if the vocabulary is built on characters |
 | 40 | Two positive f32s: the rotary base and the norm's epsilon |
 | 48 | V u32s, the size of each token's bytes, and then all those bytes |
 | after that | The tensors, as finite IEEE half floats, row by row |
@@ -84,7 +84,17 @@ The head size, D / heads, has to be whole and even, and the key-value heads have
 2. For each layer: attention norm (D), query (D × D), key (K × D), value (K × D), attention output (D × D), feed-forward norm (D), gate (H × D), up (H × D) and down (D × H).
 3. The final norm (D), and the output (V × D) unless it's shared.
 
-Rotary positions turn neighboring numbers (0 with 1, 2 with 3), so weights that pair a head's two halves need their query and key rows reordered. The encoder starts from single bytes, and keeps joining the two neighbors that spell the lowest token, so list tokens in the order of their merges.
+Rotary positions turn neighboring numbers (0 with 1, 2 with 3), so weights that pair a head's two halves need their query and key rows reordered.
+
+### Which kind of vocabulary
+The encoder keeps joining the two neighbors that spell the lowest token, so list tokens in the order of their merges. What it starts from has to match the tokenizer that the model was trained with. The wrong kind still spells the text, but in tokens that the model doesn't expect.
+
+- **Built on bytes** is the default. Choose it if the merges start from single bytes. Each byte starts as its lowest token.
+- **Built on characters** is for a vocabulary like SentencePiece's, which has 256 fallback bytes, then the merges, then single characters. Put `has_character_vocabulary: true` in the `Shape`, and a loaded model has it in `model.shape`. Each valid UTF-8 character that some token spells exactly starts as the highest such token, and every other byte as its lowest.
+
+`find` gives the lowest token that spells its bytes, except that in the second kind it gives the highest for one valid character.
+
+If the model expects a leading space, adding it to a prompt is left to the caller. Turning "▁" into a space, and a piece such as `<0x0A>` into its byte, is left to the file's writer.
 
 ## What's proved
 Each proof is followed by where it stops. None covers running out of memory, or says that a call ends. That the logits are the right ones for the weights is only tested.
@@ -108,7 +118,7 @@ Each proof is followed by where it stops. None covers running out of memory, or 
 - The same weights, prompt and seed give the same tokens. For eight shapes of awkward sizes, the tokens and logits are pinned, and are the same in builds with AVX-512, without it and with no vectors. The AVX-512 code only runs if the testing machine has it, and none of this has been run on arm64.
 - Tokens are drawn as often as their probabilities say.
 - A model is read back as it was written. Broken files are refused, and so is one that's rewritten while it's being loaded.
-- The encoder agrees with a plain one, and its tokens spell the text.
+- For both kinds of vocabulary, `encode` and `find` agree with plain versions, and a prompt's tokens spell its text.
 - Another project can add the package, release the examples above, and prove claims of its own from the package's.
 
 ## What's checked at run time

@@ -9,6 +9,10 @@ const magic = "TFMR"
 const version: u32 = 1
 pub const header_size = 48
 
+// The number at offset 36 is the sum of those that apply.
+const shared_embedding: u32 = 1
+const character_vocabulary: u32 = 2
+
 // Why a file isn't a model. The offset is of the number that's wrong, in bytes from the start.
 pub type BadFile =
   | not_a_model
@@ -43,7 +47,10 @@ pub fn put_header(edit file: List<u8>, shape: Shape) {
   file.put_le32(u32(shape.heads))
   file.put_le32(u32(shape.key_value_heads))
   file.put_le32(u32(shape.context_length))
-  file.put_le32(if shape.shares_embedding { 1 } else { 0 })
+  var flags: u32 = 0
+  if shape.shares_embedding { flags |= shared_embedding }
+  if shape.has_character_vocabulary { flags |= character_vocabulary }
+  file.put_le32(flags)
   file.put_le32(shape.rotary_base.bits())
   file.put_le32(shape.norm_epsilon.bits())
 }
@@ -61,8 +68,8 @@ pub fn parse_header(start: [u8]) -> Shape fails BadFile {
   key_value_heads = count_at(start, 28)
   if not heads_fit(width, heads, key_value_heads) { fail :heads_do_not_fit }
 
-  flag = word_at(start, 36)
-  if flag > 1 { fail :bad_header(36) }
+  flags = word_at(start, 36)
+  if flags > shared_embedding + character_vocabulary { fail :bad_header(36) }
 
   Shape {
     vocabulary_size: count_at(start, 8),
@@ -72,7 +79,8 @@ pub fn parse_header(start: [u8]) -> Shape fails BadFile {
     heads,
     key_value_heads,
     context_length: count_at(start, 32),
-    shares_embedding: flag == 1,
+    shares_embedding: (flags & shared_embedding) != 0,
+    has_character_vocabulary: (flags & character_vocabulary) != 0,
     rotary_base: positive_at(start, 40),
     norm_epsilon: positive_at(start, 44),
   }

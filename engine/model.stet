@@ -122,7 +122,8 @@ fn Reader.vocabulary<E>(
 
   var total: i128 = 0
   for size in sizes { total += size }
-  Vocabulary.of_joined(read_at(@advance(total), Size(total)), sizes)
+  bytes = read_at(@advance(total), Size(total))
+  Vocabulary.of_joined(bytes, sizes, @shape.has_character_vocabulary)
 }
 
 fn Reader.layer<E>(

@@ -36,6 +36,15 @@ test "a model is read back as it was written" {
   expect is_sample(model.output_matrix(), shape, output)
 }
 
+test "the number at offset 36 says whether the embedding is shared, and the vocabulary's kind" {
+  (flags, shares_embedding, has_character_vocabulary) =
+    each((u32(0), false, false), (1, true, false), (2, false, true), (3, true, true))
+
+  shape = Shape { ..small, shares_embedding, has_character_vocabulary }
+  file = sample_file(shape)
+  expect file.le32(36) == flags and Model.from_bytes(file).shape == shape
+}
+
 test "a model is loaded from a file" {
   io.save("small.tfmr", sample_file(small))
   model = load(io.open("small.tfmr"))
@@ -86,7 +95,7 @@ test "another kind of file, or another version, is refused" {
 test "a header's numbers have to be in range" {
   offset = each(8, 12, 16, 20, 24, 28, 32, 40, 44)
   expect Model.from_bytes(with_word(offset, 0)) fails BadFile.bad_header(offset)
-  expect Model.from_bytes(with_word(36, 2)) fails :bad_header(36)
+  expect Model.from_bytes(with_word(36, each(4, 7, 0x100, 0xffff_ffff))) fails :bad_header(36)
   expect Model.from_bytes(with_word(40, F32.infinity().bits())) fails :bad_header(40)
   expect Model.from_bytes(with_word(44, F32.nan().bits())) fails :bad_header(44)
 }

@@ -10,9 +10,10 @@ pub data Shape {
   hidden_width: Count,  // the same, inside a feed-forward layer
   layers: Count,
   heads: Count,
-  key_value_heads: Count,          // each serves an equal share of the heads
-  context_length: Count,           // the longest window that the model was trained on
-  shares_embedding: Bool = false,  // whether the embedding is also the output matrix
+  key_value_heads: Count,                  // each serves an equal share of the heads
+  context_length: Count,                   // the longest window that the model was trained on
+  shares_embedding: Bool = false,          // whether the embedding is also the output matrix
+  has_character_vocabulary: Bool = false,  // whether text starts as characters, and not bytes
   rotary_base: PositiveFloat = 10_000.0,
   norm_epsilon: PositiveFloat = 0.00001,
 } where heads_fit(width, heads, key_value_heads)

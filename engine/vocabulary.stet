@@ -3,10 +3,11 @@
 pub type Token = u32
 
 pub type Vocabulary {
-  bytes: List<u8>,     // the pieces, end to end
-  bounds: List<Size>,  // where each piece starts, and then where the last one ends
-  in_piece_order: List<Token>,
-  for_byte: List<Token?>,  // the token that stands for each byte by itself
+  bytes: List<u8>,              // the pieces, end to end
+  bounds: List<Size>,           // where each piece starts, and then where the last one ends
+  in_piece_order: List<Token>,  // tokens with the same piece go from lowest to highest
+  for_byte: List<Token?>,       // the token that stands for each byte by itself
+  is_built_on_characters: Bool,
 } where bounds.size > 0
   claim are_bounds(@bounds, @bytes.size) and @for_byte.size == 256
   claim every token in @in_piece_order { token < @bounds.size - 1 }
@@ -30,16 +31,23 @@ UnknownByte is Shown {
   }
 }
 
-pub fn Vocabulary.new(take pieces: List<List<u8>>) -> Vocabulary {
+pub fn Vocabulary.new(
+  take pieces: List<List<u8>>,
+  is_built_on_characters: Bool = false,
+) -> Vocabulary {
   require pieces.size <= 0xffff_ffff
 
   claim result.size() == pieces.size
 
-  Vocabulary.of_joined(pieces.flatten(), pieces.map(piece => piece.size))
+  Vocabulary.of_joined(pieces.flatten(), pieces.map(piece => piece.size), is_built_on_characters)
 }
 
 // Takes the pieces end to end, with the size of each.
-internal fn Vocabulary.of_joined(take bytes: List<u8>, sizes: [Size]) -> Vocabulary {
+internal fn Vocabulary.of_joined(
+  take bytes: List<u8>,
+  sizes: [Size],
+  is_built_on_characters: Bool,
+) -> Vocabulary {
   require sizes.size <= 0xffff_ffff
   proved require sizes.sum() == bytes.size
 
@@ -69,7 +77,7 @@ internal fn Vocabulary.of_joined(take bytes: List<u8>, sizes: [Size]) -> Vocabul
     bytes[bounds[a]..bounds[Int(a) + 1]] < bytes[bounds[b]..bounds[Int(b) + 1]]
   })
 
-  Vocabulary { bytes, bounds, in_piece_order, for_byte }
+  Vocabulary { bytes, bounds, in_piece_order, for_byte, is_built_on_characters }
 }
 
 pub fn Vocabulary.size(self) -> Size { @bounds.size - 1 }
@@ -83,12 +91,19 @@ pub fn Vocabulary.piece(self, token: Token) -> [u8] {
   @bytes[@bounds[token]..@bounds[Int(token) + 1]]
 }
 
-// Returns the lowest token that stands for exactly these bytes.
+// Returns the lowest token that stands for exactly these bytes. For one character, in a vocabulary
+// that's built on them, it returns the highest, since a lower one is only a fallback byte.
 pub fn Vocabulary.find(self, piece: [u8]) -> Token? {
   claim never panics
   claim if result is some(token) { token < @size() and @piece(token) == piece }
 
-  at = @in_piece_order.partition_point(token => @piece(token) < piece)
+  is_character = piece.decode_char(0) is some((_, size)) and size == piece.size
+  at = if @is_built_on_characters and is_character {
+    @in_piece_order.partition_point(token => @piece(token) <= piece) - 1
+  } else {
+    @in_piece_order.partition_point(token => @piece(token) < piece)
+  }
+
   token = try @in_piece_order.get(at)
   if @piece(token) == piece { token } else { none }
 }
@@ -100,33 +115,39 @@ type Part { token: Token, end: Size, previous: Int, is_absorbed: Bool = false }
 // Two neighboring parts that together spell `token`.
 type Merge { token: Token, start: Size, end: Size }
 
-// Starts with a token for each byte, and then keeps joining the two neighbors that spell the lowest
-// token, taking the leftmost if there's a tie. It takes O(n log n) steps.
+spec fn Vocabulary.are_parts(self, parts: [Part], text: [u8]) -> Bool {
+  every at, part in parts {
+    part.token < @size()
+      and at < part.end <= text.size
+      and part.previous < at
+      and (at == 0 or part.previous >= 0)
+  }
+}
+
+spec fn Vocabulary.are_merges(self, merges: Heap<Merge>, text: [u8]) -> Bool {
+  every merge in merges.items() {
+    merge.token < @size() and merge.start < merge.end <= text.size
+  }
+}
+
+// Starts with a token for each byte, or each character if the vocabulary is built on them. Then it
+// keeps joining the two neighbors that spell the lowest token, taking the leftmost if there's a
+// tie. It takes O(n log n) steps.
 pub fn Vocabulary.encode(self, text: [u8]) -> List<Token> fails UnknownByte {
   claim never panics
   claim if succeeds {
     every token in result { token < @size() }
   }
 
-  var parts = List.filled_by(text.size, offset => {
-    token = @for_byte[text[offset]] else fail UnknownByte { offset, byte: text[offset] }
-    Part { token, end: offset + 1, previous: offset - 1 }
-  })
+  var parts = @first_parts(text), merges = Heap<Merge>()
+  for at, part in parts {
+    invariant @are_merges(merges, text)
 
-  var merges = Heap<Merge>()
-  for start in 1..text.size { @offer(edit merges, text, start - 1, start + 1) }
+    if at > 0 and not part.is_absorbed { @offer(edit merges, text, part.previous, part.end) }
+  }
+
   while merges.pop(comes_first) is some(merge) {
-    invariant parts.size == text.size
-    invariant every at, part in parts {
-      part.token < @size()
-        and at < part.end <= text.size
-        and part.previous < at
-        and (at == 0 or part.previous >= 0)
-    }
-
-    invariant every other in merges.items() {
-      other.token < @size() and other.start < other.end <= text.size
-    }
+    invariant parts.size == text.size and @are_parts(parts, text) and @are_merges(merges, text)
 
     Merge { token, start, end } = merge
     middle = parts[start].end
@@ -145,6 +166,38 @@ pub fn Vocabulary.encode(self, text: [u8]) -> List<Token> fails UnknownByte {
   }
 
   parts.filter_map(part => if part.is_absorbed { none } else { part.token })
+}
+
+// Returns a part for each offset, before any merge. Those inside a character are already absorbed.
+fn Vocabulary.first_parts(self, text: [u8]) -> List<Part> fails UnknownByte {
+  claim never panics
+  claim if succeeds { result.size == text.size and @are_parts(result, text) }
+
+  var parts = List<Part>(), previous = -1
+  parts.reserve(text.size)
+  while parts.size < text.size {
+    invariant @are_parts(parts, text)
+      and previous < parts.size
+      and (parts.size == 0 or previous >= 0)
+
+    start = parts.size
+    (token, end) = @first_token(text, start)
+    parts.push(Part { token, end, previous })
+    parts.grow_to(end, Part { token, end, previous: start, is_absorbed: true })
+    previous = start
+  }
+
+  parts
+}
+
+// Returns the token that the text at this offset starts as, and where it ends.
+fn Vocabulary.first_token(self, text: [u8], offset: Size) -> (Token, Size) fails UnknownByte {
+  if @is_built_on_characters and text.decode_char(offset) is some((_, size)) {
+    if @find(text[offset..offset + size]) is some(token) { return (token, offset + size) }
+  }
+
+  token = @for_byte[text[offset]] else fail UnknownByte { offset, byte: text[offset] }
+  (token, offset + 1)
 }
 
 fn Vocabulary.offer(self, edit merges: Heap<Merge>, text: [u8], start: Size, end: Size) {

@@ -90,10 +90,15 @@ fn letters(edit rng: random.Rng, count: Size) -> List<u8> {
 
 // Returns the vocabulary of a weights file that has these pieces.
 fn loaded(pieces: [List<u8>], is_built_on_characters: Bool) -> Vocabulary {
-  shape = Shape { ..small, vocabulary_size: pieces.size, width: 2, layers: 1, heads: 1 }
-  var file = encode_model(shape, pieces, (_, _, _) => 0.0)
-  if is_built_on_characters { file.store_le32(36, 2) }
-  Model.from_bytes(file).vocabulary
+  shape = Shape {
+    ..small,
+    vocabulary_size: pieces.size,
+    width: 2,
+    heads: 1,
+    has_character_vocabulary: is_built_on_characters,
+  }
+
+  Model.from_bytes(encode_model(shape, pieces, (_, _, _) => 0.0)).vocabulary
 }
 
 // Three control tokens, the fallback bytes, two merges and then single characters.
