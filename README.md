@@ -104,6 +104,7 @@ Each proof is followed by where it stops. None covers running out of memory, or 
 - **Attention** over a cache is the mean of just those latest values, weighted by the softmax of their keys' scores. That the layers give it the right queries, at the right time, is only tested.
 - **A matrix product** is each row's dot product, with the same roundings whichever tile computes it.
 - **A reply** ends at its first stop token, its first marker or `max_tokens`, whichever comes first, and says which it was. The conversation grows by `token_count`. The text that's written is all that came before the ending, and none of the marker. That text is what the marker filter writes, and it's only tested that `generate` writes nothing else, and that each token's text is the file's.
+- **Encoding.** The tokens that `encode` returns spell exactly its text. Which tokens it picks, and which texts it refuses, are only tested.
 - **Tokens.** One that `next` or `encode` returns is in the vocabulary. A prompt with a token that isn't is refused, and changes nothing. With a greedy sampler, `next` returns the token with the highest logit, and the lowest such token in a tie.
 - **No crashes.** No file can crash `load` or `Model.from_bytes`, and no text can crash `encode`. On any model that loads, `feed`, `next`, `generate` and `reset` can't crash, short of a conversation of 2^56 tokens. A conversation's logits are always finite, and an `:overflow` leaves it empty. Which files are refused, and which prompts overflow, are only tested.
 - **No heap.** `feed`, `next` and `reset` never allocate or free memory. Nor does `generate`, with a writer that doesn't.
@@ -118,7 +119,7 @@ Each proof is followed by where it stops. None covers running out of memory, or 
 - The same weights, prompt and seed give the same tokens. For eight shapes of awkward sizes, the tokens and logits are pinned, and are the same in builds with AVX-512, without it and with no vectors. The AVX-512 code only runs if the testing machine has it, and none of this has been run on arm64.
 - Tokens are drawn as often as their probabilities say.
 - A model is read back as it was written. Broken files are refused, and so is one that's rewritten while it's being loaded.
-- For both kinds of vocabulary, `encode` and `find` agree with plain versions, and a prompt's tokens spell its text.
+- For both kinds of vocabulary, `encode` and `find` agree with plain versions.
 - Another project can add the package, release the examples above, and prove claims of its own from the package's.
 
 ## What's checked at run time

@@ -26,6 +26,8 @@ fn tokens_of(model: Model, text: Str) -> List<Token> {
     every token in result { token < model.vocabulary.size() }
   }
 
+  claim if succeeds { model.vocabulary.text_of(result) == text.bytes }
+
   model.vocabulary.encode(text)
 }
 

@@ -161,18 +161,10 @@ pub fn Session.next(edit self, edit sampler: Sampler) -> Token fails Problem use
   token
 }
 
-spec fn text_of(model: Model, tokens: [Token]) -> [u8] {
-  tokens.flat_map(token => if token < model.vocabulary.size() {
-    model.vocabulary.piece(token)
-  } else {
-    []
-  })
-}
-
 // Whether a reply that has produced these tokens has met neither its stop token nor its marker.
 spec fn is_unfinished(model: Model, produced: [Token], stop: Stop) -> Bool {
   (every token in produced { token != stop.token })
-    and not has_marker(text_of(model, produced), stop.text)
+    and not has_marker(model.vocabulary.text_of(produced), stop.text)
 }
 
 // Whether a reply with these tokens ended as soon as it should have, and wrote all it should have.
@@ -186,18 +178,18 @@ spec fn is_reply(
   if ending is :max_tokens {
     return produced.size == stop.max_tokens
       and is_unfinished(model, produced, stop)
-      and written == text_of(model, produced)
+      and written == model.vocabulary.text_of(produced)
   }
 
   last = produced.last() else return false
   earlier = produced[..produced.size - 1]
   is_unfinished(model, earlier, stop)
     and if ending is :token {
-      last == stop.token and written == text_of(model, earlier)
+      last == stop.token and written == model.vocabulary.text_of(earlier)
     } else {
       last != stop.token
-        and has_marker(text_of(model, produced), stop.text)
-        and is_before_marker(written, text_of(model, produced), stop.text)
+        and has_marker(model.vocabulary.text_of(produced), stop.text)
+        and is_before_marker(written, model.vocabulary.text_of(produced), stop.text)
     }
 }
 
@@ -226,7 +218,7 @@ pub fn Session.generate<E>(
     invariant @tokens == old @tokens + produced and produced.size == token_count - 1
     invariant filter.is_in_step()
       and filter.marker == stop.text
-      and filter.given == text_of(@model, produced)
+      and filter.given == @model.vocabulary.text_of(produced)
     invariant is_unfinished(@model, produced, stop)
 
     token = @next(edit sampler)

@@ -121,13 +121,31 @@ spec fn Vocabulary.are_parts(self, parts: [Part], text: [u8]) -> Bool {
       and at < part.end <= text.size
       and part.previous < at
       and (at == 0 or part.previous >= 0)
+      and (part.is_absorbed or @piece(part.token) == text[at..part.end])
+  }
+}
+
+// The parts that aren't absorbed follow one another from the start, with no gap or overlap.
+spec fn are_in_a_row(parts: [Part]) -> Bool {
+  (parts.size == 0 or not parts[0].is_absorbed) and every at, part in parts {
+    part.is_absorbed
+      or (at < part.end <= parts.size
+        and (part.end == parts.size or not parts[part.end].is_absorbed)
+        and every inner in at + 1..part.end { parts[inner].is_absorbed })
   }
 }
 
 spec fn Vocabulary.are_merges(self, merges: Heap<Merge>, text: [u8]) -> Bool {
   every merge in merges.items() {
-    merge.token < @size() and merge.start < merge.end <= text.size
+    merge.token < @size()
+      and merge.start < merge.end <= text.size
+      and @piece(merge.token) == text[merge.start..merge.end]
   }
+}
+
+// Returns the bytes that these tokens stand for.
+pub spec fn Vocabulary.text_of(self, tokens: [Token]) -> [u8] {
+  tokens.flat_map(token => if token < @size() { @piece(token) } else { [] })
 }
 
 // Starts with a token for each byte, or each character if the vocabulary is built on them. Then it
@@ -139,6 +157,8 @@ pub fn Vocabulary.encode(self, text: [u8]) -> List<Token> fails UnknownByte {
     every token in result { token < @size() }
   }
 
+  claim if succeeds { @text_of(result) == text }
+
   var parts = @first_parts(text), merges = Heap<Merge>()
   for at, part in parts {
     invariant @are_merges(merges, text)
@@ -148,8 +168,10 @@ pub fn Vocabulary.encode(self, text: [u8]) -> List<Token> fails UnknownByte {
 
   while merges.pop(comes_first) is some(merge) {
     invariant parts.size == text.size and @are_parts(parts, text) and @are_merges(merges, text)
+    invariant are_in_a_row(parts)
 
     Merge { token, start, end } = merge
+    prove start < end <= text.size and token < @size() and @piece(token) == text[start..end]
     middle = parts[start].end
 
     // An earlier merge may have taken one of the two.
@@ -165,13 +187,24 @@ pub fn Vocabulary.encode(self, text: [u8]) -> List<Token> fails UnknownByte {
     }
   }
 
-  parts.filter_map(part => if part.is_absorbed { none } else { part.token })
+  var tokens = List<Token>(), at: Size = 0
+  while at < text.size {
+    invariant at <= text.size and (at == text.size or not parts[at].is_absorbed)
+    invariant @text_of(tokens) == text[..at] and every token in tokens { token < @size() }
+
+    tokens.push(parts[at].token)
+    at = parts[at].end
+  }
+
+  tokens
 }
 
 // Returns a part for each offset, before any merge. Those inside a character are already absorbed.
 fn Vocabulary.first_parts(self, text: [u8]) -> List<Part> fails UnknownByte {
   claim never panics
-  claim if succeeds { result.size == text.size and @are_parts(result, text) }
+  claim if succeeds {
+    result.size == text.size and @are_parts(result, text) and are_in_a_row(result)
+  }
 
   var parts = List<Part>(), previous = -1
   parts.reserve(text.size)
@@ -179,6 +212,7 @@ fn Vocabulary.first_parts(self, text: [u8]) -> List<Part> fails UnknownByte {
     invariant @are_parts(parts, text)
       and previous < parts.size
       and (parts.size == 0 or previous >= 0)
+    invariant are_in_a_row(parts)
 
     start = parts.size
     (token, end) = @first_token(text, start)
@@ -201,6 +235,11 @@ fn Vocabulary.first_token(self, text: [u8], offset: Size) -> (Token, Size) fails
 }
 
 fn Vocabulary.offer(self, edit merges: Heap<Merge>, text: [u8], start: Size, end: Size) {
+  proved require start < end <= text.size, @are_merges(merges, text)
+
+  claim never panics
+  claim @are_merges(merges, text)
+
   if @find(text[start..end]) is some(token) {
     merges.push(Merge { token, start, end }, comes_first)
   }
