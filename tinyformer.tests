@@ -1,10 +1,8 @@
-// The layers of this model do nothing, and each token predicts the next: "one", " two", "\nUs",
-// "er: hi", an end-of-text token, and round again.
-fn reciter() -> Model {
-  pieces = ["one", " two", "\nUs", "er: hi", "<end>"].map(piece => copy piece.bytes)
+// The layers of this model do nothing, and each token predicts the next, with 0 after the last.
+fn reciter_of(pieces: [List<u8>]) -> Model {
   sizes = Shape {
-    vocabulary_size: 5,
-    width: 6,
+    vocabulary_size: pieces.size,
+    width: pieces.size.round_up(2),
     hidden_width: 1,
     layers: 1,
     heads: 1,
@@ -15,9 +13,13 @@ fn reciter() -> Model {
   Model.from_bytes(encode_model(sizes, pieces, (tensor, row, column) => match tensor {
     :embedding if row == column => 1.0
     :final_norm => 1.0
-    :output if row == (column + 1) % 5 => 1.0
+    :output if row == (column + 1) % pieces.size => 1.0
     else => 0.0
   }))
+}
+
+fn reciter() -> Model {
+  reciter_of(["one", " two", "\nUs", "er: hi", "<end>"].map(piece => copy piece.bytes))
 }
 
 fn reply_to_one(stop: Stop) -> (Text, Ending, Size) {
@@ -70,4 +72,57 @@ test "text is written as it appears, and a failure in the writer ends the reply"
     _ => fail Interrupted {},
   ) fails Interrupted {}
   expect chat.length == 2 and chat.next(edit greedy) == 2
+}
+
+// One call of the writer, and how many tokens the reply had by then.
+data Write { after: Size, text: List<u8> }
+
+fn wrote(after: Size, text: [u8]) -> Write { Write { after, text } }
+
+// Recites the pieces from the first. A writer can't look at the session, so each write is timed by
+// starting again and failing there.
+fn recital(pieces: [List<u8>], stop: Stop) -> (List<Write>, Ending, Size) {
+  weights = reciter_of(pieces)
+  var chat = Session.new(weights, 1), greedy = Sampler.greedy(), writes = List<Write>()
+  loop {
+    chat.reset()
+    chat.feed([Token(pieces.size - 1)])
+    var texts = List<List<u8>>()
+    reply = chat.generate(edit greedy, stop, text => {
+      texts.push(text)
+      if texts.size > writes.size { fail Interrupted {} }
+    }) catch Interrupted {} {
+      writes.push(wrote(chat.length - 1, texts[writes.size]))
+      continue
+    }
+
+    return (writes, reply.ending, reply.token_count)
+  }
+}
+
+// These spell "a中".
+const byte_by_byte: List<List<u8>> = [['a'], [0xe4], [0xb8], [0xad]]
+
+test "a character is written whole, unless the reply ends inside it" {
+  expect recital(byte_by_byte, Stop { max_tokens: 7 })
+    == ([wrote(1, "a"), wrote(4, "中"), wrote(5, "a"), wrote(7, [0xe4, 0xb8])], :max_tokens, 7)
+  expect recital(byte_by_byte, Stop { max_tokens: 9, token: 3 })
+    == ([wrote(1, "a"), wrote(4, [0xe4, 0xb8])], :token, 4)
+  expect recital(byte_by_byte, Stop { max_tokens: 9, text: [0xad] })
+    == ([wrote(1, "a"), wrote(4, [0xe4, 0xb8])], :text, 4)
+}
+
+test "a character that starts like the marker is written whole" {
+  expect recital(byte_by_byte, Stop { max_tokens: 5, text: "丁" })
+    == ([wrote(1, "a"), wrote(4, "中"), wrote(5, "a")], :max_tokens, 5)
+  expect recital(byte_by_byte, Stop { max_tokens: 9, text: "中a" }) == ([wrote(1, "a")], :text, 5)
+}
+
+test "the start of a character is written as soon as it can't be finished" {
+  expect recital([[0xe4], ['a']], Stop { max_tokens: 4 })
+    == ([wrote(2, [0xe4]), wrote(2, "a"), wrote(4, [0xe4]), wrote(4, "a")], :max_tokens, 4)
+
+  // The marker holds the "a", but not the byte before it.
+  expect recital([[0xe4], ['a'], ['b']], Stop { max_tokens: 9, text: "ab" })
+    == ([wrote(2, [0xe4])], :text, 3)
 }

@@ -250,20 +250,21 @@ test "sessions that share a model don't disturb each other" {
 }
 
 test "an overflow in a reply is reported, and text that was held back isn't written" {
+  (piece, marker, expected) = each(("b", "x", "b"), ("b", "bx", ""), ("中", "", ""))
+  var pieces = letters(small)
+  pieces[1] = [piece[0]]
+
   // Each token predicts the next, and only the key of token 2 is too large.
-  model = Model.from_bytes(
-    encode_model(small, letters(small), (tensor, row, column) => match tensor {
-      :embedding if row == column => 1.0
-      :layer(0, :attention_norm) | :final_norm => 1.0
-      :layer(0, :key) if column == 2 => 60_000.0
-      :output if row == column + 1 => 1.0
-      else => 0.0
-    })
-  )
+  model = Model.from_bytes(encode_model(small, pieces, (tensor, row, column) => match tensor {
+    :embedding if row == column => 1.0
+    :layer(0, :attention_norm) | :final_norm => 1.0
+    :layer(0, :key) if column == 2 => 60_000.0
+    :output if row == column + 1 => 1.0
+    else => 0.0
+  }))
 
   var session = Session.new(model, 3), sampler = Sampler.greedy(), written = ""
   session.feed([0])
-  (marker, expected) = each(("x", "b"), ("bx", ""))
   stop = Stop { max_tokens: 9, text: marker }
   expect session.generate(
     edit sampler,
