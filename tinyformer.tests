@@ -1,3 +1,6 @@
+import random
+import ./engine/samples { fragments, mixture }
+
 // The layers of this model do nothing, and each token predicts the next, with 0 after the last.
 fn reciter_of(pieces: [List<u8>]) -> Model {
   sizes = Shape {
@@ -125,4 +128,73 @@ test "the start of a character is written as soon as it can't be finished" {
   // The marker holds the "a", but not the byte before it.
   expect recital([[0xe4], ['a'], ['b']], Stop { max_tokens: 9, text: "ab" })
     == ([wrote(2, [0xe4])], :text, 3)
+}
+
+fn is_character(bytes: [u8]) -> Bool { bytes.utf8() is some(text) and text.char_count() == 1 }
+
+// Whether these bytes are a character or the start of one. If any continuation bytes would finish
+// it, the lowest or the highest will.
+fn could_be_character(bytes: [u8]) -> Bool {
+  [u8(0x80), 0xbf].any(byte => [0, 1, 2].any(n => is_character(bytes + List.filled(n, byte))))
+}
+
+// How much of an unfinished reply's text should have been written. That's up to where the marker
+// could start, or to the start of a character that could go on past there.
+fn due(text: [u8], marker: [u8]) -> Size {
+  var end: Size = 0
+  while not marker.starts_with(text[end..]) { end += 1 }
+  for start in 0..end {
+    if is_character(text[start..end]) { continue }
+    if could_be_character(text[start..min(end + 1, text.size)]) { return start }
+  }
+
+  end
+}
+
+test "any reply is written unchanged, in whole characters, and as soon as it can be" (seed: u32) {
+  var rng = random.new(seed), pieces = List<List<u8>>()
+  whole = mixture(edit rng, fragments, rng.between(1, 6))
+  while pieces.flatten().size < whole.size {
+    pieces.push(whole[pieces.flatten().size..].first_items(rng.below(rng.between(2, 6))))
+  }
+
+  // The marker is some of the text, and may then go astray.
+  marker = whole[rng.below(whole.size)..].first_items(rng.below(5))
+    + mixture(edit rng, fragments, rng.below(2))
+  stop = Stop {
+    max_tokens: rng.between(1, pieces.size + 2),
+    token: if rng.chance(0.3) { Token(rng.below(pieces.size)) } else { none },
+    text: marker,
+  }
+
+  (writes, ending, token_count) = recital(pieces, stop)
+  var text = List<u8>(), expected = (Ending.max_tokens, stop.max_tokens)
+  for count in 1..=stop.max_tokens {
+    token = Token((count - 1) % pieces.size)
+    if token == stop.token {
+      expected = (:token, count)
+      break
+    }
+
+    text.extend(pieces[token])
+    if marker.size > 0 and text.find_bytes(marker) is some(at) {
+      text.truncate(at)
+      expected = (:text, count)
+      break
+    }
+
+    written = writes.filter(write => write.after <= count).sum(write => write.text.size)
+    if count < stop.max_tokens { expect written == due(text, marker) }
+  }
+
+  expect (ending, token_count) == expected
+  expect writes.flat_map(write => write.text) == text
+  expect writes.all(write => write.text.size > 0)
+
+  // A caller who decodes each write sees the same as one who waits for them all.
+  expect writes.flat_map(write => valid_characters(write.text)) == valid_characters(text)
+}
+
+fn valid_characters(text: [u8]) -> List<Char> {
+  List.filled_by(text.size, at => text.decode_char(at)).filter_map(found => found?.0)
 }

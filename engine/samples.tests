@@ -1,4 +1,4 @@
-// Small models with arbitrary weights, for tests.
+// Small models with arbitrary weights, and awkward text, for tests.
 
 import half { F16 }
 import random
@@ -40,4 +40,12 @@ pub fn row_of(matrix: Matrix, row: Int) -> List<F32> {
   var numbers = List.filled(matrix.columns, F32.nan())
   matrix.copy_row(row, edit numbers)
   numbers
+}
+
+// Characters of each size, and then a cut one, an overlong one, a surrogate and some stray bytes.
+pub const fragments: List<List<u8>> = ["a", "b", "é", "中", "😀"].map(text => copy text.bytes)
+  + [[0xe4, 0xb8], [0xc0, 0xad], [0xed, 0xb8, 0xad], [0xe4], [0xad], [0xff]]
+
+pub fn mixture(edit rng: random.Rng, choices: [List<u8>], count: Size) -> List<u8> {
+  List.filled_by(count, _ => choices[rng.below(choices.size)]).flatten()
 }

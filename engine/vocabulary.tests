@@ -1,6 +1,6 @@
 import random
 import ./model { Model }
-import ./samples { small }
+import ./samples { fragments, mixture, small }
 import ./shape { Shape }
 import ./writer { encode_model }
 
@@ -124,10 +124,6 @@ test "any other vocabulary starts from bytes" {
   expect vocabulary.find(".") == 49
 }
 
-// Characters of each size, and then a cut one, an overlong one, a surrogate and some stray bytes.
-const fragments: List<List<u8>> = ["a", "b", "é", "中", "😀"].map(text => copy text.bytes)
-  + [[0xe4, 0xb8], [0xc0, 0xad], [0xed, 0xb8, 0xad], [0xe4], [0xad], [0xff]]
-
 test "both kinds of vocabulary agree with a plain one, on any bytes" (seed: u32) {
   is_built_on_characters = each(false, true)
   var rng = random.new(seed)
@@ -155,8 +151,4 @@ test "both kinds of vocabulary agree with a plain one, on any bytes" (seed: u32)
   tokens = vocabulary.encode(text)
   expect tokens.map(token => Int(token)) == expected
   expect tokens.flat_map(token => copy vocabulary.piece(token)) == text
-}
-
-fn mixture(edit rng: random.Rng, choices: [List<u8>], count: Size) -> List<u8> {
-  List.filled_by(count, _ => choices[rng.below(choices.size)]).flatten()
 }
