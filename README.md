@@ -38,10 +38,12 @@ fn main() {
 | `Session.new(model, window)` | Sets aside all of a conversation's memory. Sessions can share a model. |
 | `session.feed(tokens)` | Adds a prompt, or the next turn. One call is several times faster than a call for each token, and gives the same result. |
 | `session.next(edit sampler)` | Produces one token. Call it in a loop to stream tokens. |
-| `session.generate(edit sampler, stop, write)` | Streams text until a limit, a stop token or a text marker, and returns which it was. A write may end inside a UTF-8 character. |
+| `session.generate(edit sampler, stop, write)` | Streams text until a limit, a stop token or a text marker, and returns which it was. |
 | `session.logits()` | Returns the next token's scores, for sampling of your own. |
 | `session.reset()` | Starts a new conversation in the same memory. |
 | `Sampler.greedy()`, `Sampler.with_temperature(t, seed)` | Say how tokens are chosen. |
+
+`generate` never splits a valid UTF-8 character between writes, so each can be decoded by itself. It holds back the start of a character, three bytes at most, until that's finished or can no longer be, unless the marker still holds it. Bytes that aren't valid pass through unchanged. **A reply can still end inside a character,** at its limit, its stop token or its marker, and those last bytes are then written as they are. If a reply fails, what was held back isn't written.
 
 If a key or a value is too large for a half float, or a score overflows, the call fails with `:overflow` and the conversation is reset.
 
@@ -103,7 +105,7 @@ Each proof is followed by where it stops. None covers running out of memory, or 
 - **The caches.** Each key-value head of each layer has one, and it never holds more positions than the window. It has been given its own head's entry for each token of the conversation, once and in order, and holds exactly the latest that fit, unchanged. How a key or a value is worked out is only tested.
 - **Attention** over a cache is the mean of just those latest values, weighted by the softmax of their keys' scores. That the layers give it the right queries, at the right time, is only tested.
 - **A matrix product** is each row's dot product, with the same roundings whichever tile computes it.
-- **A reply** ends at its first stop token, its first marker or `max_tokens`, whichever comes first, and says which it was. The conversation grows by `token_count`. The text that's written is all that came before the ending, and none of the marker. That text is what the marker filter writes, and it's only tested that `generate` writes nothing else, and that each token's text is the file's.
+- **A reply** ends at its first stop token, its first marker or `max_tokens`, whichever comes first, and says which it was. The conversation grows by `token_count`. The text that's written is all that came before the ending, and none of the marker, and none of its valid characters is split between two writes. That goes by a record that the last filter keeps of its writes. It's only tested that `generate` writes nothing else, that text is written as soon as it can be, and that each token's text is the file's.
 - **Encoding.** The tokens that `encode` returns spell exactly its text. Which tokens it picks, and which texts it refuses, are only tested.
 - **Tokens.** One that `next` or `encode` returns is in the vocabulary. A prompt with a token that isn't is refused, and changes nothing. With a greedy sampler, `next` returns the token with the highest logit, and the lowest such token in a tie.
 - **No crashes.** No file can crash `load` or `Model.from_bytes`, and no text can crash `encode`. On any model that loads, `feed`, `next`, `generate` and `reset` can't crash, short of a conversation of 2^56 tokens. A conversation's logits are always finite, and an `:overflow` leaves it empty. Which files are refused, and which prompts overflow, are only tested.

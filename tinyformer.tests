@@ -123,7 +123,7 @@ test "a character that starts like the marker is written whole" {
 
 test "the start of a character is written as soon as it can't be finished" {
   expect recital([[0xe4], ['a']], Stop { max_tokens: 4 })
-    == ([wrote(2, [0xe4]), wrote(2, "a"), wrote(4, [0xe4]), wrote(4, "a")], :max_tokens, 4)
+    == ([wrote(2, [0xe4, 'a']), wrote(4, [0xe4, 'a'])], :max_tokens, 4)
 
   // The marker holds the "a", but not the byte before it.
   expect recital([[0xe4], ['a'], ['b']], Stop { max_tokens: 9, text: "ab" })
@@ -135,7 +135,7 @@ fn is_character(bytes: [u8]) -> Bool { bytes.utf8() is some(text) and text.char_
 // Whether these bytes are a character or the start of one. If any continuation bytes would finish
 // it, the lowest or the highest will.
 fn could_be_character(bytes: [u8]) -> Bool {
-  [u8(0x80), 0xbf].any(byte => [0, 1, 2].any(n => is_character(bytes + List.filled(n, byte))))
+  [u8(0x80), 0xbf].any(byte => [0, 1, 2, 3].any(n => is_character(bytes + List.filled(n, byte))))
 }
 
 // How much of an unfinished reply's text should have been written. That's up to where the marker

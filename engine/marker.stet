@@ -41,6 +41,13 @@ pub fn MarkerFilter.is_found(self) -> Bool {
   @held > 0 and @held == @marker.size
 }
 
+// Returns the first byte of the text that's held back, if there is any.
+pub fn MarkerFilter.first_held(self) -> u8? {
+  claim if @is_in_step() and result is some(byte) { (@written + [byte]).is_prefix_of(@given) }
+
+  @marker[..@held].first()
+}
+
 // Writes all the text that's now known to come before the marker.
 pub fn MarkerFilter.push<E>(edit self, piece: [u8], write: fn([u8]) fails E) fails E {
   proved require @is_in_step()

@@ -1,13 +1,15 @@
 // One conversation with a model.
 
 import ./cache { Cache, Source }
+import ./characters { Cuts }
 import ./layers { Overflow, Workspace, are_layer_caches, batch_size, zeros }
-import ./marker { MarkerFilter, has_marker, is_before_marker }
+import ./marker { has_marker, is_before_marker }
 import ./matrix { Count }
 import ./model { Model }
 import ./sampler { Sampler, is_greedy_choice }
 import ./shape { Shape }
 import ./softmax { are_finite }
+import ./stream { Stream }
 import ./vocabulary { Token }
 
 pub type Problem = unknown_token(Token) | no_prompt | overflow
@@ -43,6 +45,7 @@ pub type Session {
   probabilities: List<F32>,
   pub readonly tokens: ProofOnly<List<Token>>,   // the whole conversation
   pub readonly last_reply: ProofOnly<List<u8>>,  // what the last `generate` to succeed wrote
+  last_cuts: ProofOnly<Cuts>,                    // how that was cut into writes
 }
   claim @tokens.size == @length and every token in @tokens { token < @model.vocabulary.size() }
   claim @next_logits.size == @model.vocabulary.size() and @probabilities.size == @next_logits.size
@@ -90,6 +93,7 @@ pub fn Session.new(model: Model, window: Count) -> Session {
     probabilities: zeros(shape.vocabulary_size),
     tokens: proof_only([]),
     last_reply: proof_only([]),
+    last_cuts: proof_only(Cuts { offsets: [] }),
   }
 }
 
@@ -194,8 +198,9 @@ spec fn is_reply(
 }
 
 // Produces tokens until `stop` applies, and passes their text to `write` as it appears. The marker
-// isn't written, but every token that was produced stays in the conversation. To end a reply early,
-// fail in `write`.
+// isn't written, but every token that was produced stays in the conversation. No valid UTF-8
+// character is split between writes, though a reply can end inside one. To end a reply early, fail
+// in `write`.
 pub fn Session.generate<E>(
   edit self,
   edit sampler: Sampler,
@@ -212,34 +217,37 @@ pub fn Session.generate<E>(
     is_reply(@model, @tokens[old @length..], stop, result.ending, @last_reply)
   }
 
-  var filter = MarkerFilter.new(stop.text)
+  claim if succeeds { @last_cuts.keep_whole(@last_reply) }
+
+  var stream = Stream.new(stop.text)
+  var reply = Reply { ending: :max_tokens, token_count: stop.max_tokens }
   spec var produced: [Token] = []
   for token_count in 1..stop.max_tokens + 1 {
     invariant @tokens == old @tokens + produced and produced.size == token_count - 1
-    invariant filter.is_in_step()
-      and filter.marker == stop.text
-      and filter.given == @model.vocabulary.text_of(produced)
+    invariant stream.is_in_step()
+      and stream.filter.marker == stop.text
+      and stream.filter.given == @model.vocabulary.text_of(produced)
     invariant is_unfinished(@model, produced, stop)
 
     token = @next(edit sampler)
     spec earlier = produced
     spec produced = earlier + [token]
     if token == stop.token {
-      filter.finish(write)
-      @last_reply = filter.written
-      return Reply { ending: :token, token_count }
+      reply = Reply { ending: :token, token_count }
+      break
     }
 
-    filter.push(@model.vocabulary.piece(token), write)
-    if filter.is_found() {
-      @last_reply = filter.written
-      return Reply { ending: :text, token_count }
+    is_marker_found = stream.push(@model.vocabulary.piece(token), write)
+    if is_marker_found {
+      reply = Reply { ending: :text, token_count }
+      break
     }
   }
 
-  filter.finish(write)
-  @last_reply = filter.written
-  Reply { ending: :max_tokens, token_count: stop.max_tokens }
+  stream.finish(write)
+  @last_reply = stream.characters.written
+  @last_cuts = stream.characters.cuts
+  reply
 }
 
 // Returns each token's score as the next one, or none if the conversation is empty.
