@@ -198,3 +198,21 @@ test "any reply is written unchanged, in whole characters, and as soon as it can
 fn valid_characters(text: [u8]) -> List<Char> {
   List.filled_by(text.size, at => text.decode_char(at)).filter_map(found => found?.0)
 }
+
+test "a stop token that isn't in the vocabulary is refused first, and changes nothing" {
+  weights = reciter_of(byte_by_byte)
+  var chat = Session.new(weights, 2), sampler = Sampler.with_temperature(9.0, seed: 1), text = ""
+  prompt_size = each(0, 1)
+  if prompt_size > 0 { chat.feed([3]) }
+  token = each(Token(4), 0xffff_ffff)
+  stop = Stop { max_tokens: each(9, 0), token }
+  expect chat.generate(edit sampler, stop, _ => text.add("?")) fails Problem.unknown_token(token)
+  expect text == "" and chat.length == prompt_size
+
+  if prompt_size == 0 { chat.feed([3]) }
+  var other_chat = Session.new(weights, 2), other_sampler = Sampler.with_temperature(9.0, seed: 1)
+  other_chat.feed([3])
+  for _ in 0..20 {
+    expect chat.next(edit sampler) == other_chat.next(edit other_sampler)
+  }
+}
