@@ -14,6 +14,10 @@ pub fn reply_needs_no_heap(
   claim never allocates
   claim never frees
 
+  // With a writer that can't fail, only an unknown stop token is refused, and nothing is written.
+  claim (fails :unknown_token(_)) == (stop.token is some(token) and not chat.knows(token))
+  claim if fails :unknown_token(_) { checksum == old checksum }
+
   chat.generate(edit sampler, stop, text => {
     for byte in text { checksum ^= byte }
   })

@@ -97,6 +97,9 @@ pub fn Session.new(model: Model, window: Count) -> Session {
   }
 }
 
+// Whether the model's vocabulary has this token.
+pub spec fn Session.knows(self, token: Token) -> Bool { token < @model.vocabulary.size() }
+
 // Adds tokens to the conversation. If any is unknown, none is added.
 pub fn Session.feed(edit self, tokens: [Token]) fails Problem uses nothing {
   claim never allocates
@@ -218,6 +221,13 @@ pub fn Session.generate<E>(
   }
 
   claim if succeeds { @last_cuts.keep_whole(@last_reply) }
+
+  // No reply waits for a token that can never come.
+  claim if stop.token is some(token) and not @knows(token) {
+    (fails :unknown_token(unknown) and unknown == token)
+      and identical(self, old self)
+      and identical(sampler, old sampler)
+  }
 
   var stream = Stream.new(stop.text)
   var reply = Reply { ending: :max_tokens, token_count: stop.max_tokens }
