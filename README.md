@@ -38,7 +38,7 @@ fn main() {
 | `Session.new(model, window)` | Sets aside all of a conversation's memory. Sessions can share a model. |
 | `session.feed(tokens)` | Adds a prompt, or the next turn. One call is several times faster than a call for each token, and gives the same result. |
 | `session.next(edit sampler)` | Produces one token. Call it in a loop to stream tokens. |
-| `session.generate(edit sampler, stop, write)` | Streams text until a limit, a stop token or a text marker, and returns which it was. |
+| `session.generate(edit sampler, stop, write)` | Streams text until a limit, a stop token or a text marker, and returns which it was. A stop token that isn't in the vocabulary fails with `:unknown_token`, before anything else is checked. |
 | `session.logits()` | Returns the next token's scores, for sampling of your own. |
 | `session.reset()` | Starts a new conversation in the same memory. |
 | `Sampler.greedy()`, `Sampler.with_temperature(t, seed)` | Say how tokens are chosen. |
@@ -107,7 +107,7 @@ Each proof is followed by where it stops. None covers running out of memory, or 
 - **A matrix product** is each row's dot product, with the same roundings whichever tile computes it.
 - **A reply** ends at its first stop token, its first marker or `max_tokens`, whichever comes first, and says which it was. The conversation grows by `token_count`. The text that's written is all that came before the ending, and none of the marker, and none of its valid characters is split between two writes. That goes by a record that the last filter keeps of its writes. It's only tested that `generate` writes nothing else, that text is written as soon as it can be, and that each token's text is the file's.
 - **Encoding.** The tokens that `encode` returns spell exactly its text. Which tokens it picks, and which texts it refuses, are only tested.
-- **Tokens.** One that `next` or `encode` returns is in the vocabulary. A prompt with a token that isn't is refused, and changes nothing. With a greedy sampler, `next` returns the token with the highest logit, and the lowest such token in a tie.
+- **Tokens.** One that `next` or `encode` returns is in the vocabulary. A prompt with a token that isn't is refused, and changes nothing. So is a reply with such a stop token, which also leaves the sampler as it was. With a greedy sampler, `next` returns the token with the highest logit, and the lowest such token in a tie.
 - **No crashes.** No file can crash `load` or `Model.from_bytes`, and no text can crash `encode`. On any model that loads, `feed`, `next`, `generate` and `reset` can't crash, short of a conversation of 2^56 tokens. A conversation's logits are always finite, and an `:overflow` leaves it empty. Which files are refused, and which prompts overflow, are only tested.
 - **No heap.** `feed`, `next` and `reset` never allocate or free memory. Nor does `generate`, with a writer that doesn't.
 - **No outside state.** `feed`, `next` and `generate` reach nothing outside their arguments, such as a clock or the system's random numbers.

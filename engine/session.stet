@@ -229,6 +229,10 @@ pub fn Session.generate<E>(
       and identical(sampler, old sampler)
   }
 
+  if stop.token is some(token) and token >= @model.shape.vocabulary_size {
+    fail Problem.unknown_token(token)
+  }
+
   var stream = Stream.new(stop.text)
   var reply = Reply { ending: :max_tokens, token_count: stop.max_tokens }
   spec var produced: [Token] = []
