@@ -10,7 +10,7 @@ pub type CharacterFilter {
   pub readonly written: ProofOnly<List<u8>>,  // all the text that `write` has accepted
   pub readonly cuts: ProofOnly<Cuts>,
 } where held <= 3
-  claim @held == 0 or is_unfinished(@buffer[..@held], 0)
+  claim @held == 0 or is_unfinished(@buffer[..@held])
 
 // The offsets in a text where its writes start and end.
 pub spec data Cuts { offsets: List<Int> }
@@ -77,7 +77,7 @@ pub fn CharacterFilter.foresee<E>(edit self, byte: u8, write: fn([u8]) fails E) 
 
   joined = @held_and(byte)
   start = joined[..@held + 1]
-  if start.decode_char(0) is none and finished_size(start) > 0 { @finish(write) }
+  if start.decode_char(0) is none and not is_unfinished(start) { @finish(write) }
 }
 
 // Writes what was held back for a character that was never finished.
@@ -117,13 +117,39 @@ fn CharacterFilter.pass_on<E>(edit self, unwritten: [u8], write: fn([u8]) fails 
   @buffer[..@held].copy_from(unwritten[size..])
 }
 
-// Returns the size of the text without any unfinished character at its end.
+// Returns the size of the text without any unfinished character at its end. std's
+// `trim_partial_char` does the same, but claims too little for an importer's proofs to go through.
 fn finished_size(text: [u8]) -> Size {
   claim never panics
   claim text.size - 3 <= result <= text.size
-  claim every at in 0..text.size { is_unfinished(text, at) == (at == result) }
+  claim every at in 0..text.size { is_unfinished(text[at..]) == (at == result) }
 
-  text.trim_partial_char().size
+  for at in max(text.size - 3, 0)..text.size {
+    if is_unfinished(text[at..]) { return at }
+  }
+
+  text.size
+}
+
+// Whether more bytes could make these one valid character.
+fn is_unfinished(bytes: [u8]) -> Bool {
+  match bytes {
+    [lead] => 0xc2 <= lead <= 0xf4
+    [lead, second] => 0xe0 <= lead <= 0xf4 and can_follow(lead, second)
+    [lead, second, third] =>
+      0xf0 <= lead <= 0xf4 and can_follow(lead, second) and 0x80 <= third <= 0xbf
+    else => false
+  }
+}
+
+// Some second bytes would make a character overlong, a surrogate or too large.
+table can_follow(lead: u8, second: u8) -> Bool {
+  0xe0 | 0x80..=0x9f => false
+  0xed | 0xa0..=0xbf => false
+  0xf0 | 0x80..=0x8f => false
+  0xf4 | 0x90..=0xbf => false
+  _    | 0x80..=0xbf => true
+  _    | _           => false
 }
 
 // Every write goes through here, so that the claims can say what was written.

@@ -2,22 +2,6 @@
 
 part of characters
 
-// Whether the text ends with the start of a character, which begins at this index.
-spec fn is_unfinished(text: [u8], at: Int) -> Bool {
-  0 <= at < text.size
-    and 0xc2 <= text[at] <= 0xf4
-    and text.size < at + utf8_width(text[at])
-    and (at + 1 == text.size or can_follow(text[at], text[at + 1]))
-    and (at + 2 >= text.size or is_continuation_byte(text, at + 2))
-}
-
-// Some second bytes would make a character overlong, a surrogate or too large.
-spec fn can_follow(lead: u8, second: u8) -> Bool {
-  low = if lead == 0xe0 { 0xa0 } else if lead == 0xf0 { 0x90 } else { 0x80 }
-  high = if lead == 0xed { 0x9f } else if lead == 0xf4 { 0x8f } else { 0xbf }
-  low <= second <= high
-}
-
 // `every text: [u8]` would leave out those that are too long for a list, and a reply has no limit.
 pub spec data AnyText { bytes: List<u8> }
 
