@@ -1,7 +1,8 @@
 // Rules about the package that need a caller to state them.
 
-import ./engine/marker { MarkerFilter, is_before_marker }
+import ./engine/marker { is_before_marker }
 import ./engine/session
+import ./engine/stream { Stream }
 import ./tinyformer { Reply, Sampler, Session, Stop }
 
 // `generate` can't make this claim itself, since a caller's writer may allocate.
@@ -39,19 +40,21 @@ pub fn reply_up_to(edit chat: Session, edit sampler: Sampler, stop: Stop, limit:
   text
 }
 
-// The filter's claims go by its own record of what it wrote. Here the text is what a real writer
+// The stream's claims go by its own record of what it wrote. Here the text is what a real writer
 // got.
 pub fn filtered_text(marker: [u8], pieces: [List<u8>]) -> List<u8> {
   claim is_before_marker(result, pieces.flat_map(piece => piece), marker)
 
-  var filter = MarkerFilter.new(marker), text = List<u8>()
+  var stream = Stream.new(marker), text = List<u8>()
   for at, piece in pieces {
-    invariant filter.is_in_step() and filter.marker == marker and filter.written == text
-    invariant filter.given == pieces[..at].flat_map(each => each)
+    invariant stream.is_in_step() and stream.filter.marker == marker
+    invariant stream.filter.given == pieces[..at].flat_map(each => each)
+    invariant stream.characters.written == text
 
-    filter.push(piece, part => text.extend(part))
+    _ = stream.push(piece, part => text.extend(part))
   }
 
-  filter.finish(part => text.extend(part))
+  stream.finish(part => text.extend(part))
+  prove stream.characters.written == text
   text
 }

@@ -7,8 +7,8 @@ part proofs/marker
 pub type MarkerFilter {
   pub readonly marker: [u8],
   held: Size,
-  pub readonly given: ProofOnly<List<u8>>,    // all the text that was pushed
-  pub readonly written: ProofOnly<List<u8>>,  // all the text that `write` has accepted
+  pub readonly given: ProofOnly<List<u8>>,   // all the text that was pushed
+  pub readonly passed: ProofOnly<List<u8>>,  // all the text that `push` has returned
 } where held <= marker.size
 
 // Whether the marker is in the text at this index. An empty one is nowhere.
@@ -31,33 +31,28 @@ pub spec fn is_before_marker(part: [u8], text: [u8], marker: [u8]) -> Bool {
 pub fn MarkerFilter.new(marker: [u8]) -> MarkerFilter {
   claim result.is_in_step() and result.marker == marker and result.given == []
 
-  MarkerFilter { marker, held: 0, given: proof_only([]), written: proof_only([]) }
+  MarkerFilter { marker, held: 0, given: proof_only([]), passed: proof_only([]) }
 }
 
 pub fn MarkerFilter.is_found(self) -> Bool {
   claim if @is_in_step() { result == has_marker(@given, @marker) }
-  claim if @is_in_step() and result { is_before_marker(@written, @given, @marker) }
+  claim if @is_in_step() and result { is_before_marker(@passed, @given, @marker) }
 
   @held > 0 and @held == @marker.size
 }
 
-// Returns the first byte of the text that's held back, if there is any.
-pub fn MarkerFilter.first_held(self) -> u8? {
-  claim if @is_in_step() and result is some(byte) { (@written + [byte]).is_prefix_of(@given) }
-
-  @marker[..@held].first()
-}
-
-// Writes all the text that's now known to come before the marker.
-pub fn MarkerFilter.push<E>(edit self, piece: [u8], write: fn([u8]) fails E) fails E {
+// Returns all the text that's now known to come before the marker: first some that was held back,
+// and then some of this piece.
+pub fn MarkerFilter.push(edit self, piece: [u8]) -> ([u8], [u8]) {
   proved require @is_in_step()
 
   claim never panics
   claim @marker == old @marker
-  claim if succeeds { @is_in_step() and @given == old @given + piece }
+  claim @is_in_step() and @given == old @given + piece
+  claim @passed == old @passed + result.0 + result.1
 
   spec text = @given + piece
-  spec end = @written.size + @held
+  spec end = @passed.size + @held
   was_held = @held
   var used = 0
   while used < piece.size and not @is_found() {
@@ -73,30 +68,18 @@ pub fn MarkerFilter.push<E>(edit self, piece: [u8], write: fn([u8]) fails E) fai
 
   released = was_held + used - @held
   from_marker = min(released, was_held)
-  if from_marker > 0 { deliver(@marker[..from_marker], write, edit @written) }
-  if released > from_marker {
-    deliver(piece[..released - from_marker], write, edit @written)
-  }
-
+  (earlier, later) = (@marker[..from_marker], piece[..released - from_marker])
   @given = proof_only(text)
+  @passed = proof_only(@passed + earlier + later)
+  (earlier, later)
 }
 
-// Writes what was held back for a marker that never came.
-pub fn MarkerFilter.finish<E>(edit self, write: fn([u8]) fails E) fails E {
-  proved require @is_in_step()
+// Returns what's held back for a marker that hasn't come.
+pub fn MarkerFilter.held_text(self) -> [u8] {
+  claim if @is_in_step() { is_before_marker(@passed + result, @given, @marker) }
+  claim if @is_in_step() and not has_marker(@given, @marker) { @passed + result == @given }
 
-  claim never panics
-  claim if succeeds { is_before_marker(@written, old @given, old @marker) }
-  claim if succeeds and not has_marker(old @given, old @marker) { @written == old @given }
-
-  if @held > 0 and not @is_found() { deliver(@marker[..@held], write, edit @written) }
-}
-
-// Every write goes through here, so that the claims can say what was written.
-inline fn deliver<E>(text: [u8], write: fn([u8]) fails E, edit written: ProofOnly<List<u8>>)
-    fails E {
-  write(text)
-  written = proof_only(written + text)
+  if @is_found() { [] } else { @marker[..@held] }
 }
 
 // Returns the size of the longest prefix of the marker that `marker[..held]` and `byte` end with.

@@ -4,12 +4,16 @@ type Word = List<Letter> where it.size <= 5
 
 fn spell(word: Word) -> List<u8> { word.map(letter => letter.name[0]) }
 
-// Returns each write, and whether the marker was found.
+// Returns each stretch of text that gets through, and whether the marker was found.
 fn filtered(marker: Str, pieces: [Str]) -> (List<Text>, Bool) {
   var filter = MarkerFilter.new(marker), writes = List<Text>()
-  for piece in pieces { filter.push(piece, text => writes.push(text.utf8_lossy())) }
-  filter.finish(text => writes.push(text.utf8_lossy()))
-  (writes, filter.is_found())
+  for piece in pieces {
+    (earlier, later) = filter.push(piece)
+    writes.extend([earlier.utf8_lossy(), later.utf8_lossy()])
+  }
+
+  writes.push(filter.held_text().utf8_lossy())
+  (writes.filter(text => text != ""), filter.is_found())
 }
 
 test filtered {
@@ -26,13 +30,15 @@ test "the text is cut where a plain search finds the marker" (word: Word, pieces
   var filter = MarkerFilter.new(marker), seen = List<u8>(), written = List<u8>()
   for piece in pieces {
     seen.extend(spell(piece))
-    filter.push(spell(piece), text => written.extend(text))
+    text = spell(piece)
+    (earlier, later) = filter.push(text)
+    written.extend(concat([earlier, later]))
     expect filter.is_found() == seen.contains(marker)
 
     // Nothing waits unless the marker could start there.
     if not filter.is_found() { expect marker.starts_with(seen[written.size..]) }
   }
 
-  filter.finish(text => written.extend(text))
+  written.extend(filter.held_text())
   expect written == seen.cut_bytes(marker).0
 }

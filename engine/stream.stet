@@ -11,7 +11,7 @@ pub type Stream { pub readonly filter: MarkerFilter, pub readonly characters: Ch
 pub spec fn Stream.is_in_step(self) -> Bool {
   opaque
   @filter.is_in_step()
-    and @characters.given() == @filter.written
+    and @characters.given() == @filter.passed
     and @characters.is_safe(@filter.given)
 }
 
@@ -30,8 +30,10 @@ pub fn Stream.push<E>(edit self, piece: [u8], write: fn([u8]) fails E) -> Bool f
   claim if succeeds { @is_in_step() and @filter.given == old @filter.given + piece }
   claim if succeeds { result == has_marker(@filter.given, @filter.marker) }
 
-  @filter.push(piece, text => @characters.push(text, write))
-  if @filter.first_held() is some(byte) { @characters.foresee(byte, write) }
+  (earlier, later) = @filter.push(piece)
+  @characters.push(earlier, write)
+  @characters.push(later, write)
+  if @filter.held_text().first() is some(byte) { @characters.foresee(byte, write) }
   @filter.is_found()
 }
 
@@ -48,7 +50,7 @@ pub fn Stream.finish<E>(edit self, write: fn([u8]) fails E) fails E {
 
   spec whole = AnyText { bytes: text }
   prove @characters.keeps_whole(whole.bytes)
-  @filter.finish(part => @characters.push(part, write))
+  @characters.push(@filter.held_text(), write)
   prove @characters.given().is_prefix_of(whole.bytes) and @characters.keeps_whole(whole.bytes)
   @characters.finish(write)
 }

@@ -2,12 +2,12 @@
 
 part of marker
 
-// All the text before the held part has been written. That part ends the text, unless it's the
+// All the text before the held part has been passed on. That part ends the text, unless it's the
 // whole marker.
 pub spec fn MarkerFilter.is_in_step(self) -> Bool {
-  @written.is_prefix_of(@given)
-    and holds_first_candidate(@given, @marker, @written.size + @held, @held)
-    and (@written.size + @held == @given.size or 0 < @held == @marker.size)
+  @passed.is_prefix_of(@given)
+    and holds_first_candidate(@given, @marker, @passed.size + @held, @held)
+    and (@passed.size + @held == @given.size or 0 < @held == @marker.size)
 }
 
 // Whether the text from `at` to `end` agrees with the marker, as far as both go.
