@@ -114,6 +114,30 @@ Each proof is followed by where it stops. None covers running out of memory, or 
 
 `generate` is proved for the writers in this package, one of which can fail. The proofs take std's own claims as given.
 
+### Proving that your own code can't crash
+Put `claim never panics` on your function, with no exceptions, and `stet release` proves it. That covers your writer too.
+
+```stet
+import io
+import local/tinyformer { Sampler, Session, Stop, Token }
+
+fn answer(edit session: Session, edit sampler: Sampler, prompt: [Token]) -> List<u8> {
+  claim never panics
+
+  session.feed(prompt)
+  _ = session.next(edit sampler)
+  var reply = List<u8>()
+  _ = session.generate(edit sampler, Stop { max_tokens: 20 }, text => reply.extend(text))
+  reply
+}
+
+fn main() {
+  model = tinyformer.load(io.open("model.tfmr"))
+  var session = Session.new(model, window: 16), sampler = Sampler.greedy()
+  io.write_stdout(answer(edit session, edit sampler, model.vocabulary.encode("ab")))
+}
+```
+
 ## What's only tested
 - No probability is over 1, and softmax keeps its tolerance on a row that's too long for the proof.
 - Logits agree with a plain double-precision transformer that has no cache, within 0.005 on small models, well past the window.

@@ -33,4 +33,7 @@ if ! echo "$reply" | grep -Eqx '[ab]{200}'; then
   exit 1
 fi
 
+# The third claims that feeding and generating can't crash.
+readme_example 3 | release_and_run | grep -Eqx '[ab]{20}'
+
 sed 's|^import tinyformer|import local/tinyformer|' "$package/checks/caller.stet" | release_and_run
