@@ -1,7 +1,6 @@
 // Rules about the package that need a caller to state them.
 
 import ./engine/marker { is_before_marker }
-import ./engine/session
 import ./engine/stream { Stream }
 import ./tinyformer { Reply, Sampler, Session, Stop }
 
@@ -28,7 +27,7 @@ pub data TooLong {}
 
 // `generate` is proved for the writers that it's given here, so this one can fail partway.
 pub fn reply_up_to(edit chat: Session, edit sampler: Sampler, stop: Stop, limit: Size) -> List<u8> {
-  claim never panics except [session.panic_too_long]
+  claim never panics
   claim chat.length <= (old chat).length + stop.max_tokens
 
   var text = List<u8>()

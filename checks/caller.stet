@@ -39,6 +39,7 @@ fn piece_found(model: Model, piece: Str) -> [u8]? {
 }
 
 fn restart(edit session: Session, edit sampler: Sampler, prompt: [Token]) -> Token {
+  claim never panics
   claim never allocates
   claim never frees
   claim if succeeds { session.tokens == prompt + [result] }
@@ -50,6 +51,7 @@ fn restart(edit session: Session, edit sampler: Sampler, prompt: [Token]) -> Tok
 }
 
 fn quiet_reply(edit session: Session, edit sampler: Sampler, edit checksum: u8) -> Reply {
+  claim never panics
   claim never allocates
   claim never frees
   claim if succeeds { session.length == (old session).length + result.token_count }

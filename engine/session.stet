@@ -104,7 +104,7 @@ pub spec fn Session.knows(self, token: Token) -> Bool { token < @model.vocabular
 pub fn Session.feed(edit self, tokens: [Token]) fails Problem uses nothing {
   claim never allocates
   claim never frees
-  claim never panics except [panic_too_long]
+  claim never panics
   claim if succeeds {
     @length == old @length + tokens.size and @tokens == old @tokens + tokens
   }
@@ -146,7 +146,7 @@ fn panic_too_long() -> never { panic("the conversation has more than 2^56 tokens
 pub fn Session.next(edit self, edit sampler: Sampler) -> Token fails Problem uses nothing {
   claim never allocates
   claim never frees
-  claim never panics except [panic_too_long]
+  claim never panics
   claim if succeeds {
     result < @model.shape.vocabulary_size and @length == old @length + 1
   }
@@ -210,7 +210,7 @@ pub fn Session.generate<E>(
   stop: Stop,
   write: fn([u8]) fails E | Problem,
 ) -> Reply fails E | Problem uses nothing {
-  claim never panics except [panic_too_long]
+  claim never panics
   claim @length <= old @length + stop.max_tokens
   claim if succeeds {
     @length == old @length + result.token_count and (old @tokens).is_prefix_of(@tokens)
