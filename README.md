@@ -45,7 +45,7 @@ fn main() {
 
 `generate` never splits a valid UTF-8 character between writes, so each can be decoded by itself. It holds back the start of a character, three bytes at most, until that's finished or can no longer be, unless the marker still holds it. Bytes that aren't valid pass through unchanged. **A reply can still end inside a character,** at its limit, its stop token or its marker, and those last bytes are then written as they are. If a reply fails, what was held back isn't written.
 
-If a key or a value is too large for a half float, or a score overflows, the call fails with `:overflow` and the conversation is reset.
+If a key or a value is too large for a half float, or a score overflows, the call fails with `:overflow` and the conversation is reset. The same happens to a conversation by the time that it passes 2^56 tokens.
 
 ## The weights file
 `encode_model` makes one from a function that gives each weight. demo/story.stet is a full example, and this is the least:
@@ -108,7 +108,7 @@ Each proof is followed by where it stops. None covers running out of memory, or 
 - **A reply** ends at its first stop token, its first marker or `max_tokens`, whichever comes first, and says which it was. The conversation grows by `token_count`. The text that's written is all that came before the ending, and none of the marker, and none of its valid characters is split between two writes. That goes by a record that the last filter keeps of its writes. It's only tested that `generate` writes nothing else, that text is written as soon as it can be, and that each token's text is the file's.
 - **Encoding.** The tokens that `encode` returns spell exactly its text. Which tokens it picks, and which texts it refuses, are only tested.
 - **Tokens.** One that `next` or `encode` returns is in the vocabulary. A prompt with a token that isn't is refused, and changes nothing. So is a reply with such a stop token, which also leaves the sampler as it was. With a greedy sampler, `next` returns the token with the highest logit, and the lowest such token in a tie.
-- **No crashes.** No file can crash `load` or `Model.from_bytes`, and no text can crash `encode`. On any model that loads, `feed`, `next`, `generate` and `reset` can't crash, short of a conversation of 2^56 tokens. A conversation's logits are always finite, and an `:overflow` leaves it empty. Which files are refused, and which prompts overflow, are only tested.
+- **No crashes.** No file can crash `load` or `Model.from_bytes`, and no text can crash `encode`. On any model that loads, `feed`, `next`, `generate` and `reset` can't crash. A conversation's logits are always finite, and an `:overflow` leaves it empty. Which files are refused, and which prompts overflow, are only tested.
 - **No heap.** `feed`, `next` and `reset` never allocate or free memory. Nor does `generate`, with a writer that doesn't.
 - **No outside state.** `feed`, `next` and `generate` reach nothing outside their arguments, such as a clock or the system's random numbers.
 

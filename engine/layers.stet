@@ -16,7 +16,8 @@ import ./vocabulary { Token }
 // The most positions in a batch. A larger one needs more memory, and is hardly faster.
 internal const batch_size = 24
 
-// A key or a value is too large for a half float, or a score for a single-precision one.
+// A key or a value is too large for a half float, a score for a single-precision one, or a
+// conversation's length for a Size.
 internal data Overflow {}
 
 // Every buffer that the layers need. They're made once, so that a position needs no memory.

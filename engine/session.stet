@@ -125,7 +125,7 @@ pub fn Session.feed(edit self, tokens: [Token]) fails Problem uses nothing {
       batch = tokens[fed..min(fed + batch_size, tokens.size)]
       fed += batch.size
       run_layers(@model, batch, @length, @tokens, fed == tokens.size, edit @workspace, edit @caches)
-      @length = Size.of(@length + batch.size) else panic_too_long()
+      @length = Size.of(@length + batch.size) else fail Overflow {}
       @tokens = proof_only(@tokens + batch)
     }
 
@@ -138,9 +138,6 @@ pub fn Session.feed(edit self, tokens: [Token]) fails Problem uses nothing {
     fail :overflow
   }
 }
-
-// At a microsecond a token, this would take two thousand years.
-fn panic_too_long() -> never { panic("the conversation has more than 2^56 tokens") }
 
 // Produces one token, and adds it to the conversation.
 pub fn Session.next(edit self, edit sampler: Sampler) -> Token fails Problem uses nothing {

@@ -154,6 +154,14 @@ test "a conversation is as accurate a billion tokens in" {
   expect distance(try late.logits(), expected) <= logit_tolerance
 }
 
+test "a conversation that's too long to count overflows, and is reset" {
+  model = Model.from_bytes(sample_file(small))
+  var session = Session.new(model, 4)
+  session.length = 1 << 56
+  expect session.feed([0]) fails :overflow
+  expect session.length == 0
+}
+
 test "it doesn't matter how a prompt is split, or what came before a reset" {
   model = Model.from_bytes(sample_file(small))
   var session = Session.new(model, 3)
