@@ -57,6 +57,8 @@ pub fn CharacterFilter.push<E>(edit self, piece: [u8], write: fn([u8]) fails E) 
   var used: Size = 0
   while @held > 0 and used < piece.size {
     invariant used <= piece.size and @given() == (old self).given() + piece[..used]
+
+    // Each write so far ends where no character can go on past it.
     invariant @follows(old self, @given())
 
     joined = @held_and(piece[used])

@@ -56,7 +56,6 @@ pub fn MarkerFilter.push(edit self, piece: [u8]) -> ([u8], [u8]) {
   was_held = @held
   var used = 0
   while used < piece.size and not @is_found() {
-    invariant 0 <= used <= piece.size and @held <= was_held + used
     invariant used == 0 or end == @given.size
 
     // What's held is the earliest place where the marker could still start.

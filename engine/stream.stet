@@ -1,6 +1,6 @@
 // Turns a reply's pieces into its writes.
 
-import ./characters { AnyText, CharacterFilter }
+import ./characters { CharacterFilter }
 import ./marker { MarkerFilter, has_marker, is_before_marker }
 
 // Text goes through the marker's filter first, since that may cut it inside a character.
@@ -48,9 +48,6 @@ pub fn Stream.finish<E>(edit self, write: fn([u8]) fails E) fails E {
   claim if succeeds and not has_marker(text, marker) { @characters.written == text }
   claim if succeeds { @characters.cuts.keep_whole(@characters.written) }
 
-  spec whole = AnyText { bytes: text }
-  prove @characters.keeps_whole(whole.bytes)
   @characters.push(@filter.held_text(), write)
-  prove @characters.given().is_prefix_of(whole.bytes) and @characters.keeps_whole(whole.bytes)
   @characters.finish(write)
 }

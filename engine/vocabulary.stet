@@ -161,8 +161,6 @@ pub fn Vocabulary.encode(self, text: [u8]) -> List<Token> fails UnknownByte {
 
   var parts = @first_parts(text), merges = Heap<Merge>()
   for at, part in parts {
-    invariant @are_merges(merges, text)
-
     if at > 0 and not part.is_absorbed { @offer(edit merges, text, part.previous, part.end) }
   }
 
@@ -212,7 +210,6 @@ fn Vocabulary.first_parts(self, text: [u8]) -> List<Part> fails UnknownByte {
     invariant @are_parts(parts, text)
       and previous < parts.size
       and (parts.size == 0 or previous >= 0)
-    invariant are_in_a_row(parts)
 
     start = parts.size
     (token, end) = @first_token(text, start)
