@@ -97,8 +97,7 @@ pub fn Vocabulary.find(self, piece: [u8]) -> Token? {
   claim never panics
   claim if result is some(token) { token < @size() and @piece(token) == piece }
 
-  is_character = piece.decode_char(0) is some((_, size)) and size == piece.size
-  at = if @is_built_on_characters and is_character {
+  at = if @is_built_on_characters and is_one_character(piece) {
     @in_piece_order.partition_point(token => @piece(token) <= piece) - 1
   } else {
     @in_piece_order.partition_point(token => @piece(token) < piece)
@@ -106,6 +105,10 @@ pub fn Vocabulary.find(self, piece: [u8]) -> Token? {
 
   token = try @in_piece_order.get(at)
   if @piece(token) == piece { token } else { none }
+}
+
+fn is_one_character(bytes: [u8]) -> Bool {
+  bytes.decode_char(0) is some((_, size)) and size == bytes.size
 }
 
 // A stretch of the text that's one token so far. Parts are kept at the offsets where they start,

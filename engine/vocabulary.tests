@@ -8,10 +8,10 @@ fn vocabulary_of(pieces: [Str]) -> Vocabulary {
   Vocabulary.new(pieces.map(piece => copy piece.bytes))
 }
 
-fn is_one_character(bytes: [u8]) -> Bool { bytes.utf8() is some(text) and text.char_count() == 1 }
+fn is_character(bytes: [u8]) -> Bool { bytes.utf8() is some(text) and text.char_count() == 1 }
 
 fn plain_find(pieces: [List<u8>], piece: [u8], is_built_on_characters: Bool) -> Int? {
-  if is_built_on_characters and is_one_character(piece) {
+  if is_built_on_characters and is_character(piece) {
     pieces.find_last_where(other => other == piece)
   } else {
     pieces.find_where(other => other == piece)
@@ -23,7 +23,7 @@ fn plain_parts(pieces: [List<u8>], text: [u8], is_built_on_characters: Bool) -> 
   var parts = List<List<u8>>(), offset = 0
   while offset < text.size {
     character = pieces.first_where(piece => {
-      is_built_on_characters and is_one_character(piece) and text[offset..].starts_with(piece)
+      is_built_on_characters and is_character(piece) and text[offset..].starts_with(piece)
     })
 
     part = copy text[offset..offset + (character?.size else 1)]
