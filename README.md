@@ -14,7 +14,7 @@ The demo has a tiny storyteller built in. `--model FILE` runs your own weights, 
 That prints ` the little owl flew to the sea and waited for the moon`.
 
 ## Use it
-Add it with `stet add FOLDER local/tinyformer`. To let it read the file that you hand it, put `may use files.read` under its entry in package.stet. Your first `stet release` proves some of the package's claims again, which takes about half a minute.
+Add it with `stet add FOLDER local/tinyformer`. To let it read the file that you hand it, put `may use files.read` under its entry in package.stet. Your first `stet release` proves some of the package's claims again, which takes about a minute.
 
 ```stet
 import io
@@ -146,7 +146,7 @@ fn main() {
 - Tokens are drawn as often as their probabilities say.
 - A model is read back as it was written. Broken files are refused, and so is one that's rewritten while it's being loaded.
 - For both kinds of vocabulary, `encode` and `find` agree with plain versions.
-- Another project can add the package, release the examples above, and prove claims of its own from the package's.
+- Another project can add the package, release the examples above, and prove claims of its own from the package's. slow/importer.sh tests that, and is run by hand.
 
 ## What's checked at run time
 These mistakes of a caller's panic:

@@ -1,5 +1,5 @@
 // Makes each of the package's calls, and relies on its claims as a careful user would.
-// test/importer.sh releases it in another project, which proves only the claims that it needs.
+// slow/importer.sh releases it in another project, which proves only the claims that it needs.
 
 import io
 import tinyformer { Model, Reply, Sampler, Session, Shape, Stop, Token }
