@@ -7,17 +7,23 @@ None.
 1. Softmax gives finite, non-negative numbers that sum to one within 0.000001.
 2. The cache never holds more positions than the window.
 3. The positions that the cache holds are the most recent ones, in order.
-4. Once a session is made, producing a token or a reply never allocates or frees memory.
-5. The same weights, prompt and seed give the same tokens.
+4. Once a session and a sampler are made, producing a token or a reply, or asking for probabilities, never allocates or frees memory.
+5. The same weights, prompt, controls and seed give the same tokens. Controls that lower and remove nothing give the same tokens as no controls.
 6. A reply ends at the first marker, and all the text before it is delivered unchanged, with none of the marker. No valid UTF-8 character is split between two writes.
 7. A file that breaks the layout, or a number that overflows, is reported, and never turns into a crash or made-up text.
 8. A prompt's tokens spell exactly its text, and a file that has ever loaded keeps giving the same tokens.
+9. A token that's banned or cut is never produced, whatever the seed or the rounding, and its probability is exactly 0.
+10. Asking for probabilities changes neither the conversation nor any later token.
 
 ## Other rules
 - Greedy sampling takes the lowest token when scores tie.
 - A temperature has to be above zero. For zero, use the greedy sampler.
 - A sampler's random numbers carry on from one reply to the next, and `reset` doesn't rewind them.
-- An empty conversation can't be continued, and no start token is added for the caller.
+- An empty conversation can't be continued, even by a reply with a limit of 0, and no start token is added for the caller.
+- If a sampler's banned or exempt list has several unknown tokens, the first in the list is reported.
+- A token that's both banned and exempt is banned.
+- Scores of 0 and -0 tie.
+- Top-k and top-p make no difference to a greedy sampler, so the demo's `--top-k` and `--top-p` only matter with `--temperature`.
 - Every token that's produced stays in the conversation, including a stop token, and the whole of the token that completes a text marker. Text after the marker in that token isn't written.
 - A marker can be a token, text or both at once.
 - A text marker is only looked for within one reply, and never in the prompt. An empty one is never found.
