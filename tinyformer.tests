@@ -216,3 +216,9 @@ test "a stop token that isn't in the vocabulary is refused first, and changes no
     expect chat.next(edit sampler) == other_chat.next(edit other_sampler)
   }
 }
+
+test "an empty conversation has no reply, even with a limit of 0" {
+  weights = reciter()
+  var chat = Session.new(weights, 2), greedy = Sampler.greedy()
+  expect chat.generate(edit greedy, Stop { max_tokens: each(0, 9) }, _ => {}) fails :no_prompt
+}

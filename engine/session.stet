@@ -230,6 +230,8 @@ pub fn Session.generate<E>(
     fail Problem.unknown_token(token)
   }
 
+  if @length == 0 { fail Problem.no_prompt }
+
   var stream = Stream.new(stop.text)
   var reply = Reply { ending: :max_tokens, token_count: stop.max_tokens }
   spec var produced: [Token] = []
