@@ -2,7 +2,7 @@
 
 import ./engine/marker { is_before_marker }
 import ./engine/stream { Stream }
-import ./tinyformer { Reply, Sampler, Session, Stop }
+import ./tinyformer { Reply, Sampler, Session, Stop, Token }
 
 // `generate` can't make this claim itself, since a caller's writer may allocate.
 pub fn reply_needs_no_heap(
@@ -21,6 +21,18 @@ pub fn reply_needs_no_heap(
   chat.generate(edit sampler, stop, text => {
     for byte in text { checksum ^= byte }
   })
+}
+
+// `probabilities` can't make these claims itself, since it lends a place.
+pub fn probability_of(edit chat: Session, sampler: Sampler, token: Token) -> F32 {
+  proved require chat.knows(token)
+
+  claim never allocates
+  claim never frees
+  claim never panics
+  claim chat.tokens == (old chat).tokens and identical(chat.logits(), (old chat).logits())
+
+  chat.probabilities(sampler)[token]
 }
 
 pub data TooLong {}

@@ -39,14 +39,36 @@ internal fn Sampler.choose(edit self, logits: [F32], edit scratch: [F32]) -> Siz
   claim @is_greedy() == (old self).is_greedy()
   claim if @is_greedy() and result is some(index) { is_greedy_choice(logits, index) }
 
-  if edit @method is :random(temperature, rng) {
-    scratch.copy_from(logits)
-    if not softmax(edit scratch, temperature) { return none }
-
+  if @method is :random(_, _) and not @weigh(logits, edit scratch) { return none }
+  if edit @method is :random(_, rng) {
     // The probabilities may sum to a little under one. What's left goes to the likeliest token,
     // where it matters least.
     if index_at(scratch, rng.float()) is some(index) { return index }
   }
+
+  first_highest(logits)
+}
+
+// Writes each token's chance of being chosen, or returns false if a logit isn't finite.
+internal fn Sampler.weigh(self, logits: [F32], edit probabilities: [F32]) -> Bool {
+  require logits.size > 0, probabilities.size == logits.size
+
+  claim never panics
+  claim result == are_finite(logits)
+
+  if @method is :random(temperature, _) {
+    probabilities.copy_from(logits)
+    return softmax(edit probabilities, temperature)
+  }
+
+  index = first_highest(logits) else return false
+  probabilities.fill(0.0)
+  probabilities[index] = 1.0
+  true
+}
+
+fn first_highest(logits: [F32]) -> Size? {
+  require logits.size > 0
 
   top = try largest(logits)
   logits.find_where(logit => logit == top)

@@ -1,3 +1,8 @@
+import ./model { Model }
+import ./samples { constant_file, sample_file, small }
+import ./session { Session }
+import ./vocabulary { Token }
+
 fn choices(take sampler: Sampler, logits: [F32], count: Size) -> List<Size?> {
   var scratch = List.filled(logits.size, F32(0))
   List.filled_by(count, _ => sampler.choose(logits, edit scratch))
@@ -29,4 +34,41 @@ test "a token with no chance covers no point" {
 test "scores that aren't finite give no token" {
   sampler = each(Sampler.greedy(), Sampler.with_temperature(1.0, 0))
   expect choices(sampler, [1.0, F32.nan()], 1) == [none]
+}
+
+fn model_c() -> Model { Model.from_bytes(constant_file([2.0, 1.0, 1.0, 0.0, -2.0])) }
+
+fn started(model: Model, prompt: [Token] = [4], window: Int = 8) -> Session {
+  var session = Session.new(model, window)
+  session.feed(prompt)
+  session
+}
+
+// Gives probabilities to three places, with a bare 0 or 1 only for one that's exact.
+fn shown(probabilities: [F32]) -> Text {
+  probabilities.map(p => if p == 0.0 or p == 1.0 { "{p}" } else { p.to_fixed(3) }).join(" ")
+}
+
+fn chances(sampler: Sampler, prompt: [Token] = [4]) -> Text {
+  model = model_c()
+  var session = started(model, prompt)
+  shown(session.probabilities(sampler))
+}
+
+test "a sampler's probabilities can be asked for" {
+  expect chances(Sampler.with_temperature(1.0, 0)) == "0.529 0.195 0.195 0.072 0.010"
+  expect chances(Sampler.greedy()) == "1 0 0 0 0"
+  expect chances(Sampler.greedy(), []) fails :no_prompt
+}
+
+test "asking for probabilities changes no later token" (seed: u64) {
+  model = Model.from_bytes(sample_file(small))
+  sampler = each(Sampler.greedy(), Sampler.with_temperature(1.0, seed))
+  var asked = started(model), asker = copy sampler
+  var unasked = started(model), other = copy sampler
+  for _ in 0..20 {
+    _ = asked.probabilities(asker)
+    expect asked.length == unasked.length and asked.logits() == unasked.logits()
+    expect asked.next(edit asker) == unasked.next(edit other)
+  }
 }

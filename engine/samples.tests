@@ -36,6 +36,24 @@ pub fn letters(shape: Shape) -> List<List<u8>> {
 
 pub fn sample_file(shape: Shape) -> List<u8> { encode_model(shape, letters(shape), sample_weight) }
 
+// Whatever it's fed, this model gives these logits. Each has to fit a half float.
+pub fn constant_file(logits: [F32]) -> List<u8> {
+  shape = Shape {
+    ..small,
+    vocabulary_size: logits.size,
+    width: 2,
+    layers: 1,
+    heads: 1,
+    norm_epsilon: 1e-30,
+  }
+
+  encode_model(shape, letters(shape), (tensor, row, column) => match tensor {
+    :embedding | :final_norm => 1.0
+    :output if column == 0 => logits[row]
+    else => 0.0
+  })
+}
+
 pub fn row_of(matrix: Matrix, row: Int) -> List<F32> {
   var numbers = List.filled(matrix.columns, F32.nan())
   matrix.copy_row(row, edit numbers)

@@ -42,13 +42,13 @@ pub type Session {
   caches: List<List<Cache>>,  // by layer, and then by key-value head
   workspace: Workspace,
   next_logits: List<F32>,
-  probabilities: List<F32>,
-  pub readonly tokens: ProofOnly<List<Token>>,   // the whole conversation
+  chances: List<F32>,  // where a sampler works out each token's probability
+  pub readonly tokens: ProofOnly<List<Token>>,  // the whole conversation
   pub readonly last_reply: ProofOnly<List<u8>>,  // what the last `generate` to succeed wrote
-  last_cuts: ProofOnly<Cuts>,                    // how that was cut into writes
+  last_cuts: ProofOnly<Cuts>,  // how that was cut into writes
 }
   claim @tokens.size == @length and every token in @tokens { token < @model.vocabulary.size() }
-  claim @next_logits.size == @model.vocabulary.size() and @probabilities.size == @next_logits.size
+  claim @next_logits.size == @model.vocabulary.size() and @chances.size == @next_logits.size
 
   claim identical(@workspace.shape, @model.shape) and @workspace.window == @window
   claim @length == 0 or are_finite(@next_logits)
@@ -57,7 +57,9 @@ pub type Session {
   // entry for each token, once and in order.
   claim are_caches(@caches, @model.shape, @window) and all_follow(@caches, @tokens)
 
-  claim every method { @window == old @window and identical(@model, old @model) }
+  claim every method except [probabilities] {
+    @window == old @window and identical(@model, old @model)
+  }
 
 spec fn are_caches(caches: [List<Cache>], shape: Shape, window: Int) -> Bool {
   caches.size == shape.layers
@@ -90,7 +92,7 @@ pub fn Session.new(model: Model, window: Count) -> Session {
     caches: List.filled(model.layers.size, layer_caches),
     workspace: Workspace.new(shape, window),
     next_logits: zeros(shape.vocabulary_size),
-    probabilities: zeros(shape.vocabulary_size),
+    chances: zeros(shape.vocabulary_size),
     tokens: proof_only([]),
     last_reply: proof_only([]),
     last_cuts: proof_only(Cuts { offsets: [] }),
@@ -159,7 +161,7 @@ pub fn Session.next(edit self, edit sampler: Sampler) -> Token fails Problem use
   claim never fails :unknown_token(_)
 
   if @length == 0 { fail :no_prompt }
-  index = sampler.choose(@next_logits, edit @probabilities) else panic("logits are kept finite")
+  index = sampler.choose(@next_logits, edit @chances) else panic("logits are kept finite")
   token = Token(index)
   @feed([token])
   token
@@ -266,6 +268,22 @@ pub fn Session.generate<E>(
 // Returns each token's score as the next one, or none if the conversation is empty.
 pub fn Session.logits(self) -> [F32]? {
   if @length > 0 { @next_logits[..] } else { none }
+}
+
+// Returns the probability that this sampler would give each token as the next one. They're in the
+// session's scratch space, so neither asking nor editing them changes any later token.
+pub fn Session.probabilities(edit self, sampler: Sampler) -> edit [F32] fails Problem uses nothing {
+  @weigh(sampler)
+  @chances
+}
+
+// A method that lends a place can't make claims, so this does its work.
+fn Session.weigh(edit self, sampler: Sampler) fails Problem {
+  claim never panics
+  claim identical(self, Session { ..old self, chances: @chances })
+
+  if @length == 0 { fail :no_prompt }
+  if not sampler.weigh(@next_logits, edit @chances) { panic("logits are kept finite") }
 }
 
 // Forgets the conversation, and keeps the memory.
