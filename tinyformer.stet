@@ -5,6 +5,7 @@
 pub module
 
 import io
+import ./engine/controls
 import ./engine/header
 import ./engine/matrix
 import ./engine/model
@@ -32,6 +33,7 @@ pub type Session = session.Session
 pub type Problem = session.Problem
 pub type Sampler = sampler.Sampler
 pub type Temperature = softmax.Temperature
+pub type Controls = controls.Controls
 pub type Stop = session.Stop
 pub type Reply = session.Reply
 pub type Ending = session.Ending

@@ -1,10 +1,11 @@
 // Chooses the next token from its scores.
 
 import random
-import ./softmax { Temperature, are_finite, largest, softmax }
+import ./controls { Controls }
+import ./softmax { Temperature, are_finite, largest, softmax_from }
 
 // A sampler carries its own random numbers, so a copy of one makes the same choices.
-pub type Sampler { method: Method }
+pub type Sampler { method: Method, pub readonly controls: Controls }
 
 type Method = greedy | random(Temperature, random.Rng)
 
@@ -18,15 +19,19 @@ pub spec fn is_greedy_choice(logits: [F32], index: Int) -> Bool {
 }
 
 // Always chooses the highest score, and the lowest token if there's a tie.
-pub fn Sampler.greedy() -> Sampler {
+pub fn Sampler.greedy(controls: Controls = Controls {}) -> Sampler {
   claim result.is_greedy()
 
-  Sampler { method: :greedy }
+  Sampler { method: :greedy, controls: controls.without_repeats() }
 }
 
 // Chooses each token with the probability that softmax gives to its score over the temperature.
-pub fn Sampler.with_temperature(temperature: Temperature, seed: u64) -> Sampler {
-  Sampler { method: :random(temperature, random.new(seed)) }
+pub fn Sampler.with_temperature(
+  temperature: Temperature,
+  seed: u64,
+  controls: Controls = Controls {},
+) -> Sampler {
+  Sampler { method: :random(temperature, random.new(seed)), controls: controls.without_repeats() }
 }
 
 // Returns the index of the chosen logit, or none if one of them isn't finite.
@@ -40,13 +45,14 @@ internal fn Sampler.choose(edit self, logits: [F32], edit scratch: [F32]) -> Siz
   claim if @is_greedy() and result is some(index) { is_greedy_choice(logits, index) }
 
   if @method is :random(_, _) and not @weigh(logits, edit scratch) { return none }
-  if edit @method is :random(_, rng) {
-    // The probabilities may sum to a little under one. What's left goes to the likeliest token,
-    // where it matters least.
-    if index_at(scratch, rng.float()) is some(index) { return index }
+
+  // The probabilities may sum to a little under one. What's left goes to the likeliest token, where
+  // it matters least.
+  if edit @method is :random(_, rng) and index_at(scratch, rng.float()) is some(index) {
+    return index
   }
 
-  first_highest(logits)
+  @likeliest(logits, edit scratch)
 }
 
 // Writes each token's chance of being chosen, or returns false if a logit isn't finite.
@@ -56,22 +62,28 @@ internal fn Sampler.weigh(self, logits: [F32], edit probabilities: [F32]) -> Boo
   claim never panics
   claim result == are_finite(logits)
 
-  if @method is :random(temperature, _) {
-    probabilities.copy_from(logits)
-    return softmax(edit probabilities, temperature)
+  match @method {
+    :greedy => {
+      index = @likeliest(logits, edit probabilities) else return false
+      probabilities.fill(0.0)
+      probabilities[index] = 1.0
+    }
+    :random(temperature, _) => {
+      top = @controls.score(logits, edit probabilities) else return false
+      softmax_from(edit probabilities, top, temperature)
+    }
   }
 
-  index = first_highest(logits) else return false
-  probabilities.fill(0.0)
-  probabilities[index] = 1.0
   true
 }
 
-fn first_highest(logits: [F32]) -> Size? {
-  require logits.size > 0
+// Returns the first token with the highest score, or none if a logit isn't finite.
+fn Sampler.likeliest(self, logits: [F32], edit scratch: [F32]) -> Size? {
+  require logits.size > 0, scratch.size == logits.size
 
-  top = try largest(logits)
-  logits.find_where(logit => logit == top)
+  if not @controls.can_lower() { return logits.find(try largest(logits)) }
+  top = try @controls.score(logits, edit scratch)
+  scratch.find(top)
 }
 
 // Lays the probabilities end to end from zero, and returns the one that covers `point`.

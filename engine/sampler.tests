@@ -1,6 +1,6 @@
 import ./model { Model }
 import ./samples { constant_file, sample_file, small }
-import ./session { Session }
+import ./session { Problem, Reply, Session, Stop }
 import ./vocabulary { Token }
 
 fn choices(take sampler: Sampler, logits: [F32], count: Size) -> List<Size?> {
@@ -71,4 +71,68 @@ test "asking for probabilities changes no later token" (seed: u64) {
     expect asked.length == unasked.length and asked.logits() == unasked.logits()
     expect asked.next(edit asker) == unasked.next(edit other)
   }
+}
+
+fn warm(controls: Controls, temperature: Temperature = 1.0) -> Sampler {
+  Sampler.with_temperature(temperature, 7, controls)
+}
+
+fn produced(take sampler: Sampler, count: Size, window: Int = 8) -> List<Token> {
+  model = model_c()
+  var session = started(model, window: window)
+  List.filled_by(count, _ => session.next(edit sampler))
+}
+
+test "a banned token has no chance at any temperature, though it may be fed" {
+  controls = Controls { banned: [4, 0, 4] }
+  expect chances(warm(controls)) == "0 0.422 0.422 0.155 0"
+  expect chances(warm(controls, F32.max_value())) == "0 0.333 0.333 0.333 0"
+  expect chances(warm(controls, F32.from_bits(1))) == "0 0.500 0.500 0 0"
+  expect chances(Sampler.greedy(controls)) == "0 1 0 0 0"
+  expect Set.of(produced(warm(controls, F32.max_value()), 100)) == Set.of([Token(1), 2, 3])
+}
+
+test "what rounding leaves over doesn't go to a banned token" {
+  var scratch = [F32(0); 3]
+  sampler = warm(Controls { banned: [0] })
+  expect sampler.likeliest([9.0, -F32.max_value(), -F32.max_value()], edit scratch) == 1
+}
+
+test "banning the stop token forces a long reply" {
+  model = model_c()
+  var session = started(model), sampler = Sampler.greedy(Controls { banned: [0] }), text = ""
+  stop = Stop { max_tokens: 3, token: 0 }
+  reply = session.generate(edit sampler, stop, piece => text.add(piece.utf8_lossy()))
+  expect text == "bbb" and reply == Reply { ending: :max_tokens, token_count: 3 }
+}
+
+test "a sampler that doesn't fit the vocabulary is refused, and nothing changes" {
+  (controls, problem) = each(
+    (Controls { banned: [5] }, Problem.unknown_token(5)),
+    (Controls { banned: [0, 9, 1, 2, 5] }, Problem.unknown_token(9)),
+    (Controls { banned: [4, 3, 2, 1, 0, 0] }, Problem.all_banned),
+  )
+
+  model = model_c()
+  prompt = [Token(4)][..each(0, 1)]
+  var session = started(model, prompt), sampler = warm(controls), text = ""
+  stop = Stop { max_tokens: each(0, 3) }
+  expect session.next(edit sampler) fails problem
+  expect session.probabilities(sampler) fails problem
+  expect session.generate(edit sampler, stop, _ => text.add("?")) fails problem
+  expect session.generate(
+    edit sampler,
+    Stop { ..stop, token: 6 },
+    _ => text.add("?"),
+  ) fails Problem.unknown_token(6)
+  expect text == "" and session.length == prompt.size
+
+  // It has used none of its random numbers, as a model that it does fit shows.
+  larger = Model.from_bytes(constant_file([0.0; 10]))
+  var first = started(larger), second = started(larger), unused = warm(controls)
+  for _ in 0..20 { expect first.next(edit sampler) == second.next(edit unused) }
+}
+
+test "a token that's banned twice only counts once" {
+  expect produced(warm(Controls { banned: [0, 0, 1, 2, 3] }), 3) == [4, 4, 4]
 }

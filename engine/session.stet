@@ -12,7 +12,7 @@ import ./softmax { are_finite }
 import ./stream { Stream }
 import ./vocabulary { Token }
 
-pub type Problem = unknown_token(Token) | no_prompt | overflow
+pub type Problem = unknown_token(Token) | no_prompt | overflow | all_banned
 
 Problem is Shown {
   fn text(self) -> Text {
@@ -20,6 +20,7 @@ Problem is Shown {
       :unknown_token(token) => "token {token} isn't in the model's vocabulary"
       :no_prompt => "the conversation is empty, so there's nothing to continue"
       :overflow => "a number in the model overflowed, so the conversation was reset"
+      :all_banned => "every token in the model's vocabulary is banned"
     }
   }
 }
@@ -115,6 +116,7 @@ pub fn Session.feed(edit self, tokens: [Token]) fails Problem uses nothing {
   claim if fails :unknown_token(_) { identical(self, old self) }
   claim if fails :overflow { @length == 0 }
   claim never fails :no_prompt
+  claim never fails :all_banned
 
   for token in tokens {
     if token >= @model.shape.vocabulary_size { fail :unknown_token(token) }
@@ -141,6 +143,14 @@ pub fn Session.feed(edit self, tokens: [Token]) fails Problem uses nothing {
   }
 }
 
+// Fails if this sampler has no next token to choose.
+fn Session.check(self, sampler: Sampler) fails Problem {
+  size = @model.shape.vocabulary_size
+  if sampler.controls.unknown_token(size) is some(token) { fail :unknown_token(token) }
+  if sampler.controls.banned.size == size { fail :all_banned }
+  if @length == 0 { fail :no_prompt }
+}
+
 // Produces one token, and adds it to the conversation.
 pub fn Session.next(edit self, edit sampler: Sampler) -> Token fails Problem uses nothing {
   claim never allocates
@@ -160,7 +170,7 @@ pub fn Session.next(edit self, edit sampler: Sampler) -> Token fails Problem use
   claim if fails { @length == 0 }
   claim never fails :unknown_token(_)
 
-  if @length == 0 { fail :no_prompt }
+  @check(sampler)
   index = sampler.choose(@next_logits, edit @chances) else panic("logits are kept finite")
   token = Token(index)
   @feed([token])
@@ -232,7 +242,7 @@ pub fn Session.generate<E>(
     fail Problem.unknown_token(token)
   }
 
-  if @length == 0 { fail Problem.no_prompt }
+  @check(sampler)
 
   var stream = Stream.new(stop.text)
   var reply = Reply { ending: :max_tokens, token_count: stop.max_tokens }
@@ -282,7 +292,7 @@ fn Session.weigh(edit self, sampler: Sampler) fails Problem {
   claim never panics
   claim identical(self, Session { ..old self, chances: @chances })
 
-  if @length == 0 { fail :no_prompt }
+  @check(sampler)
   if not sampler.weigh(@next_logits, edit @chances) { panic("logits are kept finite") }
 }
 

@@ -13,6 +13,10 @@ const longest_proved_row = 1 << 22
 // Scores are divided by this, so a higher temperature evens out the probabilities.
 pub type Temperature = F32 where it > 0.0 and it.is_finite()
 
+// The score of a token that can't be chosen. A finite one would have a chance at a high
+// temperature.
+pub const removed = -F32.infinity()
+
 // Replaces each score with its probability. If a score is infinite or NaN, it changes nothing and
 // returns false.
 pub simd fn softmax(edit row: [F32], temperature: Temperature) -> Bool {
@@ -27,7 +31,12 @@ pub simd fn softmax(edit row: [F32], temperature: Temperature) -> Bool {
   }
 
   top = largest(row) else return false
+  softmax_from(edit row, top, temperature)
+  true
+}
 
+// The same, for a row whose largest score is known. Some of the others may be `removed`.
+pub simd fn softmax_from(edit row: [F32], top: F32, temperature: Temperature) {
   // With the largest score taken off, every power is at most 1, and one of them is exactly 1. So
   // nothing overflows, and the total can't be zero.
   total = exponentiate(edit row, top, temperature)
@@ -42,8 +51,6 @@ pub simd fn softmax(edit row: [F32], temperature: Temperature) -> Bool {
 
     if (old row).find(top) is some(at) { is_normalized(row, powers, at) }
   }
-
-  true
 }
 
 // Each score's power over the total of them all, with the largest score taken off first.
