@@ -34,6 +34,8 @@ pub type Problem = session.Problem
 pub type Sampler = sampler.Sampler
 pub type Temperature = softmax.Temperature
 pub type Controls = controls.Controls
+pub type RepeatPenalty = controls.RepeatPenalty
+pub type Lookback = controls.Lookback
 pub type Stop = session.Stop
 pub type Reply = session.Reply
 pub type Ending = session.Ending

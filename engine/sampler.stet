@@ -2,6 +2,7 @@
 
 import random
 import ./controls { Controls }
+import ./recent { Recent }
 import ./softmax { Temperature, are_finite, largest, softmax_from }
 
 // A sampler carries its own random numbers, so a copy of one makes the same choices.
@@ -35,7 +36,7 @@ pub fn Sampler.with_temperature(
 }
 
 // Returns the index of the chosen logit, or none if one of them isn't finite.
-internal fn Sampler.choose(edit self, logits: [F32], edit scratch: [F32]) -> Size? {
+internal fn Sampler.choose(edit self, logits: [F32], recent: Recent, edit scratch: [F32]) -> Size? {
   require logits.size > 0, scratch.size == logits.size
 
   claim never panics
@@ -44,7 +45,7 @@ internal fn Sampler.choose(edit self, logits: [F32], edit scratch: [F32]) -> Siz
   claim @is_greedy() == (old self).is_greedy()
   claim if @is_greedy() and result is some(index) { is_greedy_choice(logits, index) }
 
-  if @method is :random(_, _) and not @weigh(logits, edit scratch) { return none }
+  if @method is :random(_, _) and not @weigh(logits, recent, edit scratch) { return none }
 
   // The probabilities may sum to a little under one. What's left goes to the likeliest token, where
   // it matters least.
@@ -52,11 +53,11 @@ internal fn Sampler.choose(edit self, logits: [F32], edit scratch: [F32]) -> Siz
     return index
   }
 
-  @likeliest(logits, edit scratch)
+  @likeliest(logits, recent, edit scratch)
 }
 
 // Writes each token's chance of being chosen, or returns false if a logit isn't finite.
-internal fn Sampler.weigh(self, logits: [F32], edit probabilities: [F32]) -> Bool {
+internal fn Sampler.weigh(self, logits: [F32], recent: Recent, edit probabilities: [F32]) -> Bool {
   require logits.size > 0, probabilities.size == logits.size
 
   claim never panics
@@ -64,12 +65,12 @@ internal fn Sampler.weigh(self, logits: [F32], edit probabilities: [F32]) -> Boo
 
   match @method {
     :greedy => {
-      index = @likeliest(logits, edit probabilities) else return false
+      index = @likeliest(logits, recent, edit probabilities) else return false
       probabilities.fill(0.0)
       probabilities[index] = 1.0
     }
     :random(temperature, _) => {
-      top = @controls.score(logits, edit probabilities) else return false
+      top = @controls.score(logits, recent, edit probabilities) else return false
       softmax_from(edit probabilities, top, temperature)
     }
   }
@@ -78,11 +79,11 @@ internal fn Sampler.weigh(self, logits: [F32], edit probabilities: [F32]) -> Boo
 }
 
 // Returns the first token with the highest score, or none if a logit isn't finite.
-fn Sampler.likeliest(self, logits: [F32], edit scratch: [F32]) -> Size? {
+fn Sampler.likeliest(self, logits: [F32], recent: Recent, edit scratch: [F32]) -> Size? {
   require logits.size > 0, scratch.size == logits.size
 
   if not @controls.can_lower() { return logits.find(try largest(logits)) }
-  top = try @controls.score(logits, edit scratch)
+  top = try @controls.score(logits, recent, edit scratch)
   scratch.find(top)
 }
 

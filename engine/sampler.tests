@@ -1,11 +1,12 @@
 import ./model { Model }
-import ./samples { constant_file, sample_file, small }
+import ./samples { constant_file, letters, sample_file, small }
 import ./session { Problem, Reply, Session, Stop }
 import ./vocabulary { Token }
+import ./writer { encode_model }
 
 fn choices(take sampler: Sampler, logits: [F32], count: Size) -> List<Size?> {
   var scratch = List.filled(logits.size, F32(0))
-  List.filled_by(count, _ => sampler.choose(logits, edit scratch))
+  List.filled_by(count, _ => sampler.choose(logits, Recent.new(1), edit scratch))
 }
 
 test "greedy sampling takes the first of the highest scores" (scores: List<i8>) {
@@ -95,7 +96,8 @@ test "a banned token has no chance at any temperature, though it may be fed" {
 test "what rounding leaves over doesn't go to a banned token" {
   var scratch = [F32(0); 3]
   sampler = warm(Controls { banned: [0] })
-  expect sampler.likeliest([9.0, -F32.max_value(), -F32.max_value()], edit scratch) == 1
+  expect sampler.likeliest([9.0, -F32.max_value(), -F32.max_value()], Recent.new(1), edit scratch)
+    == 1
 }
 
 test "banning the stop token forces a long reply" {
@@ -110,6 +112,9 @@ test "a sampler that doesn't fit the vocabulary is refused, and nothing changes"
   (controls, problem) = each(
     (Controls { banned: [5] }, Problem.unknown_token(5)),
     (Controls { banned: [0, 9, 1, 2, 5] }, Problem.unknown_token(9)),
+    (Controls { exempt: [5] }, Problem.unknown_token(5)),
+    (Controls { banned: [7], exempt: [5] }, Problem.unknown_token(7)),
+    (Controls { banned: [0, 1, 2, 3, 4], exempt: [5] }, Problem.unknown_token(5)),
     (Controls { banned: [4, 3, 2, 1, 0, 0] }, Problem.all_banned),
   )
 
@@ -135,4 +140,70 @@ test "a sampler that doesn't fit the vocabulary is refused, and nothing changes"
 
 test "a token that's banned twice only counts once" {
   expect produced(warm(Controls { banned: [0, 0, 1, 2, 3] }), 3) == [4, 4, 4]
+}
+
+test "a penalty lowers the latest tokens, apart from exempt ones" {
+  controls = Controls { repeat_penalty: 4.0, lookback: 2 }
+  expect produced(Sampler.greedy(controls), 6) == [0, 1, 2, 0, 1, 2]
+  expect produced(Sampler.greedy(Controls { ..controls, exempt: [1] }), 6) == [0, 1, 1, 0, 1, 1]
+  expect produced(Sampler.greedy(controls), 6, window: 1) == [0, 1, 0, 1, 0, 1]
+
+  whole_window = Controls { ..controls, lookback: each(none, 8, Int.max_value()) }
+  expect produced(Sampler.greedy(whole_window), 6) == [0, 1, 2, 0, 0, 0]
+}
+
+test "the logits stay the model's own" {
+  model = model_c()
+  var session = started(model)
+  var sampler = Sampler.greedy(Controls { banned: [3], repeat_penalty: 4.0 })
+  for _ in 0..6 {
+    _ = session.next(edit sampler)
+    _ = session.probabilities(sampler)
+    expect session.logits() == [2.0, 1.0, 1.0, 0.0, -2.0]
+  }
+}
+
+test "a token is lowered once, and not after a reset or for a refused prompt" {
+  model = model_c()
+  var session = started(model, [0, 0, 4])
+  sampler = warm(Controls { repeat_penalty: 2.0 })
+  expect shown(session.probabilities(sampler)) == "0.296 0.296 0.296 0.109 0.002"
+
+  session.reset()
+  session.feed([3])
+  expect session.feed([0, 5]) fails :unknown_token(5)
+  expect shown(session.probabilities(sampler)) == "0.529 0.195 0.195 0.072 0.010"
+}
+
+test "a token that another sampler made is lowered too" {
+  model = model_c()
+  var session = started(model), plain = Sampler.greedy()
+  var penalizing = Sampler.greedy(Controls { repeat_penalty: 4.0 })
+  expect session.next(edit plain) == 0
+  expect session.next(edit penalizing) == 1
+}
+
+test "an overflow forgets the tokens to lower" {
+  // Every logit is the same positive number, and only the key of token 4 is too large.
+  file = encode_model(small, letters(small), (tensor, row, column) => match tensor {
+    :embedding if column == Int(row == 4) => 1.0
+    :layer(0, :attention_norm) | :final_norm | :output => 1.0
+    :layer(0, :key) if column == 1 => 60_000.0
+    else => 0.0
+  })
+
+  model = Model.from_bytes(file)
+  var session = started(model, [0, 1])
+  sampler = Sampler.greedy(Controls { repeat_penalty: 2.0 })
+  expect shown(session.probabilities(sampler)) == "0 0 1 0 0"
+  expect session.feed([4]) fails :overflow
+  session.feed([3])
+  expect shown(session.probabilities(sampler)) == "1 0 0 0 0"
+}
+
+test "a huge penalty stops at the lowest finite score, which still beats a banned token" {
+  controls = Controls { banned: [0, 1, 2, 3], repeat_penalty: 3e38, exempt: [0] }
+  sampler = each(Sampler.greedy(controls), warm(controls), warm(controls, F32.max_value()))
+  expect chances(sampler) == "0 0 0 0 1"
+  expect produced(sampler, 3) == [4, 4, 4]
 }

@@ -6,6 +6,7 @@ import ./layers { Overflow, Workspace, are_layer_caches, batch_size, zeros }
 import ./marker { has_marker, is_before_marker }
 import ./matrix { Count }
 import ./model { Model }
+import ./recent { Recent }
 import ./sampler { Sampler, is_greedy_choice }
 import ./shape { Shape }
 import ./softmax { are_finite }
@@ -41,6 +42,7 @@ pub type Session {
   pub readonly window: Count,
   pub readonly length: Size,  // how many tokens the conversation has had, including dropped ones
   caches: List<List<Cache>>,  // by layer, and then by key-value head
+  recent: Recent,
   workspace: Workspace,
   next_logits: List<F32>,
   chances: List<F32>,  // where a sampler works out each token's probability
@@ -53,6 +55,7 @@ pub type Session {
 
   claim identical(@workspace.shape, @model.shape) and @workspace.window == @window
   claim @length == 0 or are_finite(@next_logits)
+  claim @recent.history == @tokens and @recent.window() == @window
 
   // Each head of each layer has a cache with the session's window. It has been given that head's
   // entry for each token, once and in order.
@@ -91,6 +94,7 @@ pub fn Session.new(model: Model, window: Count) -> Session {
     window,
     length: 0,
     caches: List.filled(model.layers.size, layer_caches),
+    recent: Recent.new(window),
     workspace: Workspace.new(shape, window),
     next_logits: zeros(shape.vocabulary_size),
     chances: zeros(shape.vocabulary_size),
@@ -131,12 +135,14 @@ pub fn Session.feed(edit self, tokens: [Token]) fails Problem uses nothing {
       run_layers(@model, batch, @length, @tokens, fed == tokens.size, edit @workspace, edit @caches)
       @length = Size.of(@length + batch.size) else fail Overflow {}
       @tokens = proof_only(@tokens + batch)
+      @recent.extend(batch)
     }
 
     @workspace.predict(@model.final_norm, @model.output_matrix(), edit @next_logits)
   } catch Overflow {} {
     // Some layers have already dropped their oldest position, so there's no way back.
     clear_all(edit @caches)
+    @recent.clear()
     @length = 0
     @tokens = proof_only([])
     fail :overflow
@@ -171,7 +177,7 @@ pub fn Session.next(edit self, edit sampler: Sampler) -> Token fails Problem use
   claim never fails :unknown_token(_)
 
   @check(sampler)
-  index = sampler.choose(@next_logits, edit @chances) else panic("logits are kept finite")
+  index = sampler.choose(@next_logits, @recent, edit @chances) else panic("logits are kept finite")
   token = Token(index)
   @feed([token])
   token
@@ -293,7 +299,7 @@ fn Session.weigh(edit self, sampler: Sampler) fails Problem {
   claim identical(self, Session { ..old self, chances: @chances })
 
   @check(sampler)
-  if not sampler.weigh(@next_logits, edit @chances) { panic("logits are kept finite") }
+  if not sampler.weigh(@next_logits, @recent, edit @chances) { panic("logits are kept finite") }
 }
 
 // Forgets the conversation, and keeps the memory.
@@ -304,6 +310,7 @@ pub fn Session.reset(edit self) {
   claim @length == 0
 
   clear_all(edit @caches)
+  @recent.clear()
   @length = 0
   @tokens = proof_only([])
 }
