@@ -6,6 +6,7 @@ pub module
 
 import io
 import ./engine/controls
+import ./engine/cuts
 import ./engine/header
 import ./engine/matrix
 import ./engine/model
@@ -36,6 +37,7 @@ pub type Temperature = softmax.Temperature
 pub type Controls = controls.Controls
 pub type RepeatPenalty = controls.RepeatPenalty
 pub type Lookback = controls.Lookback
+pub type TopK = cuts.TopK
 pub type Stop = session.Stop
 pub type Reply = session.Reply
 pub type Ending = session.Ending

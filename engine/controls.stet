@@ -1,5 +1,6 @@
 // What a caller may ask of a sampler, and what that does to the scores.
 
+import ./cuts { TopK }
 import ./recent { Recent }
 import ./softmax { largest, removed }
 import ./vocabulary { Token }
@@ -16,6 +17,8 @@ pub data Controls {
   repeat_penalty: RepeatPenalty = 1.0,
   lookback: Lookback? = none,
   exempt: List<Token> = [],
+
+  top_k: TopK? = none,  // keeps this many of the highest scores
 }
 
 // Keeps the first of each token, so that a list is never longer than the vocabulary it fits.

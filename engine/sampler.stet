@@ -2,6 +2,7 @@
 
 import random
 import ./controls { Controls }
+import ./cuts { keep_top_k }
 import ./recent { Recent }
 import ./softmax { Temperature, are_finite, largest, softmax_from }
 
@@ -36,8 +37,14 @@ pub fn Sampler.with_temperature(
 }
 
 // Returns the index of the chosen logit, or none if one of them isn't finite.
-internal fn Sampler.choose(edit self, logits: [F32], recent: Recent, edit scratch: [F32]) -> Size? {
-  require logits.size > 0, scratch.size == logits.size
+internal fn Sampler.choose(
+  edit self,
+  logits: [F32],
+  recent: Recent,
+  edit scratch: [F32],
+  edit weights: [Int],
+) -> Size? {
+  require logits.size > 0, scratch.size == logits.size, weights.size == logits.size
 
   claim never panics
   claim (result is not none) == are_finite(logits)
@@ -45,7 +52,9 @@ internal fn Sampler.choose(edit self, logits: [F32], recent: Recent, edit scratc
   claim @is_greedy() == (old self).is_greedy()
   claim if @is_greedy() and result is some(index) { is_greedy_choice(logits, index) }
 
-  if @method is :random(_, _) and not @weigh(logits, recent, edit scratch) { return none }
+  if @method is :random(_, _) and not @weigh(logits, recent, edit scratch, edit weights) {
+    return none
+  }
 
   // The probabilities may sum to a little under one. What's left goes to the likeliest token, where
   // it matters least.
@@ -57,13 +66,20 @@ internal fn Sampler.choose(edit self, logits: [F32], recent: Recent, edit scratc
 }
 
 // Writes each token's chance of being chosen, or returns false if a logit isn't finite.
-internal fn Sampler.weigh(self, logits: [F32], recent: Recent, edit probabilities: [F32]) -> Bool {
-  require logits.size > 0, probabilities.size == logits.size
+internal fn Sampler.weigh(
+  self,
+  logits: [F32],
+  recent: Recent,
+  edit probabilities: [F32],
+  edit weights: [Int],
+) -> Bool {
+  require logits.size > 0, probabilities.size == logits.size, weights.size == logits.size
 
   claim never panics
   claim result == are_finite(logits)
 
   match @method {
+    // No cut removes the highest score.
     :greedy => {
       index = @likeliest(logits, recent, edit probabilities) else return false
       probabilities.fill(0.0)
@@ -71,6 +87,7 @@ internal fn Sampler.weigh(self, logits: [F32], recent: Recent, edit probabilitie
     }
     :random(temperature, _) => {
       top = @controls.score(logits, recent, edit probabilities) else return false
+      if @controls.top_k is some(count) { keep_top_k(edit probabilities, count, edit weights) }
       softmax_from(edit probabilities, top, temperature)
     }
   }

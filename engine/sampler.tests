@@ -5,8 +5,8 @@ import ./vocabulary { Token }
 import ./writer { encode_model }
 
 fn choices(take sampler: Sampler, logits: [F32], count: Size) -> List<Size?> {
-  var scratch = List.filled(logits.size, F32(0))
-  List.filled_by(count, _ => sampler.choose(logits, Recent.new(1), edit scratch))
+  var scratch = List.filled(logits.size, F32(0)), weights = List.filled(logits.size, 0)
+  List.filled_by(count, _ => sampler.choose(logits, Recent.new(1), edit scratch, edit weights))
 }
 
 test "greedy sampling takes the first of the highest scores" (scores: List<i8>) {
@@ -206,4 +206,20 @@ test "a huge penalty stops at the lowest finite score, which still beats a banne
   sampler = each(Sampler.greedy(controls), warm(controls), warm(controls, F32.max_value()))
   expect chances(sampler) == "0 0 0 0 1"
   expect produced(sampler, 3) == [4, 4, 4]
+}
+
+test "top-k keeps the highest scores that aren't banned" {
+  expect chances(warm(Controls { top_k: 2 })) == "0.731 0.269 0 0 0"
+  expect chances(warm(Controls { top_k: 3 })) == "0.576 0.212 0.212 0 0"
+  expect chances(warm(Controls { top_k: 2, banned: [0] })) == "0 0.500 0.500 0 0"
+  expect chances(warm(Controls { top_k: 4, banned: [0, 1, 3] })) == "0 0 0.953 0 0.047"
+}
+
+test "only the tokens that top-k keeps are drawn, as often as their probabilities say" {
+  set_time_limit(120s)
+  tokens = produced(warm(Controls { top_k: 2 }), 10_000)
+  expect tokens.all(token => token <= 1)
+
+  // That's four standard deviations.
+  expect (tokens.count(token => token == 0) - 7311).abs() <= 178
 }

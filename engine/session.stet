@@ -46,12 +46,14 @@ pub type Session {
   workspace: Workspace,
   next_logits: List<F32>,
   chances: List<F32>,  // where a sampler works out each token's probability
+  cut_weights: List<Int>,  // and what each counts for in a cut
   pub readonly tokens: ProofOnly<List<Token>>,  // the whole conversation
   pub readonly last_reply: ProofOnly<List<u8>>,  // what the last `generate` to succeed wrote
   last_cuts: ProofOnly<Cuts>,  // how that was cut into writes
 }
   claim @tokens.size == @length and every token in @tokens { token < @model.vocabulary.size() }
-  claim @next_logits.size == @model.vocabulary.size() and @chances.size == @next_logits.size
+  claim @next_logits.size == @model.vocabulary.size()
+  claim @chances.size == @next_logits.size and @cut_weights.size == @next_logits.size
 
   claim identical(@workspace.shape, @model.shape) and @workspace.window == @window
   claim @length == 0 or are_finite(@next_logits)
@@ -98,6 +100,7 @@ pub fn Session.new(model: Model, window: Count) -> Session {
     workspace: Workspace.new(shape, window),
     next_logits: zeros(shape.vocabulary_size),
     chances: zeros(shape.vocabulary_size),
+    cut_weights: List.filled(shape.vocabulary_size, 0),
     tokens: proof_only([]),
     last_reply: proof_only([]),
     last_cuts: proof_only(Cuts { offsets: [] }),
@@ -177,7 +180,8 @@ pub fn Session.next(edit self, edit sampler: Sampler) -> Token fails Problem use
   claim never fails :unknown_token(_)
 
   @check(sampler)
-  index = sampler.choose(@next_logits, @recent, edit @chances) else panic("logits are kept finite")
+  index = sampler.choose(@next_logits, @recent, edit @chances, edit @cut_weights)
+    else panic("logits are kept finite")
   token = Token(index)
   @feed([token])
   token
@@ -296,10 +300,12 @@ pub fn Session.probabilities(edit self, sampler: Sampler) -> edit [F32] fails Pr
 // A method that lends a place can't make claims, so this does its work.
 fn Session.weigh(edit self, sampler: Sampler) fails Problem {
   claim never panics
-  claim identical(self, Session { ..old self, chances: @chances })
+  claim identical(self, Session { ..old self, chances: @chances, cut_weights: @cut_weights })
 
   @check(sampler)
-  if not sampler.weigh(@next_logits, @recent, edit @chances) { panic("logits are kept finite") }
+  if not sampler.weigh(@next_logits, @recent, edit @chances, edit @cut_weights) {
+    panic("logits are kept finite")
+  }
 }
 
 // Forgets the conversation, and keeps the memory.
