@@ -38,6 +38,7 @@ pub type Controls = controls.Controls
 pub type RepeatPenalty = controls.RepeatPenalty
 pub type Lookback = controls.Lookback
 pub type TopK = cuts.TopK
+pub type TopP = cuts.TopP
 pub type Stop = session.Stop
 pub type Reply = session.Reply
 pub type Ending = session.Ending

@@ -1,6 +1,6 @@
 // What a caller may ask of a sampler, and what that does to the scores.
 
-import ./cuts { TopK }
+import ./cuts { TopK, TopP }
 import ./recent { Recent }
 import ./softmax { largest, removed }
 import ./vocabulary { Token }
@@ -19,6 +19,7 @@ pub data Controls {
   exempt: List<Token> = [],
 
   top_k: TopK? = none,  // keeps this many of the highest scores
+  top_p: TopP = 1.0,    // keeps the fewest of the highest whose probabilities add up to this
 }
 
 // Keeps the first of each token, so that a list is never longer than the vocabulary it fits.

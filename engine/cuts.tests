@@ -1,8 +1,8 @@
 import random
 
 fn top_k(scores: [F32], count: TopK) -> List<F32> {
-  var row = copy scores, weights = List.filled(scores.size, 0)
-  keep_top_k(edit row, count, edit weights)
+  var row = copy scores
+  keep_top_k(edit row, count)
   row
 }
 
@@ -16,7 +16,7 @@ test "a removed score stays removed, and takes no other's place" {
   expect top_k(scores, each(2, 3, 4, Int.max_value())) == scores
 }
 
-// Scores that tie, that differ only in the last bits of one of their digits, or that are far apart.
+// Scores that tie, that differ in just a few bits, or that are far apart.
 fn awkward_scores(edit rng: random.Rng) -> List<F32> {
   center = u32(rng.below(1 << 32))
   List.filled_by(rng.between(1, 140), _ => {
@@ -26,20 +26,44 @@ fn awkward_scores(edit rng: random.Rng) -> List<F32> {
   })
 }
 
-test "the best scores are those that a sort puts first, for any weights" (seed: u32) {
+test "top-k keeps the scores that a sort puts first" (seed: u32) {
   var rng = random.new(seed)
   scores = awkward_scores(edit rng)
-  weights = scores.map(_ => rng.below(4))
-  target = rng.between(1, weights.sum() + 2)
+  count = rng.between(1, scores.size + 1)
 
-  var expected = List.filled(scores.size, removed), total = 0
-  for at in List.filled_by(scores.size, at => at).sorted_by(at => -scores[at]) {
-    if total >= target { break }
+  var expected = List.filled(scores.size, removed)
+  for at in List.filled_by(scores.size, at => at).sorted_by(at => -scores[at]).first_items(count) {
     expected[at] = scores[at]
-    total += weights[at]
   }
 
-  var row = copy scores
-  keep_best(edit row, weights, target)
-  expect row == expected
+  expect top_k(scores, count) == expected
+}
+
+fn top_p(scores: [F32], share: TopP, temperature: Temperature = 1.0) -> List<F32> {
+  var row = copy scores, powers = List.filled(scores.size, F32(0))
+  keep_top_p(edit row, scores.max() else panic("no scores"), temperature, share, edit powers)
+  row
+}
+
+test "a sum that's exactly P is enough" {
+  (size, share, count) = each((4, 0.5, 2), (14, 0.5, 7), (5, 0.2, 1), (10, 0.3, 3), (100, 0.9, 90))
+  expect top_p(List.filled(size, F32(3)), share)
+    == List.filled(count, F32(3)) + List.filled(size - count, removed)
+}
+
+test "the least P keeps one token, and a P of 1 keeps even those with no chance" {
+  expect top_p([0.0, 1.0, 1.0], F64.from_bits(1)) == [removed, 1.0, removed]
+  expect top_p([0.0, -1000.0], 1.0) == [0.0, -1000.0]
+}
+
+test "top-p goes by the scores, even if their probabilities round to the same number" {
+  expect top_p([1.0, 2.0, 4.0, 3.0], 0.5, F32.max_value()) == [removed, removed, 4.0, 3.0]
+}
+
+test "a long tail of small probabilities counts" {
+  // Each of the 10,000 has a probability of 1.03e-10, so it takes 5,128 of them. Rounding may lose
+  // the 7 that are added to the top one in single precision.
+  kept =
+    top_p([F32(0)] + List.filled(10_000, F32(-23)), 1.0 - 5e-7).count(score => score != removed)
+  expect (kept - 1 - 5128).abs() <= 7
 }

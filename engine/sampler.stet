@@ -2,7 +2,7 @@
 
 import random
 import ./controls { Controls }
-import ./cuts { keep_top_k }
+import ./cuts { keep_top_k, keep_top_p }
 import ./recent { Recent }
 import ./softmax { Temperature, are_finite, largest, softmax_from }
 
@@ -42,9 +42,9 @@ internal fn Sampler.choose(
   logits: [F32],
   recent: Recent,
   edit scratch: [F32],
-  edit weights: [Int],
+  edit powers: [F32],
 ) -> Size? {
-  require logits.size > 0, scratch.size == logits.size, weights.size == logits.size
+  require logits.size > 0, scratch.size == logits.size, powers.size == logits.size
 
   claim never panics
   claim (result is not none) == are_finite(logits)
@@ -52,7 +52,7 @@ internal fn Sampler.choose(
   claim @is_greedy() == (old self).is_greedy()
   claim if @is_greedy() and result is some(index) { is_greedy_choice(logits, index) }
 
-  if @method is :random(_, _) and not @weigh(logits, recent, edit scratch, edit weights) {
+  if @method is :random(_, _) and not @weigh(logits, recent, edit scratch, edit powers) {
     return none
   }
 
@@ -71,9 +71,9 @@ internal fn Sampler.weigh(
   logits: [F32],
   recent: Recent,
   edit probabilities: [F32],
-  edit weights: [Int],
+  edit powers: [F32],
 ) -> Bool {
-  require logits.size > 0, probabilities.size == logits.size, weights.size == logits.size
+  require logits.size > 0, probabilities.size == logits.size, powers.size == logits.size
 
   claim never panics
   claim result == are_finite(logits)
@@ -87,7 +87,8 @@ internal fn Sampler.weigh(
     }
     :random(temperature, _) => {
       top = @controls.score(logits, recent, edit probabilities) else return false
-      if @controls.top_k is some(count) { keep_top_k(edit probabilities, count, edit weights) }
+      if @controls.top_k is some(count) { keep_top_k(edit probabilities, count) }
+      keep_top_p(edit probabilities, top, temperature, @controls.top_p, edit powers)
       softmax_from(edit probabilities, top, temperature)
     }
   }

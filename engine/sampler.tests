@@ -1,12 +1,15 @@
+import ./controls { Lookback, RepeatPenalty }
+import ./cuts { TopK, TopP }
 import ./model { Model }
 import ./samples { constant_file, letters, sample_file, small }
 import ./session { Problem, Reply, Session, Stop }
+import ./softmax { softmax }
 import ./vocabulary { Token }
 import ./writer { encode_model }
 
 fn choices(take sampler: Sampler, logits: [F32], count: Size) -> List<Size?> {
-  var scratch = List.filled(logits.size, F32(0)), weights = List.filled(logits.size, 0)
-  List.filled_by(count, _ => sampler.choose(logits, Recent.new(1), edit scratch, edit weights))
+  var scratch = List.filled(logits.size, F32(0)), powers = List.filled(logits.size, F32(0))
+  List.filled_by(count, _ => sampler.choose(logits, Recent.new(1), edit scratch, edit powers))
 }
 
 test "greedy sampling takes the first of the highest scores" (scores: List<i8>) {
@@ -64,7 +67,8 @@ test "a sampler's probabilities can be asked for" {
 
 test "asking for probabilities changes no later token" (seed: u64) {
   model = Model.from_bytes(sample_file(small))
-  sampler = each(Sampler.greedy(), Sampler.with_temperature(1.0, seed))
+  controls = each(Controls {}, Controls { banned: [1], repeat_penalty: 1.5, top_k: 3, top_p: 0.9 })
+  sampler = each(Sampler.greedy(controls), Sampler.with_temperature(1.0, seed, controls))
   var asked = started(model), asker = copy sampler
   var unasked = started(model), other = copy sampler
   for _ in 0..20 {
@@ -222,4 +226,33 @@ test "only the tokens that top-k keeps are drawn, as often as their probabilitie
 
   // That's four standard deviations.
   expect (tokens.count(token => token == 0) - 7311).abs() <= 178
+}
+
+test "top-p keeps the fewest tokens that reach it, after top-k and at the temperature" {
+  expect chances(warm(Controls { top_p: 0.5 })) == "1 0 0 0 0"
+  expect chances(warm(Controls { top_p: 0.7 })) == "0.731 0.269 0 0 0"
+  expect chances(warm(Controls { top_p: 0.7, top_k: 2 })) == "1 0 0 0 0"
+  expect chances(warm(Controls { top_p: 0.5 }, 2.0)) == "0.622 0.378 0 0 0"
+}
+
+test "controls that lower and remove nothing change no token" (seed: u64) {
+  model = model_c()
+  controls = each(
+    Controls { banned: [], repeat_penalty: 1.0, top_k: 9, top_p: 1.0 },
+    Controls { repeat_penalty: 2.0, exempt: [0, 1, 2, 4], top_k: 5, top_p: 0.999 },
+  )
+
+  // This is how tokens were drawn before there were controls.
+  var rng = random.new(seed), row = [F32(2), 1.0, 1.0, 0.0, -2.0]
+  expect softmax(edit row, 1.0)
+  expected = List.filled_by(100, _ => Token(index_at(row, rng.float()) else 0))
+  expect produced(Sampler.with_temperature(1.0, seed, controls), 100) == expected
+  expect produced(Sampler.with_temperature(1.0, seed), 100) == expected
+}
+
+test "a user's settings can be tested before they're used" {
+  expect [0, 1].map(n => Lookback.of(n)) == [none, 1] and [0, 1].map(k => TopK.of(k)) == [none, 1]
+  expect RepeatPenalty.of(1.0) == 1.0 and TopP.of(1.0) == 1.0
+  expect [F32(0.9), F32.infinity(), F32.nan()].all(r => RepeatPenalty.of(r) is none)
+  expect [0.0, 1.000000001, F64.nan()].all(p => TopP.of(p) is none)
 }

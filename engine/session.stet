@@ -46,14 +46,14 @@ pub type Session {
   workspace: Workspace,
   next_logits: List<F32>,
   chances: List<F32>,  // where a sampler works out each token's probability
-  cut_weights: List<Int>,  // and what each counts for in a cut
+  powers: List<F32>,  // and where top-p adds them up
   pub readonly tokens: ProofOnly<List<Token>>,  // the whole conversation
   pub readonly last_reply: ProofOnly<List<u8>>,  // what the last `generate` to succeed wrote
   last_cuts: ProofOnly<Cuts>,  // how that was cut into writes
 }
   claim @tokens.size == @length and every token in @tokens { token < @model.vocabulary.size() }
   claim @next_logits.size == @model.vocabulary.size()
-  claim @chances.size == @next_logits.size and @cut_weights.size == @next_logits.size
+  claim @chances.size == @next_logits.size and @powers.size == @next_logits.size
 
   claim identical(@workspace.shape, @model.shape) and @workspace.window == @window
   claim @length == 0 or are_finite(@next_logits)
@@ -100,7 +100,7 @@ pub fn Session.new(model: Model, window: Count) -> Session {
     workspace: Workspace.new(shape, window),
     next_logits: zeros(shape.vocabulary_size),
     chances: zeros(shape.vocabulary_size),
-    cut_weights: List.filled(shape.vocabulary_size, 0),
+    powers: zeros(shape.vocabulary_size),
     tokens: proof_only([]),
     last_reply: proof_only([]),
     last_cuts: proof_only(Cuts { offsets: [] }),
@@ -180,7 +180,7 @@ pub fn Session.next(edit self, edit sampler: Sampler) -> Token fails Problem use
   claim never fails :unknown_token(_)
 
   @check(sampler)
-  index = sampler.choose(@next_logits, @recent, edit @chances, edit @cut_weights)
+  index = sampler.choose(@next_logits, @recent, edit @chances, edit @powers)
     else panic("logits are kept finite")
   token = Token(index)
   @feed([token])
@@ -300,10 +300,10 @@ pub fn Session.probabilities(edit self, sampler: Sampler) -> edit [F32] fails Pr
 // A method that lends a place can't make claims, so this does its work.
 fn Session.weigh(edit self, sampler: Sampler) fails Problem {
   claim never panics
-  claim identical(self, Session { ..old self, chances: @chances, cut_weights: @cut_weights })
+  claim identical(self, Session { ..old self, chances: @chances, powers: @powers })
 
   @check(sampler)
-  if not sampler.weigh(@next_logits, @recent, edit @chances, edit @cut_weights) {
+  if not sampler.weigh(@next_logits, @recent, edit @chances, edit @powers) {
     panic("logits are kept finite")
   }
 }
