@@ -2,18 +2,23 @@
 
 import cli
 import io
-import tinyformer { Count, Model, Sampler, Session, Stop, Temperature }
+import tinyformer {
+  Controls, Count, Model, RepeatPenalty, Sampler, Session, Stop, Temperature, TopK, TopP,
+}
 import ./story { story_file }
 
 // Continues a prompt with a small transformer.
 data Options {
   prompt: Text = " the",
-  model: cli.File?,           // a weights file, in place of the built-in storyteller
-  tokens: Size = 60,          // the most tokens to produce
-  window: Count?,             // how many positions to keep, if not the model's context length
+  model: cli.File?,  // a weights file, in place of the built-in storyteller
+  tokens: Size = 60,  // the most tokens to produce
+  window: Count?,  // how many positions to keep, if not the model's context length
   temperature: Temperature?,  // sample at this temperature, and not greedily
-  seed: u64 = 0,              // where sampling starts
-  stop: Text = "",            // end at this text
+  top_k: TopK?,  // sample from just this many of the likeliest tokens
+  top_p: TopP = 1.0,  // sample from the likeliest, up to this much probability
+  repeat_penalty: RepeatPenalty = 1.0,  // lower the scores of the window's tokens by this factor
+  seed: u64 = 0,  // where sampling starts
+  stop: Text = "",  // end at this text
 }
 
 Options is cli.Cli { prompt as "PROMPT" }
@@ -37,9 +42,15 @@ fn main() -> u8 {
     none => Model.from_bytes(story_file())
   }
 
+  controls = Controls {
+    repeat_penalty: options.repeat_penalty,
+    top_k: options.top_k,
+    top_p: options.top_p,
+  }
+
   var sampler = match options.temperature {
-    some(temperature) => Sampler.with_temperature(temperature, options.seed)
-    none => Sampler.greedy()
+    some(temperature) => Sampler.with_temperature(temperature, options.seed, controls)
+    none => Sampler.greedy(controls)
   }
 
   prompt = model.vocabulary.encode(options.prompt)

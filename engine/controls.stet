@@ -5,7 +5,7 @@ import ./recent { Recent }
 import ./softmax { largest, removed }
 import ./vocabulary { Token }
 
-pub type RepeatPenalty = F32 where it >= 1.0 and it.is_finite()
+pub type RepeatPenalty = F32 where it >= 1.0 and it.is_finite(), "must be finite and at least 1"
 pub type Lookback = Int where it >= 1
 
 // What a sampler may choose. They apply in this order, and each does nothing by default.
