@@ -4,7 +4,7 @@
 // token.
 
 import random
-import tinyformer { Count, Model, Sampler, Session, Shape, Token }
+import tinyformer { Controls, Count, Model, Sampler, Session, Shape, Token }
 
 // The sizes fall on each side of a vector's 8 or 16 lanes, and of a tile's 32 or 48 rows. The heads
 // that share a cache take each size of tile.
@@ -59,6 +59,25 @@ fn describe_chat(sample: Sample) -> Text {
   "{sample.name} {checksum.hex(8)}{tokens}"
 }
 
+// The same for a sampler with every control, with a checksum of its probabilities.
+fn describe_controls(sample: Sample) -> Text {
+  controls = Controls { banned: [1], repeat_penalty: 1.3, top_k: sample.tokens - 1, top_p: 0.8 }
+  var rng = random.new(1), sampler = Sampler.with_temperature(1.3, seed: 2, controls)
+  model = random_model(sample, edit rng)
+  var session = Session.new(model, sample.window), tokens = "", checksum: u32 = 0
+  session.feed([1])
+  for _ in 0..20 {
+    for probability in session.probabilities(sampler) {
+      checksum = (checksum ^ probability.bits()) *% 16_777_619
+    }
+
+    tokens.add(" {session.next(edit sampler)}")
+  }
+
+  "{sample.name} with controls {checksum.hex(8)}{tokens}"
+}
+
 fn main() {
   for sample in Sample.all { Console.print(describe_chat(sample)) }
+  for sample in Sample.all { Console.print(describe_controls(sample)) }
 }

@@ -1,7 +1,7 @@
 #!/bin/sh
 # A seed has to give the same tokens whichever instructions run. This compares three builds with
 # what the untuned engine printed: one that uses AVX-512 if the processor has it, one that never
-# does, and one with no vectors at all.
+# does, and one with no vectors at all. The lines with controls came later, from the last of those.
 set -eu
 
 folder=$(mktemp -d)
