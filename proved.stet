@@ -2,7 +2,7 @@
 
 import ./engine/marker { is_before_marker }
 import ./engine/stream { Stream }
-import ./tinyformer { Reply, Sampler, Session, Stop, Token }
+import ./tinyformer { Reply, Sampler, Session, Stop }
 
 // `generate` can't make this claim itself, since a caller's writer may allocate.
 pub fn reply_needs_no_heap(
@@ -14,9 +14,14 @@ pub fn reply_needs_no_heap(
   claim never allocates
   claim never frees
 
-  // With a writer that can't fail, only an unknown stop token is refused, and nothing is written.
-  claim (fails :unknown_token(_)) == (stop.token is some(token) and not chat.knows(token))
-  claim if fails :unknown_token(_) { checksum == old checksum }
+  // With a writer that can't fail, only an unknown stop token or a sampler with nothing to choose
+  // is refused, and nothing is written.
+  spec is_refused =
+    not (old chat).knows_token_of(stop) or (old chat).refusal(old sampler) is not none
+  claim (fails :unknown_token(_) or fails :all_banned or fails :no_prompt) == is_refused
+  claim (fails :unknown_token(_))
+    == (not chat.knows_token_of(stop) or (old chat).refusal(old sampler) is some(:unknown_token(_)))
+  claim if is_refused { checksum == old checksum }
 
   chat.generate(edit sampler, stop, text => {
     for byte in text { checksum ^= byte }
@@ -24,15 +29,17 @@ pub fn reply_needs_no_heap(
 }
 
 // `probabilities` can't make these claims itself, since it lends a place.
-pub fn probability_of(edit chat: Session, sampler: Sampler, token: Token) -> F32 {
-  proved require chat.knows(token)
+pub fn copy_probabilities(edit chat: Session, sampler: Sampler, edit copied: [F32]) {
+  proved require if chat.logits() is some(logits) { copied.size == logits.size }
 
   claim never allocates
   claim never frees
   claim never panics
   claim chat.tokens == (old chat).tokens and identical(chat.logits(), (old chat).logits())
+  claim succeeds == ((old chat).refusal(sampler) is none)
+  claim if succeeds { chat.are_chances_for(sampler, copied) }
 
-  chat.probabilities(sampler)[token]
+  copied.copy_from(chat.probabilities(sampler))
 }
 
 pub data TooLong {}

@@ -21,6 +21,9 @@ pub fn Recent.new(window: Count) -> Recent {
 
 pub spec fn Recent.window(self) -> Int { @slots.size }
 
+// The tokens that it holds, from the oldest.
+pub spec fn Recent.tokens(self) -> [Token] { @history[@history.size - @size..] }
+
 // Adds tokens, and drops the oldest of those that no longer fit.
 pub fn Recent.extend(edit self, tokens: [Token]) {
   claim never panics

@@ -1,13 +1,21 @@
 // Chooses the next token from its scores.
 
+part proofs/sampler
+
 import random
-import ./controls { Controls }
-import ./cuts { keep_top_k, keep_top_p }
+import ./controls { Controls, nothing_is_lowered, top_of }
+import ./cuts { after_top_k, after_top_p, keep_top_k, keep_top_p, place_of }
 import ./recent { Recent }
-import ./softmax { Temperature, are_finite, largest, softmax_from }
+import ./softmax {
+  Temperature, are_finite, are_probabilities, certainty_is_normalized, exp_gives_fractions, largest,
+  longest_proved_row, removed, softmax_from,
+}
+import ./vocabulary { Token }
 
 // A sampler carries its own random numbers, so a copy of one makes the same choices.
 pub type Sampler { method: Method, pub readonly controls: Controls }
+  claim @controls.banned.all_distinct(token => token)
+  claim every method { identical(@controls, old @controls) }
 
 type Method = greedy | random(Temperature, random.Rng)
 
@@ -20,9 +28,22 @@ pub spec fn is_greedy_choice(logits: [F32], index: Int) -> Bool {
     and every lower in 0..index { logits[lower] < logits[index] }
 }
 
+// Whether this token is left after all of the controls, if those are the tokens in the window.
+pub spec fn Sampler.allows(self, logits: [F32], window: [Token], token: Int) -> Bool {
+  scores = @controls.scores(logits, window)
+  match @method {
+    :greedy => is_greedy_choice(scores, token)
+    :random(temperature, _) => {
+      few = if @controls.top_k is some(count) { after_top_k(scores, count) } else { scores }
+      0 <= token < logits.size
+        and after_top_p(few, top_of(scores), temperature, @controls.top_p)[token] != removed
+    }
+  }
+}
+
 // Always chooses the highest score, and the lowest token if there's a tie.
 pub fn Sampler.greedy(controls: Controls = Controls {}) -> Sampler {
-  claim result.is_greedy()
+  claim result.is_greedy() and result.controls.are_same_as(controls)
 
   Sampler { method: :greedy, controls: controls.without_repeats() }
 }
@@ -33,6 +54,8 @@ pub fn Sampler.with_temperature(
   seed: u64,
   controls: Controls = Controls {},
 ) -> Sampler {
+  claim not result.is_greedy() and result.controls.are_same_as(controls)
+
   Sampler { method: :random(temperature, random.new(seed)), controls: controls.without_repeats() }
 }
 
@@ -44,13 +67,14 @@ internal fn Sampler.choose(
   edit scratch: [F32],
   edit powers: [F32],
 ) -> Size? {
-  require logits.size > 0, scratch.size == logits.size, powers.size == logits.size
+  require 0 < logits.size <= 0xffff_ffff, scratch.size == logits.size, powers.size == logits.size
+  proved require @controls.fit(logits.size), every token in recent.tokens() { token < logits.size }
 
   claim never panics
   claim (result is not none) == are_finite(logits)
   claim if result is some(index) { index < logits.size }
   claim @is_greedy() == (old self).is_greedy()
-  claim if @is_greedy() and result is some(index) { is_greedy_choice(logits, index) }
+  claim if result is some(index) { (old self).allows(logits, recent.tokens(), index) }
 
   if @method is :random(_, _) and not @weigh(logits, recent, edit scratch, edit powers) {
     return none
@@ -73,10 +97,32 @@ internal fn Sampler.weigh(
   edit probabilities: [F32],
   edit powers: [F32],
 ) -> Bool {
-  require logits.size > 0, probabilities.size == logits.size, powers.size == logits.size
+  require 0 < logits.size <= 0xffff_ffff,
+    probabilities.size == logits.size,
+    powers.size == logits.size
+  proved require @controls.fit(logits.size), every token in recent.tokens() { token < logits.size }
 
   claim never panics
   claim result == are_finite(logits)
+  claim if result {
+    every token in 0..logits.size {
+      @allows(logits, recent.tokens(), token) or not probabilities[token] > 0.0
+    }
+  }
+
+  claim if result and logits.size <= longest_proved_row and exp_gives_fractions() {
+    are_probabilities(probabilities) and every token in 0..logits.size {
+      @allows(logits, recent.tokens(), token) or probabilities[token] == 0.0
+    }
+  }
+
+  claim if result {
+    every token in 0..logits.size {
+      if is_greedy_choice(@controls.scores(logits, recent.tokens()), token) {
+        @allows(logits, recent.tokens(), token) and if @is_greedy() { probabilities[token] == 1.0 }
+      }
+    }
+  }
 
   match @method {
     // No cut removes the highest score.
@@ -84,11 +130,21 @@ internal fn Sampler.weigh(
       index = @likeliest(logits, recent, edit probabilities) else return false
       probabilities.fill(0.0)
       probabilities[index] = 1.0
+      proof certainty_is_normalized(probabilities, index)
     }
     :random(temperature, _) => {
       top = @controls.score(logits, recent, edit probabilities) else return false
-      if @controls.top_k is some(count) { keep_top_k(edit probabilities, count) }
+      spec scores = probabilities
+      if @controls.top_k is some(count) { keep_top_k(edit probabilities, top, count) }
+      spec few = probabilities
       keep_top_p(edit probabilities, top, temperature, @controls.top_p, edit powers)
+      prove scores.find(top) is some(first)
+        and few.find(top) == first
+        and probabilities[first] == top
+      prove every token in 0..logits.size {
+        if is_greedy_choice(scores, token) { scores.find(top) == token }
+      }
+
       softmax_from(edit probabilities, top, temperature)
     }
   }
@@ -98,17 +154,35 @@ internal fn Sampler.weigh(
 
 // Returns the first token with the highest score, or none if a logit isn't finite.
 fn Sampler.likeliest(self, logits: [F32], recent: Recent, edit scratch: [F32]) -> Size? {
-  require logits.size > 0, scratch.size == logits.size
+  require 0 < logits.size <= 0xffff_ffff, scratch.size == logits.size
+  proved require @controls.fit(logits.size), every token in recent.tokens() { token < logits.size }
 
-  if not @controls.can_lower() { return logits.find(try largest(logits)) }
+  claim never panics
+  claim (result is not none) == are_finite(logits)
+  claim if result is some(index) {
+    is_greedy_choice(@controls.scores(logits, recent.tokens()), index)
+  }
+
+  if not @controls.can_lower() {
+    top = try largest(logits)
+    proof nothing_is_lowered(@controls, logits, recent.tokens())
+    return logits.find(top)
+  }
+
   top = try @controls.score(logits, recent, edit scratch)
   scratch.find(top)
 }
 
 // Lays the probabilities end to end from zero, and returns the one that covers `point`.
 fn index_at(probabilities: [F32], point: F64) -> Size? {
+  claim if point >= 0.0 and result is some(index) {
+    index < probabilities.size and probabilities[index] > 0.0
+  }
+
   var end = 0.0
   for index, probability in probabilities {
+    invariant not 0.0 <= point < end
+
     end += F64(probability)
     if point < end { return index }
   }

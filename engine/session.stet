@@ -2,14 +2,16 @@
 
 import ./cache { Cache, Source }
 import ./characters { Cuts }
+import ./controls { bans_are_counted, nothing_is_lowered }
+import ./cuts { place_of }
 import ./layers { Overflow, Workspace, are_layer_caches, batch_size, zeros }
 import ./marker { has_marker, is_before_marker }
 import ./matrix { Count }
 import ./model { Model }
 import ./recent { Recent }
-import ./sampler { Sampler, is_greedy_choice }
+import ./sampler { Sampler, allowed_is_safe, is_greedy_choice }
 import ./shape { Shape }
-import ./softmax { are_finite }
+import ./softmax { are_finite, are_probabilities, exp_gives_fractions, longest_proved_row }
 import ./stream { Stream }
 import ./vocabulary { Token }
 
@@ -110,6 +112,11 @@ pub fn Session.new(model: Model, window: Count) -> Session {
 // Whether the model's vocabulary has this token.
 pub spec fn Session.knows(self, token: Token) -> Bool { token < @model.vocabulary.size() }
 
+// Whether a reply's stop token, if it has one, is in the vocabulary.
+pub spec fn Session.knows_token_of(self, stop: Stop) -> Bool {
+  if stop.token is some(token) { @knows(token) } else { true }
+}
+
 // Adds tokens to the conversation. If any is unknown, none is added.
 pub fn Session.feed(edit self, tokens: [Token]) fails Problem uses nothing {
   claim never allocates
@@ -152,10 +159,32 @@ pub fn Session.feed(edit self, tokens: [Token]) fails Problem uses nothing {
   }
 }
 
+// The tokens that a repetition penalty can look back over.
+pub spec fn Session.tokens_in_window(self) -> [Token] { @tokens[max(@tokens.size - @window, 0)..] }
+
+// The first reason why this sampler has no next token to choose, if there is one.
+pub spec fn Session.refusal(self, sampler: Sampler) -> Problem? {
+  (banned, exempt) = (sampler.controls.banned, sampler.controls.exempt)
+  if banned.find_where(token => not @knows(token)) is some(at) { return :unknown_token(banned[at]) }
+  if exempt.find_where(token => not @knows(token)) is some(at) { return :unknown_token(exempt[at]) }
+  if sampler.controls.ban_all(@model.vocabulary.size()) { return :all_banned }
+  if @length == 0 { :no_prompt } else { none }
+}
+
 // Fails if this sampler has no next token to choose.
 fn Session.check(self, sampler: Sampler) fails Problem {
+  claim never panics
+  claim if @refusal(sampler) is some(refusal) {
+    fails problem and problem == refusal
+  } else {
+    succeeds
+  }
+
+  claim if succeeds { sampler.controls.fit(@model.vocabulary.size()) }
+
   size = @model.shape.vocabulary_size
   if sampler.controls.unknown_token(size) is some(token) { fail :unknown_token(token) }
+  proof bans_are_counted(sampler.controls, size)
   if sampler.controls.banned.size == size { fail :all_banned }
   if @length == 0 { fail :no_prompt }
 }
@@ -171,17 +200,40 @@ pub fn Session.next(edit self, edit sampler: Sampler) -> Token fails Problem use
 
   claim if succeeds { @tokens == old @tokens + [result] }
   claim sampler.is_greedy() == (old sampler).is_greedy()
-  claim if succeeds and sampler.is_greedy() {
+  claim identical(sampler.controls, (old sampler).controls)
+  claim if succeeds and sampler.is_greedy() and not sampler.controls.can_lower() {
     (old self).logits() is some(logits) and is_greedy_choice(logits, result)
   }
 
-  claim (fails :no_prompt) == (old @length == 0)
-  claim if fails { @length == 0 }
-  claim never fails :unknown_token(_)
+  claim if succeeds {
+    (old self).logits() is some(logits)
+      and (old sampler).allows(logits, (old self).tokens_in_window(), result)
+  }
+
+  // Whatever the seed or the rounding, the token isn't banned or past the top K.
+  claim if succeeds { not sampler.controls.banned.has(result) }
+  claim if succeeds and sampler.controls.top_k is some(count) {
+    (old self).logits() is some(logits)
+      and place_of(sampler.controls.scores(logits, (old self).tokens_in_window()), result) < count
+  }
+
+  claim if (old self).refusal(old sampler) is some(refusal) {
+    (fails problem and problem == refusal)
+      and identical(self, old self)
+      and identical(sampler, old sampler)
+  } else {
+    succeeds or (fails :overflow and @length == 0)
+  }
 
   @check(sampler)
+  prove @recent.tokens() == @tokens_in_window()
   index = sampler.choose(@next_logits, @recent, edit @chances, edit @powers)
     else panic("logits are kept finite")
+  proof allowed_is_safe(old sampler, @next_logits, @tokens_in_window(), index)
+  proof if not sampler.controls.can_lower() {
+    nothing_is_lowered(sampler.controls, @next_logits, @tokens_in_window())
+  }
+
   token = Token(index)
   @feed([token])
   token
@@ -248,6 +300,16 @@ pub fn Session.generate<E>(
       and identical(sampler, old sampler)
   }
 
+  claim if @knows_token_of(stop) and (old self).refusal(old sampler) is some(refusal) {
+    (fails Problem(problem) and problem == refusal)
+      and identical(self, old self)
+      and identical(sampler, old sampler)
+  }
+
+  claim if succeeds {
+    every token in @tokens[old @length..] { not (old sampler).controls.banned.has(token) }
+  }
+
   if stop.token is some(token) and token >= @model.shape.vocabulary_size {
     fail Problem.unknown_token(token)
   }
@@ -263,6 +325,8 @@ pub fn Session.generate<E>(
       and stream.filter.marker == stop.text
       and stream.filter.given == @model.vocabulary.text_of(produced)
     invariant is_unfinished(@model, produced, stop)
+    invariant identical(sampler.controls, (old sampler).controls)
+    invariant every token in produced { not sampler.controls.banned.has(token) }
 
     token = @next(edit sampler)
     spec earlier = produced
@@ -297,12 +361,32 @@ pub fn Session.probabilities(edit self, sampler: Sampler) -> edit [F32] fails Pr
   @chances
 }
 
+// Whether these sum to one, and give nothing to a token that the sampler doesn't allow. That's only
+// known where softmax's proof applies.
+pub spec fn Session.are_chances_for(self, sampler: Sampler, chances: [F32]) -> Bool {
+  logits = @logits() else return false
+  chances.size == logits.size
+    and if logits.size <= longest_proved_row and exp_gives_fractions() {
+      are_probabilities(chances) and every token, chance in chances {
+        sampler.allows(logits, @tokens_in_window(), token) or chance == 0.0
+      }
+    } else {
+      true
+    }
+}
+
 // A method that lends a place can't make claims, so this does its work.
 fn Session.weigh(edit self, sampler: Sampler) fails Problem {
   claim never panics
   claim identical(self, Session { ..old self, chances: @chances, powers: @powers })
+  claim if (old self).refusal(sampler) is some(refusal) {
+    (fails problem and problem == refusal) and identical(self, old self)
+  } else {
+    succeeds and @are_chances_for(sampler, @chances)
+  }
 
   @check(sampler)
+  prove @recent.tokens() == @tokens_in_window()
   if not sampler.weigh(@next_logits, @recent, edit @chances, edit @powers) {
     panic("logits are kept finite")
   }

@@ -8,7 +8,7 @@ const lanes = 16
 pub const tolerance = 0.000001
 
 // The proof's bound on the error grows slowly with the row, and is inside the tolerance up to here.
-const longest_proved_row = 1 << 22
+pub const longest_proved_row = 1 << 22
 
 // Scores are divided by this, so a higher temperature evens out the probabilities.
 pub type Temperature = F32 where it > 0.0 and it.is_finite()
@@ -26,8 +26,7 @@ pub simd fn softmax(edit row: [F32], temperature: Temperature) -> Bool {
   claim result == are_finite(old row)
   claim identical(row, if result { softmax_of(old row, temperature) } else { old row })
   claim if result and row.size <= longest_proved_row and exp_gives_fractions() {
-    (every probability in row { probability.is_finite() and probability >= 0.0 })
-      and (total_of(row) - 1.0).abs() <= tolerance
+    are_probabilities(row)
   }
 
   top = largest(row) else return false
@@ -37,10 +36,30 @@ pub simd fn softmax(edit row: [F32], temperature: Temperature) -> Bool {
 
 // The same, for a row whose largest score is known. Some of the others may be `removed`.
 pub simd fn softmax_from(edit row: [F32], top: F32, temperature: Temperature) {
+  proved require is_top(row, top)
+
+  claim never panics
+  claim identical(row, shares_of(old row, top, temperature))
+  claim every at in 0..row.size {
+    if (old row)[at] == removed { not row[at] > 0.0 }
+  }
+
+  claim if row.size <= longest_proved_row and exp_gives_fractions() {
+    are_probabilities(row) and every at in 0..row.size {
+      if (old row)[at] == removed { row[at] == 0.0 }
+    }
+  }
+
   // With the largest score taken off, every power is at most 1, and one of them is exactly 1. So
   // nothing overflows, and the total can't be zero.
   total = exponentiate(edit row, top, temperature)
   spec powers = row
+  prove every at in 0..row.size {
+    if (old row)[at] == removed { powers[at] == 0.0 }
+  } by {
+    removed_has_no_power((old row)[at], top, temperature)
+  }
+
   for edit power in row { power /= total }
   proof if row.size <= longest_proved_row and exp_gives_fractions() {
     prove every at in 0..row.size {
@@ -61,15 +80,30 @@ pub spec fn softmax_of(scores: [F32], temperature: Temperature) -> [F32] {
 
   if not 0 < scores.size <= 1 << 48 { return scores }
   top = largest(scores) else return scores
+  shares_of(scores, top, temperature)
+}
+
+spec fn shares_of(scores: [F32], top: F32, temperature: Temperature) -> [F32] {
   powers = scores.map(score => power_of(score, top, temperature))
   powers.map(power => power / tree_sum(powers, 0, 1))
+}
+
+// Whether this is the largest of the scores, and they're all finite or `removed`.
+pub spec fn is_top(scores: [F32], top: F32) -> Bool {
+  top.is_finite() and scores.has(top) and every score in scores { score <= top }
+}
+
+// Whether these are finite and non-negative, and sum to one.
+pub spec fn are_probabilities(row: [F32]) -> Bool {
+  (every probability in row { probability.is_finite() and probability >= 0.0 })
+    and (total_of(row) - 1.0).abs() <= tolerance
 }
 
 // Adds a row in order. Double precision's own error is far below the tolerance.
 spec fn total_of(row: [F32]) -> F64 { share(row, 0, 1, row.size) }
 
 // The prover can't follow `exp`, so test/exp.sh tries this on every float.
-spec fn exp_gives_fractions() -> Bool {
+pub spec fn exp_gives_fractions() -> Bool {
   every x: F32 {
     if x <= 0.0 { 0.0 <= x.exp() <= 1.0 }
   }

@@ -388,7 +388,7 @@ proof fn ratio_is_near_one(ratio: F64, divisor: F32, total: F64, count: Int) {
 }
 
 proof fn power_is_a_fraction(score: F32, top: F32, temperature: Temperature) {
-  require exp_gives_fractions(), score.is_finite(), top.is_finite(), score <= top
+  require exp_gives_fractions(), top.is_finite(), score <= top
   claim 0.0 <= power_of(score, top, temperature) <= 1.0
   claim if score == top { power_of(score, top, temperature) == 1.0 }
 
@@ -396,6 +396,19 @@ proof fn power_is_a_fraction(score: F32, top: F32, temperature: Temperature) {
   prove exponent <= 0.0
   prove if score == top { exponent == 0.0 }
   exp_is_a_fraction(exponent)
+}
+
+proof fn removed_has_no_power(score: F32, top: F32, temperature: Temperature) {
+  require top.is_finite()
+  claim if score == removed { power_of(score, top, temperature) == 0.0 }
+
+  if score == removed { same_exp((score - top) / temperature, removed) }
+}
+
+// The prover can work out `exp` of a constant, and this passes that on.
+proof fn same_exp(x: F32, y: F32) {
+  require identical(x, y)
+  claim identical(x.exp(), y.exp())
 }
 
 proof fn exp_is_a_fraction(x: F32) {
@@ -417,4 +430,25 @@ proof fn is_normalized(quotients: [F32], row: [F32], one_at: Int) {
   prove 0.5 <= divisor <= 1e8
   quotients_add_up(quotients, row, divisor, row.size)
   ratio_is_near_one(share(quotients, 0, 1, row.size), divisor, total, row.size)
+}
+
+// A row with a single 1 among zeros sums to one.
+pub proof fn certainty_is_normalized(row: [F32], one_at: Int) {
+  require is_certain(row, one_at)
+  claim are_probabilities(row)
+
+  zeros_add_nothing(row, one_at, row.size)
+}
+
+spec fn is_certain(row: [F32], one_at: Int) -> Bool {
+  0 <= one_at < row.size and every at in 0..row.size {
+    row[at] == if at == one_at { 1.0 } else { 0.0 }
+  }
+}
+
+proof fn zeros_add_nothing(row: [F32], one_at: Int, count: Int) {
+  require is_certain(row, one_at), 0 <= count <= row.size
+  claim share(row, 0, 1, count) == if count > one_at { 1.0 } else { 0.0 }
+
+  if count > 0 { zeros_add_nothing(row, one_at, count - 1) }
 }
