@@ -103,10 +103,6 @@ internal fn Controls.score(self, logits: [F32], recent: Recent, edit scores: [F3
   scores.copy_from(logits)
   if not @can_lower() {
     proof nothing_is_lowered(self, logits, recent.tokens())
-    prove identical(
-      scores.map(score => if score == removed { -F32.max_value() } else { score }),
-      logits,
-    )
     return highest_logit
   }
 

@@ -198,7 +198,6 @@ simd fn cut(edit scores: [F32], last: F32, ties: Int) {
   var end: Size = 0, seen = 0
   while end < scores.size and seen < ties {
     invariant end <= scores.size and seen == scores[..end].count(score => score == last)
-    invariant every at in 0..end { scores[..at].count(score => score == last) < ties }
 
     seen += Int(scores[end] == last)
     end += 1

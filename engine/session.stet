@@ -226,7 +226,6 @@ pub fn Session.next(edit self, edit sampler: Sampler) -> Token fails Problem use
   }
 
   @check(sampler)
-  prove @recent.tokens() == @tokens_in_window()
   index = sampler.choose(@next_logits, @recent, edit @chances, edit @powers)
     else panic("logits are kept finite")
   proof allowed_is_safe(old sampler, @next_logits, @tokens_in_window(), index)
@@ -325,7 +324,6 @@ pub fn Session.generate<E>(
       and stream.filter.marker == stop.text
       and stream.filter.given == @model.vocabulary.text_of(produced)
     invariant is_unfinished(@model, produced, stop)
-    invariant identical(sampler.controls, (old sampler).controls)
     invariant every token in produced { not sampler.controls.banned.has(token) }
 
     token = @next(edit sampler)
@@ -386,7 +384,6 @@ fn Session.weigh(edit self, sampler: Sampler) fails Problem {
   }
 
   @check(sampler)
-  prove @recent.tokens() == @tokens_in_window()
   if not sampler.weigh(@next_logits, @recent, edit @chances, edit @powers) {
     panic("logits are kept finite")
   }

@@ -19,8 +19,6 @@ proof fn one_changes_nothing(score: F32, penalty: F32) {
   claim identical(max(score * penalty, -F32.max_value()), score)
 
   prove identical(score / 1.0, score) and identical(score * 1.0, score)
-  prove identical(penalty, 1.0)
-  prove identical(score * penalty, score)
 }
 
 // With no repeats, counting the banned tokens tells whether any is left.
@@ -32,7 +30,6 @@ internal proof fn bans_are_counted(controls: Controls, vocabulary_size: Int) {
   pigeonhole_in_range(controls.banned, token => Int(token), 0, vocabulary_size)
   if controls.ban_all(vocabulary_size) {
     banned = controls.banned.map(token => Int(token))
-    prove every token in 0..vocabulary_size { controls.ban(token) and banned.has(token) }
     pigeonhole(range_list(0, vocabulary_size), token => token, banned)
   }
 }

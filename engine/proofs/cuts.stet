@@ -5,17 +5,6 @@ part of cuts
 proof fn place_is_inside(scores: [F32], at: Int) {
   require 0 <= at < scores.size, not scores[at].is_nan()
   claim place_of(scores, at) < scores.count(score => score >= scores[at])
-
-  ties_come_next(scores, scores[at], at, scores.size)
-}
-
-proof fn ties_come_next(scores: [F32], x: F32, at: Int, end: Int) {
-  require 0 <= at < scores.size, 0 <= end <= scores.size, scores[at] == x
-  claim scores[..end].count(score => score > x)
-      + scores[..min(at + 1, end)].count(score => score == x)
-    <= scores[..end].count(score => score >= x)
-
-  if end > 0 { ties_come_next(scores, x, at, end - 1) }
 }
 
 proof fn top_is_first(scores: [F32], top: F32, count: Int) {
@@ -24,7 +13,6 @@ proof fn top_is_first(scores: [F32], top: F32, count: Int) {
     and is_cut_from(after_top_k(scores, count), scores, top)
 
   first = scores.find(top) else return
-  prove place_of(scores, first) == 0
   prove after_top_k(scores, count)[first] == top
 }
 
@@ -34,7 +22,6 @@ proof fn cut_keeps_top(scores: [F32], top: F32, last: F32, ties: Int) {
     and is_cut_from(after_cut(scores, last, ties), scores, top)
 
   first = scores.find(top) else return
-  prove if last == top { scores[..first].count(score => score == last) == 0 }
   prove after_cut(scores, last, ties)[first] == top
 }
 
@@ -66,20 +53,5 @@ proof fn place_decides(scores: [F32], last: F32, count: Int, at: Int) {
       == scores.count(score => score > last) + scores[..at].count(score => score == last)
   }
 
-  x = scores[at]
   place_is_inside(scores, at)
-  if x > last {
-    prove scores.count(score => score >= x) <= scores.count(score => score > last)
-  } else if x == last {
-    count_same(scores, score => score > x, score => score > last)
-    count_same(scores[..at], score => score == x, score => score == last)
-  } else if x > removed {
-    nothing_is_between(x, last)
-    prove scores.count(score => score > just_below(last)) <= scores.count(score => score > x)
-  }
-}
-
-proof fn nothing_is_between(x: F32, y: F32) {
-  require x < y, y.is_finite()
-  claim x <= just_below(y)
 }

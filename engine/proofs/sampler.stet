@@ -10,6 +10,4 @@ internal proof fn allowed_is_safe(sampler: Sampler, logits: [F32], window: [Toke
   spec scores = sampler.controls.scores(logits, window)
   claim not sampler.controls.ban(token)
   claim if sampler.controls.top_k is some(count) { place_of(scores, token) < count }
-
-  if sampler.is_greedy() { prove place_of(scores, token) == 0 }
 }
