@@ -22,6 +22,7 @@ None.
 - An empty conversation can't be continued, even by a reply with a limit of 0, and no start token is added for the caller.
 - If a sampler's banned or exempt list has several unknown tokens, the first in the list is reported.
 - A token that's both banned and exempt is banned.
+- A sampler keeps its own copy of its lists, so making, copying or dropping one may use the heap.
 - Scores of 0 and -0 tie.
 - Top-k and top-p make no difference to a greedy sampler, so the demo's `--top-k` and `--top-p` only matter with `--temperature`.
 - Every token that's produced stays in the conversation, including a stop token, and the whole of the token that completes a text marker. Text after the marker in that token isn't written.

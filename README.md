@@ -11,7 +11,7 @@ The demo has a tiny storyteller built in. `--model FILE` runs your own weights, 
     stet build demo/main.stet -o tmp/demo
     tmp/demo " the little owl" --temperature 1 --seed 7 --stop " ."
 
-That prints ` the little owl flew to the sea and waited for the moon`.
+That prints ` the little owl flew to the sea and waited for the moon`. With no temperature it's greedy, and sings to the river for ever, unless you add `--repeat-penalty 1.3`. With one, `--top-k` and `--top-p` cut the unlikely words.
 
 ## Use it
 Add it with `stet add FOLDER local/tinyformer`. To let it read the file that you hand it, put `may use files.read` under its entry in package.stet. Your first `stet release` proves some of the package's claims again, which takes about a minute.
@@ -38,14 +38,59 @@ fn main() {
 | `Session.new(model, window)` | Sets aside all of a conversation's memory. Sessions can share a model. |
 | `session.feed(tokens)` | Adds a prompt, or the next turn. One call is several times faster than a call for each token, and gives the same result. |
 | `session.next(edit sampler)` | Produces one token. Call it in a loop to stream tokens. |
-| `session.generate(edit sampler, stop, write)` | Streams text until a limit, a stop token or a text marker, and returns which it was. A stop token that isn't in the vocabulary fails with `:unknown_token`, before anything else is checked. |
-| `session.logits()` | Returns the next token's scores, for sampling of your own. |
+| `session.generate(edit sampler, stop, write)` | Streams text until a limit, a stop token or a text marker, and returns which it was. A stop token that isn't in the vocabulary fails with `:unknown_token`, before anything else is checked. An empty conversation fails with `:no_prompt`, even with a limit of 0. |
+| `session.logits()` | Returns the next token's scores, for sampling of your own. No control changes them. |
+| `session.probabilities(sampler)` | Returns the probability that the sampler would give each token next, and changes no later token. |
 | `session.reset()` | Starts a new conversation in the same memory. |
-| `Sampler.greedy()`, `Sampler.with_temperature(t, seed)` | Say how tokens are chosen. |
+| `Sampler.greedy()`, `Sampler.with_temperature(t, seed)` | Say how tokens are chosen. Each takes `Controls` as an optional last argument. |
 
 `generate` never splits a valid UTF-8 character between writes, so each can be decoded by itself. It holds back the start of a character, three bytes at most, until that's finished or can no longer be, unless the marker still holds it. Bytes that aren't valid pass through unchanged. **A reply can still end inside a character,** at its limit, its stop token or its marker, and those last bytes are then written as they are. If a reply fails, what was held back isn't written.
 
 If a key or a value is too large for a half float, or a score overflows, the call fails with `:overflow` and the conversation is reset. The same happens to a conversation by the time that it passes 2^56 tokens.
+
+## Controlling the sampler
+```stet
+import io
+import local/tinyformer { Controls, Sampler, Session, Stop }
+
+fn main() {
+  model = tinyformer.load(io.open("model.tfmr"))
+  controls = Controls {
+    banned: model.vocabulary.encode("b"),
+    repeat_penalty: 1.3,
+    lookback: 32,
+    top_k: 40,
+    top_p: 0.9,
+  }
+
+  var session = Session.new(model, window: min(256, model.shape.context_length))
+  var sampler = Sampler.with_temperature(0.8, seed: 42, controls)
+
+  session.feed(model.vocabulary.encode("ab"))
+  choices = session.probabilities(sampler).count(probability => probability > 0.0)
+  io.write_stdout("from {choices}: ")
+  _ = session.generate(edit sampler, Stop { max_tokens: 20 }, text => io.write_stdout(text))
+}
+```
+
+Each control is optional, and they apply in this order. Ties go to the lower token.
+
+| Field | What it does | To test a user's number |
+|-|-|-|
+| `banned` | Takes these tokens out. They may still be fed, and banning the stop token forces a long reply. | |
+| `repeat_penalty` | Lowers each token that's among the conversation's latest, fed or produced, once however often it's there. A positive score is divided by it, and a negative one multiplied, down to the lowest finite number. It's finite and at least 1. | `RepeatPenalty.of` |
+| `lookback` | How many of the latest tokens the penalty covers, from 1. It's the window if it's left out or larger. | `Lookback.of` |
+| `exempt` | Tokens that the penalty leaves alone, such as the end of a turn. | |
+| `top_k` | Keeps this many of the highest scores, from 1. | `TopK.of` |
+| `top_p` | Takes the softmax of what's left, at the temperature, and keeps the fewest tokens, from the highest score down, whose probabilities sum to at least this. It's above 0 and at most 1. | `TopP.of` |
+
+The token is drawn from those that are left, in proportion to their probabilities. A greedy sampler takes the highest score after the penalty. Controls that lower and remove nothing give the same tokens as none.
+
+**Rounding and top-p.** Its sums are rounded, so one that's within about 0.000001 of P may count as reaching it or not. The cut can then come earlier or later than exact arithmetic would put it, by one token or by several very unlikely ones. It falls in the same place on every run. One token always stays, and a P of 1 cuts nothing.
+
+`next`, `probabilities` and `generate` fail with `:unknown_token` for a banned and then an exempt token that isn't in the vocabulary, then with `:all_banned`, and then with `:no_prompt`. Those failures write nothing, and leave the session and the sampler as they were.
+
+With all four controls, a token of a model with 15 million parameters and a vocabulary of 32,000 takes about a tenth longer, however many tokens are kept. bench/controls.stet times that on your machine.
 
 ## The weights file
 `encode_model` makes one from a function that gives each weight. demo/story.stet is a full example, and this is the least:
@@ -107,10 +152,12 @@ Each proof is followed by where it stops. None covers running out of memory, or 
 - **A matrix product** is each row's dot product, with the same roundings whichever tile computes it.
 - **A reply** ends at its first stop token, its first marker or `max_tokens`, whichever comes first, and says which it was. The conversation grows by `token_count`. The text that's written is all that came before the ending, and none of the marker, and none of its valid characters is split between two writes. That goes by a record that the last filter keeps of its writes. It's only tested that `generate` writes nothing else, that text is written as soon as it can be, and that each token's text is the file's.
 - **Encoding.** The tokens that `encode` returns spell exactly its text. Which tokens it picks, and which texts it refuses, are only tested.
-- **Tokens.** One that `next` or `encode` returns is in the vocabulary. A prompt with a token that isn't is refused, and changes nothing. So is a reply with such a stop token, which also leaves the sampler as it was. With a greedy sampler, `next` returns the token with the highest logit, and the lowest such token in a tie.
-- **No crashes.** No file can crash `load` or `Model.from_bytes`, and no text can crash `encode`. On any model that loads, `feed`, `next`, `generate` and `reset` can't crash. A conversation's logits are always finite, and an `:overflow` leaves it empty. Which files are refused, and which prompts overflow, are only tested.
-- **No heap.** `feed`, `next` and `reset` never allocate or free memory. Nor does `generate`, with a writer that doesn't.
-- **No outside state.** `feed`, `next` and `generate` reach nothing outside their arguments, such as a clock or the system's random numbers.
+- **Tokens.** One that `next` or `encode` returns is in the vocabulary. A prompt with a token that isn't is refused, and changes nothing. So is a reply with such a stop token, which also leaves the sampler as it was. With a greedy sampler, `next` returns the token with the highest score after any bans and penalty, and the lowest such token in a tie.
+- **Controls.** Bans, the penalty and top-k do what's said above, and the penalty goes by just the conversation's latest tokens. `next` never returns a token that's banned or cut, and no reply has a banned one. Top-p leaves the highest score, and that it cuts the right others is only tested. So is that a reply's tokens are the ones that `next` would give. A sampler is refused just for the reasons above, in that order, and nothing changes.
+- **Probabilities.** Within softmax's limits, they're finite and non-negative, sum to one within 0.000001, and are exactly 0 for a token that's banned or cut, or that a greedy sampler wouldn't choose. Asking changes nothing but the session's scratch space. That the others are in the right proportions, and that no later token depends on that space, are only tested.
+- **No crashes.** No file can crash `load` or `Model.from_bytes`, and no text can crash `encode`. On any model that loads, `feed`, `next`, `generate`, `probabilities` and `reset` can't crash. A conversation's logits are always finite, and an `:overflow` leaves it empty. Which files are refused, and which prompts overflow, are only tested.
+- **No heap.** `feed`, `next`, `probabilities` and `reset` never allocate or free memory. Nor does `generate`, with a writer that doesn't.
+- **No outside state.** `feed`, `next`, `probabilities` and `generate` reach nothing outside their arguments, such as a clock or the system's random numbers.
 
 `generate` is proved for the writers in this package, one of which can fail. The proofs take std's own claims as given.
 
@@ -142,8 +189,9 @@ fn main() {
 - No probability is over 1, and softmax keeps its tolerance on a row that's too long for the proof.
 - Logits agree with a plain double-precision transformer that has no cache, within 0.005 on small models, well past the window.
 - Logits are the same to the last bit as an untuned engine's that takes one token at a time, however a prompt is split, and the two overflow on the same prompts, even with extreme weights.
-- The same weights, prompt and seed give the same tokens. For eight shapes of awkward sizes, the tokens and logits are pinned, and are the same in builds with AVX-512, without it and with no vectors. The AVX-512 code only runs if the testing machine has it, and none of this has been run on arm64.
-- Tokens are drawn as often as their probabilities say.
+- The same weights, prompt, controls and seed give the same tokens, and controls that lower and remove nothing change none. For eight shapes of awkward sizes, the tokens and logits are pinned, and are the same in builds with AVX-512, without it and with no vectors. The AVX-512 code only runs if the testing machine has it, and none of this has been run on arm64.
+- Tokens are drawn as often as their probabilities say, and those agree with a plain version of the controls that sorts, in double precision.
+- The controls add at most a quarter to a token's time. slow/controls.sh tests that, and is run by hand.
 - A model is read back as it was written. Broken files are refused, and so is one that's rewritten while it's being loaded.
 - For both kinds of vocabulary, `encode` and `find` agree with plain versions.
 - Another project can add the package, release the examples above, and prove claims of its own from the package's. slow/importer.sh tests that, and is run by hand.
@@ -151,6 +199,7 @@ fn main() {
 ## What's checked at run time
 These mistakes of a caller's panic:
 - Giving a temperature that isn't finite and above zero, a window under 1, or a `Shape` that breaks the layout's rules. `Temperature.of` and `Count.of` test a user's number first.
+- Giving a control a number that's out of its range.
 - Asking `piece` for a token that isn't in the vocabulary.
 - Giving `encode_model` the wrong number of pieces, or a piece of 4 GiB.
 - Giving `Session.new` a window that's too large for memory. A file's context length can be up to 2^32 - 1, so limit it before you use it as one, as the example above does.

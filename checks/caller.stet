@@ -2,7 +2,7 @@
 // slow/importer.sh releases it in another project, which proves only the claims that it needs.
 
 import io
-import tinyformer { Model, Reply, Sampler, Session, Shape, Stop, Token }
+import tinyformer { Controls, Model, Reply, Sampler, Session, Shape, Stop, Token }
 
 const shape = Shape {
   vocabulary_size: 2,
@@ -61,6 +61,24 @@ fn quiet_reply(edit session: Session, edit sampler: Sampler, edit checksum: u8) 
   })
 }
 
+fn next_without(edit session: Session, banned: Token) -> Token {
+  claim never panics
+  claim if succeeds { result != banned }
+
+  controls = Controls { banned: [banned], repeat_penalty: 1.3, top_k: 40, top_p: 0.9 }
+  var sampler = Sampler.with_temperature(1.0, seed: 1, controls)
+  session.next(edit sampler)
+}
+
+fn first_chance(edit session: Session, sampler: Sampler) -> F32 {
+  claim never panics
+  claim never allocates
+  claim never frees
+  claim session.tokens == (old session).tokens
+
+  session.probabilities(sampler)[0]
+}
+
 fn main() {
   bytes = tinyformer.encode_model(shape, [['a'], ['b']], (_tensor, _row, _column) => 0.5)
   io.save("model.tfmr", bytes)
@@ -71,4 +89,6 @@ fn main() {
   var random = Sampler.with_temperature(1.0, seed: 1)
   _ = restart(edit session, edit random, tokens_of(loaded, "ab"))
   _ = quiet_reply(edit session, edit greedy, edit checksum)
+  _ = next_without(edit session, 0)
+  _ = first_chance(edit session, random)
 }

@@ -25,15 +25,18 @@ cd "$folder/user"
 stet add "$package" local/tinyformer
 echo "  may use files.read" >> package.stet
 
-# The second example writes the file that the first one reads.
-readme_example 2 | release_and_run
+# The third example writes the file that the others read.
+readme_example 3 | release_and_run
 reply=$(readme_example 1 | release_and_run)
 if ! echo "$reply" | grep -Eqx '[ab]{200}'; then
   echo "README.md's example printed $reply, and not 200 of its model's tokens" >&2
   exit 1
 fi
 
-# The third claims that feeding and generating can't crash.
-readme_example 3 | release_and_run | grep -Eqx '[ab]{20}'
+# The second bans one of the two tokens.
+readme_example 2 | release_and_run | grep -Eqx 'from 1: a{20}'
+
+# The fourth claims that feeding and generating can't crash.
+readme_example 4 | release_and_run | grep -Eqx '[ab]{20}'
 
 sed 's|^import tinyformer|import local/tinyformer|' "$package/checks/caller.stet" | release_and_run
