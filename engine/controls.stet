@@ -56,7 +56,7 @@ pub spec fn Controls.scores(self, logits: [F32], window: [Token]) -> [F32] {
   })
 }
 
-// The highest of some scores, of which any but one may be `removed`.
+// The highest of some scores, of which all but one may be `removed`.
 internal spec fn top_of(scores: [F32]) -> F32 {
   if not 0 < scores.size <= 0xffff_ffff { return removed }
   largest(scores.map(score => if score == removed { -F32.max_value() } else { score })) else removed
