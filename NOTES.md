@@ -1,31 +1,33 @@
 # Notes
 
 ## Open questions
-None.
+- **How far back should a long conversation be able to go?** Going back any distance would need every token, and a session's memory is fixed. The ticket leaves the limit open, so it's a window's worth of tokens from the longest that the conversation has been (README.md has the exact rule). A higher limit would cost 4 bytes a token. Tokens that were taken back still count toward that longest, which is the one way in which the session differs from a new one. Refusing every count once the window has slid would remove that difference, but a long chat could then never try a reply again.
 
 ## Rules that must always hold
 1. Softmax gives finite, non-negative numbers that sum to one within 0.000001.
 2. The cache never holds more positions than the window.
 3. The positions that the cache holds are the most recent ones, in order.
-4. Once a session and a sampler are made, producing a token or a reply, or asking for probabilities, never allocates or frees memory.
+4. Once a session and a sampler are made, producing a token or a reply, asking for probabilities or taking tokens back never allocates or frees memory.
 5. The same weights, prompt, controls and seed give the same tokens. Controls that lower and remove nothing give the same tokens as no controls.
 6. A reply ends at the first marker, and all the text before it is delivered unchanged, with none of the marker. No valid UTF-8 character is split between two writes.
 7. A file that breaks the layout, or a number that overflows, is reported, and never turns into a crash or made-up text.
 8. A prompt's tokens spell exactly its text, and a file that has ever loaded keeps giving the same tokens.
 9. A token that's banned or cut is never produced, whatever the seed or the rounding, and its probability is exactly 0.
 10. Asking for probabilities changes neither the conversation nor any later token.
+11. Tokens that were taken back have no effect on later logits, probabilities or tokens, which are those of a new session that was fed only the rest.
+12. `take_back` takes back all the tokens that it's asked to, or it fails and changes nothing.
 
 ## Other rules
 - Greedy sampling takes the lowest token when scores tie.
 - A temperature has to be above zero. For zero, use the greedy sampler.
-- A sampler's random numbers carry on from one reply to the next, and `reset` doesn't rewind them.
+- A sampler's random numbers carry on from one reply to the next, and neither `reset` nor `take_back` rewinds them.
 - An empty conversation can't be continued, even by a reply with a limit of 0, and no start token is added for the caller.
 - If a sampler's banned or exempt list has several unknown tokens, the first in the list is reported.
 - A token that's both banned and exempt is banned.
 - A sampler keeps its own copy of its lists, so making, copying or dropping one may use the heap.
 - Scores of 0 and -0 tie.
 - Top-k and top-p make no difference to a greedy sampler, so the demo's `--top-k` and `--top-p` only matter with `--temperature`.
-- Every token that's produced stays in the conversation, including a stop token, and the whole of the token that completes a text marker. Text after the marker in that token isn't written.
+- Every token that's produced stays in the conversation until it's taken back, including a stop token, and the whole of the token that completes a text marker. Text after the marker in that token isn't written.
 - A marker can be a token, text or both at once.
 - A text marker is only looked for within one reply, and never in the prompt. An empty one is never found.
 - The start of a character is written once the next byte rules it out, even if the marker holds that byte back.
