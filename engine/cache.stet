@@ -108,6 +108,17 @@ pub fn Cache.push(edit self, key: [F16], value: [F16], source: ProofOnly<Source>
   @history = proof_only(@history + [Entry { key, value, source }])
 }
 
+// Keeps just the first `size` positions. That's only possible until one has been dropped.
+pub fn Cache.truncate(edit self, size: Size) {
+  proved require size < @history.size <= @window()
+
+  claim @history == (old @history)[..size]
+
+  @next_slot = size
+  @size = size
+  @history = proof_only(@history[..size])
+}
+
 pub fn Cache.clear(edit self) {
   claim @history.size == 0
 

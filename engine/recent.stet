@@ -37,6 +37,18 @@ pub fn Recent.extend(edit self, tokens: [Token]) {
   }
 }
 
+// Removes the newest tokens. That's only possible until one has been dropped.
+pub fn Recent.take_back(edit self, count: Size) {
+  proved require count <= @history.size <= @window()
+
+  claim never panics
+  claim @history == (old @history)[..old @history.size - count]
+
+  if count > 0 { @next_slot = @slot_of(count - 1) }
+  @size -= count
+  @history = proof_only(@history[..@history.size - count])
+}
+
 pub fn Recent.clear(edit self) {
   claim @history.size == 0
 

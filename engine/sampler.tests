@@ -104,6 +104,24 @@ test "what rounding leaves over doesn't go to a banned token" {
     == 1
 }
 
+test "a penalty no longer counts the tokens that were taken back" {
+  model = model_c()
+  var session = started(model, [3, 0, 4])
+  sampler = warm(Controls { repeat_penalty: 2.0 })
+  expect shown(session.probabilities(sampler)) == "0.296 0.296 0.296 0.109 0.002"
+  session.take_back(2)
+  expect shown(session.probabilities(sampler)) == "0.529 0.195 0.195 0.072 0.010"
+}
+
+test "a penalty looks back from the last token that remains" {
+  model = model_c()
+  var session = started(model, [0, 3])
+  sampler = warm(Controls { repeat_penalty: 2.0, lookback: 1 })
+  expect shown(session.probabilities(sampler)) == "0.529 0.195 0.195 0.072 0.010"
+  session.take_back(1)
+  expect shown(session.probabilities(sampler)) == "0.293 0.293 0.293 0.108 0.015"
+}
+
 test "banning the stop token forces a long reply" {
   model = model_c()
   var session = started(model), sampler = Sampler.greedy(Controls { banned: [0] }), text = ""

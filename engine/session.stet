@@ -15,7 +15,7 @@ import ./softmax { are_finite, are_probabilities, exp_gives_fractions, longest_p
 import ./stream { Stream }
 import ./vocabulary { Token }
 
-pub type Problem = unknown_token(Token) | no_prompt | overflow | all_banned
+pub type Problem = unknown_token(Token) | no_prompt | overflow | all_banned | cannot_take_back(Int)
 
 Problem is Shown {
   fn text(self) -> Text {
@@ -24,6 +24,8 @@ Problem is Shown {
       :no_prompt => "the conversation is empty, so there's nothing to continue"
       :overflow => "a number in the model overflowed, so the conversation was reset"
       :all_banned => "every token in the model's vocabulary is banned"
+      :cannot_take_back(count) =>
+        "the conversation can't go back by {count.with_noun("token", "tokens")}"
     }
   }
 }
@@ -131,6 +133,7 @@ pub fn Session.feed(edit self, tokens: [Token]) fails Problem uses nothing {
   claim if fails :overflow { @length == 0 }
   claim never fails :no_prompt
   claim never fails :all_banned
+  claim never fails :cannot_take_back(_)
 
   for token in tokens {
     if token >= @model.shape.vocabulary_size { fail :unknown_token(token) }
@@ -400,6 +403,27 @@ pub fn Session.reset(edit self) {
   @recent.clear()
   @length = 0
   @tokens = proof_only([])
+}
+
+// Removes the conversation's last `count` tokens, as if they had never been fed or produced.
+pub fn Session.take_back(edit self, count: Int) fails Problem uses nothing {
+  if count == 0 { return }
+  if count == @length { return @reset() }
+  if not 0 < count < @length <= @window { fail :cannot_take_back(count) }
+
+  // The last token that remains is fed again, for its logits.
+  last = @recent.get(count)
+  @length -= count + 1
+  @tokens = proof_only(@tokens[..@length])
+  @recent.take_back(count + 1)
+  truncate_all(edit @caches, @length)
+  @feed([last])
+}
+
+fn truncate_all(edit caches: [List<Cache>], size: Size) {
+  for edit layer_caches in caches {
+    for edit cache in layer_caches { cache.truncate(size) }
+  }
 }
 
 fn clear_all(edit caches: [List<Cache>]) {

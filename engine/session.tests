@@ -1,6 +1,6 @@
 import random
 import ./plain { plain_logits }
-import ./samples { letters, sample_file, sample_weight, small }
+import ./samples { constant_file, letters, sample_file, sample_weight, small }
 import ./shape { LayerTensor, Shape, Tensor }
 import ./stepwise { stepwise_logits }
 import ./writer { encode_model }
@@ -297,4 +297,41 @@ test "extreme weights overflow just when the stepwise engine does" (seed: u32) {
     kind = if tensor is :layer(_, part) { Int(part) } else { 9 }
     sample_weight(tensor, row, column) * scales[kind]
   }, 3, tokens, edit rng)
+}
+
+fn bits(numbers: [F32]) -> List<u32> { numbers.map(number => number.bits()) }
+
+// Whether it has the length and the logits of a new session that was fed these, to the last bit.
+fn Session.is_as_if_fed(self, tokens: [Token]) -> Bool {
+  logits = @logits() else return tokens.is_empty()
+  @length == tokens.size and bits(logits) == bits(logits_after(@model, @window, tokens))
+}
+
+test "taking tokens back leaves a session as if it had been fed only the rest" {
+  model = Model.from_bytes(sample_file(small))
+  var session = Session.new(model, 16)
+  session.feed([1, 2, 3, 4])
+  (times, count) = each((1, 2), (2, 1))
+  for _ in 0..times { session.take_back(count) }
+  expect session.is_as_if_fed([1, 2])
+
+  session.feed([0])
+  expect session.is_as_if_fed([1, 2, 0])
+}
+
+test "none or all of a conversation can be taken back, but no more" {
+  model = Model.from_bytes(constant_file([2.0, 1.0, 1.0, 0.0, -2.0]))
+  var session = Session.new(model, 8), sampler = Sampler.greedy()
+  session.feed([0, 1, 2])
+  count = each(4, -1, Int.max_value(), Int.min_value())
+  expect session.take_back(count) fails :cannot_take_back(count)
+  expect session.is_as_if_fed([0, 1, 2])
+  session.take_back(0)
+  expect session.is_as_if_fed([0, 1, 2])
+
+  session.take_back(3)
+  expect session.length == 0 and session.logits() is none
+  expect session.next(edit sampler) fails :no_prompt
+  session.take_back(0)
+  expect session.take_back(1) fails :cannot_take_back(1)
 }
