@@ -108,7 +108,7 @@ internal fn Controls.score(self, logits: [F32], recent: Recent, edit scores: [F3
 
   // Each score is worked out from its logit, so a token that's there twice is only lowered once.
   spec window = recent.tokens()
-  for age in 0..min(recent.size, @lookback else recent.size) {
+  for age in 0..min(recent.size(), @lookback else recent.size()) {
     invariant every at in 0..scores.size {
       identical(
         scores[at],

@@ -1,4 +1,5 @@
-// A conversation's latest tokens, in a ring as long as its window.
+// A conversation's latest tokens, in a ring. It holds those in the window, and can hold older ones
+// for when some are taken back.
 
 import ./matrix { Count }
 import ./vocabulary { Token }
@@ -6,59 +7,80 @@ import ./vocabulary { Token }
 pub type Recent {
   slots: List<Token>,
   next_slot: Size,
-  pub readonly size: Size,
+  pub readonly window: Count,
+  pub readonly held: Size,
   pub readonly history: ProofOnly<List<Token>>,  // every token since the last clear
+  pub readonly longest: ProofOnly<Int>,          // the most that the history has had
 }
-  claim @next_slot < @slots.size and @size == min(@history.size, @slots.size)
-  claim every age in 0..@size { @slots[@slot_of(age)] == @history[@history.size - 1 - age] }
-  claim every method { @window() == (old self).window() }
+  claim @next_slot < @slots.size and @window <= @slots.size
 
-pub fn Recent.new(window: Count) -> Recent {
-  claim result.window() == window and result.history.size == 0
+  // A token is only lost when a newer one takes its slot, and never while it's in the window.
+  claim @history.size <= @longest and @held == @history.size - max(@longest - @slots.size, 0)
+  claim @held >= min(@history.size, @window)
+  claim every age in 0..@held { @slots[@slot_of(age)] == @history[@history.size - 1 - age] }
+  claim every method {
+    @window == old @window and @capacity() == (old self).capacity()
+  }
 
-  Recent { slots: List.filled(window, Token(0)), next_slot: 0, size: 0, history: proof_only([]) }
+// `older` is how many tokens it has room for, beyond the window.
+pub fn Recent.new(window: Count, older: Size = 0) -> Recent {
+  claim result.window == window and result.capacity() == window + older and result.longest == 0
+
+  Recent {
+    slots: List.filled(window + older, Token(0)),
+    next_slot: 0,
+    window,
+    held: 0,
+    history: proof_only([]),
+    longest: proof_only(0),
+  }
 }
 
-pub spec fn Recent.window(self) -> Int { @slots.size }
+pub spec fn Recent.capacity(self) -> Int { @slots.size }
 
-// The tokens that it holds, from the oldest.
-pub spec fn Recent.tokens(self) -> [Token] { @history[@history.size - @size..] }
+// How many tokens are in the window.
+pub fn Recent.size(self) -> Size { min(@held, @window) }
+
+// The tokens in the window, from the oldest.
+pub spec fn Recent.tokens(self) -> [Token] { @history[@history.size - @size()..] }
 
 // Adds tokens, and drops the oldest of those that no longer fit.
 pub fn Recent.extend(edit self, tokens: [Token]) {
   claim never panics
-  claim @history == old @history + tokens
+  claim @history == old @history + tokens and @longest == max(old @longest, @history.size)
 
   for token in tokens {
     @slots[@next_slot] = token
     @next_slot = if @next_slot + 1 == @slots.size { 0 } else { @next_slot + 1 }
-    @size = min(@size + 1, @slots.size)
+    @held = min(@held + 1, @slots.size)
     @history = proof_only(@history + [token])
+    @longest = proof_only(max(@longest, @history.size))
   }
 }
 
-// Removes the newest tokens. That's only possible until one has been dropped.
+// Removes the newest tokens. It has to hold all those that are then in the window.
 pub fn Recent.take_back(edit self, count: Size) {
-  proved require count <= @history.size <= @window()
+  proved require count > 0, @held - count >= min(@history.size - count, @window), count <= @held
 
   claim never panics
-  claim @history == (old @history)[..old @history.size - count]
+  claim @history == (old @history)[..old @history.size - count] and @longest == old @longest
 
-  if count > 0 { @next_slot = @slot_of(count - 1) }
-  @size -= count
+  @next_slot = @slot_of(count - 1)
+  @held -= count
   @history = proof_only(@history[..@history.size - count])
 }
 
 pub fn Recent.clear(edit self) {
-  claim @history.size == 0
+  claim @longest == 0
 
-  @size = 0
+  @held = 0
   @history = proof_only([])
+  @longest = proof_only(0)
 }
 
 // Returns the token that has had `age` others after it.
 pub fn Recent.get(self, age: Size) -> Token {
-  require age < @size
+  require age < @held
 
   claim result == @history[@history.size - 1 - age]
 

@@ -61,7 +61,7 @@ pub type Session {
 
   claim identical(@workspace.shape, @model.shape) and @workspace.window == @window
   claim @length == 0 or are_finite(@next_logits)
-  claim @recent.history == @tokens and @recent.window() == @window
+  claim @recent.history == @tokens and @recent.window == @window
 
   // Each head of each layer has a cache with the session's window. It has been given that head's
   // entry for each token, once and in order.
