@@ -100,7 +100,7 @@ pub fn Session.new(model: Model, window: Count) -> Session {
     window,
     length: 0,
     caches: List.filled(model.layers.size, layer_caches),
-    recent: Recent.new(window),
+    recent: Recent.new(window, older: refill_size(shape.layers, window)),
     workspace: Workspace.new(shape, window),
     next_logits: zeros(shape.vocabulary_size),
     chances: zeros(shape.vocabulary_size),
@@ -145,7 +145,8 @@ pub fn Session.feed(edit self, tokens: [Token]) fails Problem uses nothing {
     while fed < tokens.size {
       batch = tokens[fed..min(fed + batch_size, tokens.size)]
       fed += batch.size
-      run_layers(@model, batch, @length, @tokens, fed == tokens.size, edit @workspace, edit @caches)
+      (depth, is_last) = (@model.layers.size, fed == tokens.size)
+      run_layers(@model, depth, batch, @length, @tokens, is_last, edit @workspace, edit @caches)
       @length = Size.of(@length + batch.size) else fail Overflow {}
       @tokens = proof_only(@tokens + batch)
       @recent.extend(batch)
@@ -405,19 +406,87 @@ pub fn Session.reset(edit self) {
   @tokens = proof_only([])
 }
 
-// Removes the conversation's last `count` tokens, as if they had never been fed or produced.
+// Removes the conversation's last `count` tokens, as if they had never been fed or produced. A long
+// conversation can go back a window's worth from the longest that it has been, or to its start.
+// Once the window has slid, that takes as long as feeding several windows of tokens.
 pub fn Session.take_back(edit self, count: Int) fails Problem uses nothing {
   if count == 0 { return }
   if count == @length { return @reset() }
-  if not 0 < count < @length <= @window { fail :cannot_take_back(count) }
+  if not 0 < count < @length { fail :cannot_take_back(count) }
 
-  // The last token that remains is fed again, for its logits.
-  last = @recent.get(count)
-  @length -= count + 1
-  @tokens = proof_only(@tokens[..@length])
-  @recent.take_back(count + 1)
-  truncate_all(edit @caches, @length)
-  @feed([last])
+  // The tokens that the caches have to be refilled from may be gone.
+  remaining = @length - count
+  if @recent.held - count < min(remaining, refill_size(@model.layers.size, @window)) {
+    fail :cannot_take_back(count)
+  }
+
+  // While the caches have dropped nothing, only the last token has to run again, for its logits.
+  first = if @length <= @window {
+    truncate_all(edit @caches, remaining - 1)
+    remaining - 1
+  } else {
+    clear_all(edit @caches)
+    max(refill_start(@model.layers.size, @window, remaining), 0)
+  }
+
+  @length = remaining
+  @tokens = proof_only(@tokens[..remaining])
+  @recent.take_back(count)
+  {
+    refill(@model, @recent, first, remaining, edit @workspace, edit @caches)
+    @workspace.predict(@model.final_norm, @model.output_matrix(), edit @next_logits)
+  } catch Overflow {} {
+    // Every key and value has been worked out before, and only the logits can be new. Those can't
+    // overflow in a model of under ten billion weights.
+    clear_all(edit @caches)
+    @recent.clear()
+    @length = 0
+    @tokens = proof_only([])
+    fail :overflow
+  }
+}
+
+// Where the first layer starts, when the caches are refilled for a conversation of this length.
+// A layer's keys depend on a window of positions in the layer below, so each starts a window after
+// that one, and the last gets at least a window. They start at multiples of the window, so that
+// each position has the slot that it had before. A start that's below 0 means the conversation's
+// own.
+fn refill_start(layers: Count, window: Count, length: Size) -> Int {
+  length.round_down(window) - layers * window
+}
+
+// How many of a conversation's latest tokens are always enough to refill the caches.
+fn refill_size(layers: Count, window: Count) -> Int { (layers + 1) * window }
+
+// Runs the conversation again from `first`, and leaves its last token's state in the workspace. A
+// position only attends in a layer that has all of its window, so it gets the numbers that it did
+// before.
+fn refill(
+  model: Model,
+  recent: Recent,
+  first: Size,
+  length: Size,
+  edit workspace: Workspace,
+  edit caches: [List<Cache>],
+) fails Overflow {
+  (layers, window) = (model.layers.size, workspace.window)
+  var position = first, batch = [Token(0); batch_size]
+  for depth in 1..layers + 1 {
+    end = if depth < layers {
+      refill_start(layers, window, length) + depth * window
+    } else {
+      length
+    }
+
+    while position < end {
+      edit tokens = batch[..min(batch_size, end - position)]
+      for at in 0..tokens.size { tokens[at] = recent.get(length - 1 - position - at) }
+      earlier: ProofOnly<List<Token>> = proof_only(recent.history[..position])
+      is_last = position + tokens.size == length
+      run_layers(model, depth, tokens, position, earlier, is_last, edit workspace, edit caches)
+      position += tokens.size
+    }
+  }
 }
 
 fn truncate_all(edit caches: [List<Cache>], size: Size) {
@@ -440,10 +509,11 @@ fn clear_all(edit caches: [List<Cache>]) {
   }
 }
 
-// Adds tokens to every cache. If `will_predict` is set, the last one's state is left in the
-// workspace.
+// Adds tokens to the caches of the first `depth` layers. If `will_predict` is set, the last token's
+// state is left in the workspace.
 fn run_layers(
   model: Model,
+  depth: Size,
   tokens: [Token],
   position: Size,
   earlier: ProofOnly<List<Token>>,
@@ -464,8 +534,8 @@ fn run_layers(
   claim if succeeds and will_predict { workspace.positions == 1 }
 
   workspace.begin(model.embedding, tokens, position)
-  for index, layer in model.layers {
-    invariant index == model.layers.size or workspace.positions == tokens.size
+  for index, layer in model.layers[..depth] {
+    invariant index == depth or workspace.positions == tokens.size
 
     // The layers so far have had the batch, and the others haven't.
     invariant every at, layer_caches in caches {
@@ -475,7 +545,7 @@ fn run_layers(
     // Only a prediction reads the last layer's states, so the other positions stop at its caches.
     // That hides no overflow. A state that isn't finite gives a key that isn't, and a normed state
     // and half-float weights can't make a query large enough to overflow a score.
-    kept = if index + 1 < model.layers.size { tokens.size } else if will_predict { 1 } else { 0 }
+    kept = if index + 1 < depth { tokens.size } else if will_predict { 1 } else { 0 }
     workspace.attend(layer, edit caches[index], kept)
     workspace.feed_forward(layer)
   }
