@@ -15,3 +15,7 @@ if [ "$found" != "3859867561 52738" ]; then
   echo "the replies have changed: their checksum and size are $found" >&2
   exit 1
 fi
+
+# With the same model, taking tokens back has to give a new session's logits.
+stet build bench/take_back.stet -o "$folder/take_back"
+"$folder/take_back" "$folder/model.tfmr" 512
