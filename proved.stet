@@ -42,6 +42,20 @@ pub fn copy_probabilities(edit chat: Session, sampler: Sampler, edit copied: [F3
   copied.copy_from(chat.probabilities(sampler))
 }
 
+// However long the conversation is, a reply that fits in the window can be taken back, and that
+// removes just the reply. It returns false if there was no reply.
+pub fn reply_and_take_it_back(edit chat: Session, edit sampler: Sampler, stop: Stop) -> Bool {
+  require stop.max_tokens <= chat.window
+
+  claim never panics
+  claim never fails :cannot_take_back(_)
+  claim if succeeds and result { chat.tokens == (old chat).tokens }
+
+  reply = chat.generate(edit sampler, stop, _ => {}) catch _ { return false }
+  chat.take_back(reply.token_count)
+  true
+}
+
 pub data TooLong {}
 
 // `generate` is proved for the writers that it's given here, so this one can fail partway.

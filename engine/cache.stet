@@ -23,6 +23,7 @@ pub type Cache {
   claim @keys.rows == @values.columns and @keys.columns == @values.rows
   claim @size <= @window() and @next_slot < @window()
   claim if @size < @window() { @next_slot == @size }
+  claim if @history.size == @window() { @next_slot == 0 }
 
   // The cache is as full as it can be, and never over the window.
   claim @size == min(@history.size, @window())

@@ -4,19 +4,21 @@
 import ./matrix { Count }
 import ./vocabulary { Token }
 
+spec data Peak { size: Int }
+
 pub type Recent {
   slots: List<Token>,
   next_slot: Size,
   pub readonly window: Count,
   pub readonly held: Size,
   pub readonly history: ProofOnly<List<Token>>,  // every token since the last clear
-  pub readonly longest: ProofOnly<Int>,          // the most that the history has had
+  peak: ProofOnly<Peak>,
 }
   claim @next_slot < @slots.size and @window <= @slots.size
 
   // A token is only lost when a newer one takes its slot, and never while it's in the window.
-  claim @history.size <= @longest and @held == @history.size - max(@longest - @slots.size, 0)
-  claim @held >= min(@history.size, @window)
+  claim @history.size <= @longest() and @held == @history.size - max(@longest() - @slots.size, 0)
+  claim @held >= min(@history.size, @window) and (@history.size > 0 or @longest() == 0)
   claim every age in 0..@held { @slots[@slot_of(age)] == @history[@history.size - 1 - age] }
   claim every method {
     @window == old @window and @capacity() == (old self).capacity()
@@ -24,7 +26,7 @@ pub type Recent {
 
 // `older` is how many tokens it has room for, beyond the window.
 pub fn Recent.new(window: Count, older: Size = 0) -> Recent {
-  claim result.window == window and result.capacity() == window + older and result.longest == 0
+  claim result.window == window and result.capacity() == window + older and result.longest() == 0
 
   Recent {
     slots: List.filled(window + older, Token(0)),
@@ -32,11 +34,14 @@ pub fn Recent.new(window: Count, older: Size = 0) -> Recent {
     window,
     held: 0,
     history: proof_only([]),
-    longest: proof_only(0),
+    peak: proof_only(Peak { size: 0 }),
   }
 }
 
 pub spec fn Recent.capacity(self) -> Int { @slots.size }
+
+// The most tokens that the history has had.
+pub spec fn Recent.longest(self) -> Int { @peak.size }
 
 // How many tokens are in the window.
 pub fn Recent.size(self) -> Size { min(@held, @window) }
@@ -47,23 +52,24 @@ pub spec fn Recent.tokens(self) -> [Token] { @history[@history.size - @size()..]
 // Adds tokens, and drops the oldest of those that no longer fit.
 pub fn Recent.extend(edit self, tokens: [Token]) {
   claim never panics
-  claim @history == old @history + tokens and @longest == max(old @longest, @history.size)
+  claim @history == old @history + tokens and @longest() == max((old self).longest(), @history.size)
 
   for token in tokens {
     @slots[@next_slot] = token
     @next_slot = if @next_slot + 1 == @slots.size { 0 } else { @next_slot + 1 }
     @held = min(@held + 1, @slots.size)
     @history = proof_only(@history + [token])
-    @longest = proof_only(max(@longest, @history.size))
+    @peak = proof_only(Peak { size: max(@peak.size, @history.size) })
   }
 }
 
-// Removes the newest tokens. It has to hold all those that are then in the window.
+// Removes the newest tokens, but not all. It has to hold all those that are then in the window.
 pub fn Recent.take_back(edit self, count: Size) {
-  proved require count > 0, @held - count >= min(@history.size - count, @window), count <= @held
+  proved require 0 < count < @history.size, @held - count >= min(@history.size - count, @window)
 
   claim never panics
-  claim @history == (old @history)[..old @history.size - count] and @longest == old @longest
+  claim @history == (old @history)[..old @history.size - count]
+    and @longest() == (old self).longest()
 
   @next_slot = @slot_of(count - 1)
   @held -= count
@@ -71,11 +77,11 @@ pub fn Recent.take_back(edit self, count: Size) {
 }
 
 pub fn Recent.clear(edit self) {
-  claim @longest == 0
+  claim @longest() == 0
 
   @held = 0
   @history = proof_only([])
-  @longest = proof_only(0)
+  @peak = proof_only(Peak { size: 0 })
 }
 
 // Returns the token that has had `age` others after it.

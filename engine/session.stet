@@ -63,9 +63,13 @@ pub type Session {
   claim @length == 0 or are_finite(@next_logits)
   claim @recent.history == @tokens and @recent.window == @window
 
+  // The tokens that are kept are always enough to refill the caches.
+  claim @recent.capacity() == (@model.shape.layers + 2) * @window and @can_go_back_to(@length)
+
   // Each head of each layer has a cache with the session's window. It has been given that head's
-  // entry for each token, once and in order.
+  // entry for each of the latest tokens, once and in order, and for at least all that fit.
   claim are_caches(@caches, @model.shape, @window) and all_follow(@caches, @tokens)
+  claim every layer_caches in @caches { layer_is_full(layer_caches, @length) }
 
   claim every method except [probabilities] {
     @window == old @window and identical(@model, old @model)
@@ -82,10 +86,21 @@ spec fn all_follow(caches: [List<Cache>], tokens: [Token]) -> Bool {
 
 spec fn layer_follows(caches: [Cache], tokens: [Token]) -> Bool {
   every head, cache in caches {
-    cache.history.size == tokens.size and every position, token in tokens {
-      cache.history[position].source == Source { position, token, head }
+    first = tokens.size - cache.history.size
+    first >= 0 and every at, entry in cache.history {
+      entry.source == Source { position: first + at, token: tokens[first + at], head }
     }
   }
+}
+
+// Whether each cache has as many positions as it can, in a conversation of this length.
+spec fn layer_is_full(caches: [Cache], length: Int) -> Bool {
+  every cache in caches { cache.history.size >= min(length, cache.window()) }
+}
+
+// Whether each cache has been given just this many positions.
+spec fn layer_has_had(caches: [Cache], count: Int) -> Bool {
+  every cache in caches { cache.history.size == count }
 }
 
 // Sets aside all the memory that a conversation will need. Each layer attends to the last `window`
@@ -119,6 +134,17 @@ pub spec fn Session.knows_token_of(self, stop: Stop) -> Bool {
   if stop.token is some(token) { @knows(token) } else { true }
 }
 
+// The greatest length that the conversation has had since it was last empty.
+pub spec fn Session.longest(self) -> Int { @recent.longest() }
+
+// Whether `take_back` can leave the conversation with this length.
+pub spec fn Session.can_go_back_to(self, length: Int) -> Bool {
+  0 <= length <= @length
+    and (length == 0
+      or length >= @longest() - @window
+      or @longest() <= (@model.shape.layers + 2) * @window)
+}
+
 // Adds tokens to the conversation. If any is unknown, none is added.
 pub fn Session.feed(edit self, tokens: [Token]) fails Problem uses nothing {
   claim never allocates
@@ -128,6 +154,7 @@ pub fn Session.feed(edit self, tokens: [Token]) fails Problem uses nothing {
     @length == old @length + tokens.size and @tokens == old @tokens + tokens
   }
 
+  claim if succeeds { @longest() == max((old self).longest(), @length) }
   claim (fails :unknown_token(_)) == tokens.any(token => token >= @model.shape.vocabulary_size)
   claim if fails :unknown_token(_) { identical(self, old self) }
   claim if fails :overflow { @length == 0 }
@@ -203,6 +230,7 @@ pub fn Session.next(edit self, edit sampler: Sampler) -> Token fails Problem use
   }
 
   claim if succeeds { @tokens == old @tokens + [result] }
+  claim if succeeds { @longest() == max((old self).longest(), @length) }
   claim sampler.is_greedy() == (old sampler).is_greedy()
   claim identical(sampler.controls, (old sampler).controls)
   claim if succeeds and sampler.is_greedy() and not sampler.controls.can_lower() {
@@ -295,6 +323,7 @@ pub fn Session.generate<E>(
   }
 
   claim if succeeds { @last_cuts.keep_whole(@last_reply) }
+  claim if succeeds { @longest() == max((old self).longest(), @length) }
 
   // No reply waits for a token that can never come.
   claim if stop.token is some(token) and not @knows(token) {
@@ -324,6 +353,7 @@ pub fn Session.generate<E>(
   spec var produced: [Token] = []
   for token_count in 1..stop.max_tokens + 1 {
     invariant @tokens == old @tokens + produced and produced.size == token_count - 1
+    invariant @longest() == max((old self).longest(), @length)
     invariant stream.is_in_step()
       and stream.filter.marker == stop.text
       and stream.filter.given == @model.vocabulary.text_of(produced)
@@ -410,6 +440,25 @@ pub fn Session.reset(edit self) {
 // conversation can go back a window's worth from the longest that it has been, or to its start.
 // Once the window has slid, that takes as long as feeding several windows of tokens.
 pub fn Session.take_back(edit self, count: Int) fails Problem uses nothing {
+  claim never allocates
+  claim never frees
+  claim never panics
+  claim if succeeds {
+    @length == old @length - count and @tokens == (old @tokens)[..@length]
+  }
+
+  claim if succeeds {
+    @longest() == if @length == 0 { 0 } else { (old self).longest() }
+  }
+
+  claim if count == 0 { succeeds and identical(self, old self) }
+  claim if count == old @length { succeeds }
+  claim if (old self).can_go_back_to(old @length - count) {
+    succeeds or (fails :overflow and @length == 0)
+  } else {
+    (fails :cannot_take_back(refused) and refused == count) and identical(self, old self)
+  }
+
   if count == 0 { return }
   if count == @length { return @reset() }
   if not 0 < count < @length { fail :cannot_take_back(count) }
@@ -448,15 +497,21 @@ pub fn Session.take_back(edit self, count: Int) fails Problem uses nothing {
 
 // Where the first layer starts, when the caches are refilled for a conversation of this length.
 // A layer's keys depend on a window of positions in the layer below, so each starts a window after
-// that one, and the last gets at least a window. They start at multiples of the window, so that
-// each position has the slot that it had before. A start that's below 0 means the conversation's
-// own.
+// that one, and the last gets at least a window. Each starts at a multiple of the window, so that a
+// position has the slot that it had before, or at 0 if its start would be negative.
 fn refill_start(layers: Count, window: Count, length: Size) -> Int {
   length.round_down(window) - layers * window
 }
 
 // How many of a conversation's latest tokens are always enough to refill the caches.
 fn refill_size(layers: Count, window: Count) -> Int { (layers + 1) * window }
+
+// Whether each layer has had the positions from its own start up to `end`.
+spec fn are_staggered(caches: [List<Cache>], start: Int, window: Int, end: Int) -> Bool {
+  every index, layer_caches in caches {
+    layer_has_had(layer_caches, max(end - max(start + index * window, 0), 0))
+  }
+}
 
 // Runs the conversation again from `first`, and leaves its last token's state in the workspace. A
 // position only attends in a layer that has all of its window, so it gets the numbers that it did
@@ -469,9 +524,39 @@ fn refill(
   edit workspace: Workspace,
   edit caches: [List<Cache>],
 ) fails Overflow {
+  spec start = refill_start(model.layers.size, recent.window, length)
+  proved require length == recent.history.size, max(start, 0) <= first < length
+  proved require recent.window == workspace.window,
+    length - first <= recent.held,
+    every token in recent.history { token < model.vocabulary.size() }
+  proved require identical(workspace.shape, model.shape),
+    are_caches(caches, model.shape, workspace.window)
+  proved require first == max(start, 0) or length < workspace.window
+  proved require all_follow(caches, recent.history[..first]),
+    are_staggered(caches, start, workspace.window, first)
+
+  claim never panics
+  claim identical(workspace.shape, model.shape) and workspace.window == old workspace.window
+  claim are_caches(caches, model.shape, workspace.window)
+  claim if succeeds {
+    all_follow(caches, recent.history) and workspace.positions == 1
+  }
+
+  claim if succeeds {
+    every layer_caches in caches { layer_is_full(layer_caches, length) }
+  }
+
   (layers, window) = (model.layers.size, workspace.window)
   var position = first, batch = [Token(0); batch_size]
   for depth in 1..layers + 1 {
+    invariant identical(workspace.shape, model.shape) and workspace.window == window
+    invariant are_caches(caches, model.shape, window)
+    invariant position
+      == if depth > layers { length } else { max(first, start + (depth - 1) * window) }
+    invariant all_follow(caches, recent.history[..position])
+      and are_staggered(caches, start, window, position)
+    invariant position < length or workspace.positions == 1
+
     end = if depth < layers {
       refill_start(layers, window, length) + depth * window
     } else {
@@ -479,6 +564,13 @@ fn refill(
     }
 
     while position < end {
+      invariant identical(workspace.shape, model.shape) and workspace.window == window
+      invariant are_caches(caches, model.shape, window)
+      invariant max(first, start + (depth - 1) * window) <= position <= max(first, end)
+      invariant all_follow(caches, recent.history[..position])
+        and are_staggered(caches, start, window, position)
+      invariant position < length or workspace.positions == 1
+
       edit tokens = batch[..min(batch_size, end - position)]
       for at in 0..tokens.size { tokens[at] = recent.get(length - 1 - position - at) }
       earlier: ProofOnly<List<Token>> = proof_only(recent.history[..position])
@@ -490,8 +582,43 @@ fn refill(
 }
 
 fn truncate_all(edit caches: [List<Cache>], size: Size) {
-  for edit layer_caches in caches {
-    for edit cache in layer_caches { cache.truncate(size) }
+  proved require every layer_caches in caches { can_truncate(layer_caches, size) }
+
+  claim every index, layer_caches in caches {
+    are_truncated(layer_caches, (old caches)[index], size)
+  }
+
+  for index in 0..caches.size {
+    invariant every at, layer_caches in caches {
+      if at < index {
+        are_truncated(layer_caches, (old caches)[at], size)
+      } else {
+        identical(layer_caches, (old caches)[at])
+      }
+    }
+
+    truncate_layer(edit caches[index], size)
+  }
+}
+
+fn truncate_layer(edit caches: [Cache], size: Size) {
+  proved require can_truncate(caches, size)
+
+  claim are_truncated(caches, old caches, size)
+
+  for edit cache in caches { cache.truncate(size) }
+}
+
+spec fn can_truncate(caches: [Cache], size: Int) -> Bool {
+  every cache in caches { size < cache.history.size <= cache.window() }
+}
+
+spec fn are_truncated(caches: [Cache], before: [Cache], size: Size) -> Bool {
+  caches.size == before.size and every head, cache in caches {
+    cache.window() == before[head].window()
+      and cache.head_size() == before[head].head_size()
+      and cache.history.size == size
+      and cache.history.is_prefix_of(before[head].history)
   }
 }
 
@@ -506,6 +633,15 @@ fn clear_all(edit caches: [List<Cache>]) {
 
   for edit layer_caches in caches {
     for edit cache in layer_caches { cache.clear() }
+  }
+}
+
+// Whether the first `depth` layers have had `count` more positions, and the others none.
+spec fn have_grown(caches: [List<Cache>], before: [List<Cache>], depth: Int, count: Int) -> Bool {
+  caches.size == before.size and every index, layer_caches in caches {
+    layer_caches.size == before[index].size and every head, cache in layer_caches {
+      cache.history.size == before[index][head].history.size + if index < depth { count } else { 0 }
+    }
   }
 }
 
@@ -526,11 +662,17 @@ fn run_layers(
   proved require identical(workspace.shape, model.shape),
     are_caches(caches, model.shape, workspace.window)
   proved require position == earlier.size, all_follow(caches, earlier)
+  proved require 0 < depth <= caches.size, depth == caches.size or not will_predict
+
+  // A layer that passes the batch on has its whole window, and no cache is left with a gap.
+  proved require every at in 0..depth - 1 { layer_is_full(caches[at], position) }
+  proved require every at in depth..caches.size { layer_has_had(caches[at], 0) }
 
   claim never panics
   claim identical(workspace.shape, model.shape) and workspace.window == old workspace.window
   claim are_caches(caches, model.shape, workspace.window)
   claim if succeeds { all_follow(caches, earlier + tokens) }
+  claim if succeeds { have_grown(caches, old caches, depth, tokens.size) }
   claim if succeeds and will_predict { workspace.positions == 1 }
 
   workspace.begin(model.embedding, tokens, position)
@@ -541,6 +683,8 @@ fn run_layers(
     invariant every at, layer_caches in caches {
       layer_follows(layer_caches, if at < index { earlier + tokens } else { earlier })
     }
+
+    invariant have_grown(caches, old caches, index, tokens.size)
 
     // Only a prediction reads the last layer's states, so the other positions stop at its caches.
     // That hides no overflow. A state that isn't finite gives a key that isn't, and a normed state
