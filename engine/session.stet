@@ -549,13 +549,10 @@ fn refill(
   (layers, window) = (model.layers.size, workspace.window)
   var position = first, batch = [Token(0); batch_size]
   for depth in 1..layers + 1 {
-    invariant identical(workspace.shape, model.shape) and workspace.window == window
-    invariant are_caches(caches, model.shape, window)
     invariant position
       == if depth > layers { length } else { max(first, start + (depth - 1) * window) }
     invariant all_follow(caches, recent.history[..position])
       and are_staggered(caches, start, window, position)
-    invariant position < length or workspace.positions == 1
 
     end = if depth < layers {
       refill_start(layers, window, length) + depth * window
@@ -564,12 +561,10 @@ fn refill(
     }
 
     while position < end {
-      invariant identical(workspace.shape, model.shape) and workspace.window == window
       invariant are_caches(caches, model.shape, window)
       invariant max(first, start + (depth - 1) * window) <= position <= max(first, end)
       invariant all_follow(caches, recent.history[..position])
         and are_staggered(caches, start, window, position)
-      invariant position < length or workspace.positions == 1
 
       edit tokens = batch[..min(batch_size, end - position)]
       for at in 0..tokens.size { tokens[at] = recent.get(length - 1 - position - at) }
@@ -588,17 +583,7 @@ fn truncate_all(edit caches: [List<Cache>], size: Size) {
     are_truncated(layer_caches, (old caches)[index], size)
   }
 
-  for index in 0..caches.size {
-    invariant every at, layer_caches in caches {
-      if at < index {
-        are_truncated(layer_caches, (old caches)[at], size)
-      } else {
-        identical(layer_caches, (old caches)[at])
-      }
-    }
-
-    truncate_layer(edit caches[index], size)
-  }
+  for index in 0..caches.size { truncate_layer(edit caches[index], size) }
 }
 
 fn truncate_layer(edit caches: [Cache], size: Size) {
@@ -683,8 +668,6 @@ fn run_layers(
     invariant every at, layer_caches in caches {
       layer_follows(layer_caches, if at < index { earlier + tokens } else { earlier })
     }
-
-    invariant have_grown(caches, old caches, index, tokens.size)
 
     // Only a prediction reads the last layer's states, so the other positions stop at its caches.
     // That hides no overflow. A state that isn't finite gives a key that isn't, and a normed state
