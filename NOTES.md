@@ -2,6 +2,7 @@
 
 ## Open questions
 - **How far back should a long conversation be able to go?** Going back any distance would need every token, and a session's memory is fixed. The ticket leaves the limit open, so it's a window's worth of tokens from the longest that the conversation has been (README.md has the exact rule). A higher limit would cost 4 bytes a token. Tokens that were taken back still count toward that longest, which is the one way in which the session differs from a new one. Refusing every count once the window has slid would remove that difference, but a long chat could then never try a reply again.
+- **Does rule 12 have to hold for a model of over ten billion weights?** Only there can the logits of the last remaining token overflow. `take_back` then reports `:overflow` and resets, as a new session that was fed those tokens would.
 
 ## Rules that must always hold
 1. Softmax gives finite, non-negative numbers that sum to one within 0.000001.
@@ -35,6 +36,6 @@
 - A prompt's tokens share each pass over the weights, but they enter the cache and attend one at a time.
 - The encoder is optional. A caller with another tokenizer can feed token numbers.
 - Text with a byte that has no token of its own can't be encoded, unless the vocabulary is built on characters and that byte's character has one.
-- A window's memory is set aside at once, and has no limit of its own. `Session.new` also needs room for one more layer's caches, which is double for a model of one layer. The demo asks for no more than its prompt and reply can fill.
+- A window's memory is set aside at once, with 4 bytes for each of the (layers + 2) × window tokens that `take_back` may need, and has no limit of its own. `Session.new` also needs room for one more layer's caches, which is double for a model of one layer. The demo asks for no more than its prompt and reply can fill.
 - `load` refuses a file whose size or time changes while it's being read, and a pipe. It can't tell that a writer has paused, so save new weights under another name, and then rename them.
 - A weights file has no checksum, so damage that leaves a weight finite isn't noticed.

@@ -41,6 +41,7 @@ fn main() {
 | `session.generate(edit sampler, stop, write)` | Streams text until a limit, a stop token or a text marker, and returns which it was. A stop token that isn't in the vocabulary fails with `:unknown_token`, before anything else is checked. An empty conversation fails with `:no_prompt`, even with a limit of 0. |
 | `session.logits()` | Returns the next token's scores, for sampling of your own. No control changes them. |
 | `session.probabilities(sampler)` | Returns the probability that the sampler would give each token next, and changes no later token. |
+| `session.take_back(count)` | Removes the last tokens, for another try at a reply or a turn. |
 | `session.reset()` | Starts a new conversation in the same memory. |
 | `Sampler.greedy()`, `Sampler.with_temperature(t, seed)` | Say how tokens are chosen. Each takes `Controls` as an optional last argument. |
 
@@ -91,6 +92,40 @@ The token is drawn from those that are left, in proportion to their probabilitie
 `next`, `probabilities` and `generate` fail with `:unknown_token` for a banned and then an exempt token that isn't in the vocabulary, then with `:all_banned`, and then with `:no_prompt`. Those failures write nothing, and leave the session and the sampler as they were.
 
 With all four controls, a token of a model with 15 million parameters and a vocabulary of 32,000 takes about a tenth longer, however many tokens are kept. bench/controls.stet times that on your machine.
+
+## Taking tokens back
+This writes a reply, takes it back, and tries again:
+
+```stet
+import io
+import local/tinyformer { Sampler, Session, Stop }
+
+fn main() {
+  model = tinyformer.load(io.open("model.tfmr"))
+  var session = Session.new(model, window: min(256, model.shape.context_length))
+  var sampler = Sampler.with_temperature(0.8, seed: 42)
+  stop = Stop { max_tokens: 20 }
+
+  session.feed(model.vocabulary.encode("ab"))
+  reply = session.generate(edit sampler, stop, text => io.write_stdout(text))
+
+  session.take_back(reply.token_count)
+  io.write_stdout(" or ")
+  _ = session.generate(edit sampler, stop, text => io.write_stdout(text))
+}
+```
+
+Fed and produced tokens count alike, including a stop token and those of a marker. The session then has the logits and probabilities of a new one that was fed only the rest, to the last bit. No sampler is rewound, so a second try with a temperature can differ.
+
+A count of 0 always succeeds, and so does the whole conversation, which is a reset. Any other fails with `:cannot_take_back`, and changes nothing, in these cases:
+- It's negative, or more than the conversation has.
+- The conversation has been longer than (layers + 2) × window since it was last empty, and would end up more than a window short of the longest that it has been. The session no longer has the tokens that it would need, so reset it and feed them again.
+
+So the latest reply or turn can always be taken back if it fits in the window. But in a long conversation, calls in a row share that window's worth.
+
+Up to a length of one window, the call takes as long as producing a token. After that it has to work out the dropped positions again, from up to (layers + 1) × window tokens, however few are taken back. So take them back in one call. With the model and window at the top of this page, that's up to about 0.3 s, and bench/take_back.stet times it on your machine.
+
+The logits that it works out may be ones that `feed` skipped. If they overflow, it fails with `:overflow` and resets, as a new session would. That takes a model of over ten billion weights.
 
 ## The weights file
 `encode_model` makes one from a function that gives each weight. demo/story.stet is a full example, and this is the least:
@@ -147,7 +182,7 @@ If the model expects a leading space, adding it to a prompt is left to the calle
 Each proof is followed by where it stops. None covers running out of memory, or says that a call ends. That the logits are the right ones for the weights is only tested.
 
 - **Softmax.** Its outputs are finite and non-negative, and added up in double precision they're within 0.000001 of one. That's for rows of up to 4,194,304 scores, and assumes that `exp` of a number up to zero is between 0 and 1. The prover can't follow `exp`, so test/exp.sh tries that on every such float. A row is refused just when a score is infinite or NaN, and is then left unchanged.
-- **The caches.** Each key-value head of each layer has one, and it never holds more positions than the window. It has been given its own head's entry for each token of the conversation, once and in order, and holds exactly the latest that fit, unchanged. How a key or a value is worked out is only tested.
+- **The caches.** Each key-value head of each layer has one, and it never holds more positions than the window. It holds its own head's entries for exactly the conversation's latest tokens that fit, once, in order and unchanged, whatever has been taken back. How a key or a value is worked out is only tested.
 - **Attention** over a cache is the mean of just those latest values, weighted by the softmax of their keys' scores. That the layers give it the right queries, at the right time, is only tested.
 - **A matrix product** is each row's dot product, with the same roundings whichever tile computes it.
 - **A reply** ends at its first stop token, its first marker or `max_tokens`, whichever comes first, and says which it was. The conversation grows by `token_count`. The text that's written is all that came before the ending, and none of the marker, and none of its valid characters is split between two writes. That goes by a record that the last filter keeps of its writes. It's only tested that `generate` writes nothing else, that text is written as soon as it can be, and that each token's text is the file's.
@@ -155,9 +190,10 @@ Each proof is followed by where it stops. None covers running out of memory, or 
 - **Tokens.** One that `next` or `encode` returns is in the vocabulary. A prompt with a token that isn't is refused, and changes nothing. So is a reply with such a stop token, which also leaves the sampler as it was. With a greedy sampler, `next` returns the token with the highest score after any bans and penalty, and the lowest such token in a tie.
 - **Controls.** Bans, the penalty and top-k do what's said above, and the penalty goes by just the conversation's latest tokens. `next` never returns a token that's banned or cut, and no reply has a banned one. Top-p leaves the highest score, and that it cuts the right others is only tested. So is that a reply's tokens are the ones that `next` would give. A sampler is refused just for the reasons above, in that order, and nothing changes.
 - **Probabilities.** Within softmax's limits, they're finite and non-negative, sum to one within 0.000001, and are exactly 0 for a token that's banned or cut, or that a greedy sampler wouldn't choose. Asking changes nothing but the session's scratch space. That the others are in the right proportions, and that no later token depends on that space, are only tested.
-- **No crashes.** No file can crash `load` or `Model.from_bytes`, and no text can crash `encode`. On any model that loads, `feed`, `next`, `generate`, `probabilities` and `reset` can't crash. A conversation's logits are always finite, and an `:overflow` leaves it empty. Which files are refused, and which prompts overflow, are only tested.
-- **No heap.** `feed`, `next`, `probabilities` and `reset` never allocate or free memory. Nor does `generate`, with a writer that doesn't.
-- **No outside state.** `feed`, `next`, `probabilities` and `generate` reach nothing outside their arguments, such as a clock or the system's random numbers.
+- **Taking back.** A call that succeeds removes just the last `count` tokens, from the conversation, the caches and what the penalty sees. It's refused just in the cases above, and then nothing changes, as with a count of 0. A reply that fits in the window is never refused. The only other failure is `:overflow`, and that a smaller model can't reach it isn't proved. That the logits are then a new session's is only tested.
+- **No crashes.** No file can crash `load` or `Model.from_bytes`, and no text can crash `encode`. On any model that loads, `feed`, `next`, `generate`, `probabilities`, `take_back` and `reset` can't crash. A conversation's logits are always finite, and an `:overflow` leaves it empty. Which files are refused, and which prompts overflow, are only tested.
+- **No heap.** `feed`, `next`, `probabilities`, `take_back` and `reset` never allocate or free memory. Nor does `generate`, with a writer that doesn't.
+- **No outside state.** `feed`, `next`, `probabilities`, `take_back` and `generate` reach nothing outside their arguments, such as a clock or the system's random numbers.
 
 `generate` is proved for the writers in this package, one of which can fail. The proofs take std's own claims as given.
 
@@ -190,6 +226,7 @@ fn main() {
 - Logits agree with a plain double-precision transformer that has no cache, within 0.005 on small models, well past the window.
 - Logits are the same to the last bit as an untuned engine's that takes one token at a time, however a prompt is split, and the two overflow on the same prompts, even with extreme weights.
 - The same weights, prompt, controls and seed give the same tokens, and controls that lower and remove nothing change none. For eight shapes of awkward sizes, the tokens and logits are pinned, and are the same in builds with AVX-512, without it and with no vectors. The AVX-512 code only runs if the testing machine has it, and none of this has been run on arm64.
+- After any mix of feeding, producing and taking back, the logits and probabilities are a new session's to the last bit, before and after the window has slid.
 - Tokens are drawn as often as their probabilities say, and those agree with a plain version of the controls that sorts, in double precision.
 - The controls add at most a quarter to a token's time. slow/controls.sh tests that, and is run by hand.
 - A model is read back as it was written. Broken files are refused, and so is one that's rewritten while it's being loaded.

@@ -79,6 +79,16 @@ fn first_chance(edit session: Session, sampler: Sampler) -> F32 {
   session.probabilities(sampler)[0]
 }
 
+fn drop_last(edit session: Session) {
+  claim never panics
+  claim never allocates
+  claim never frees
+  claim if succeeds { session.length == (old session).length - 1 }
+  claim if fails :cannot_take_back(_) { session.tokens == (old session).tokens }
+
+  session.take_back(1)
+}
+
 fn main() {
   bytes = tinyformer.encode_model(shape, [['a'], ['b']], (_tensor, _row, _column) => 0.5)
   io.save("model.tfmr", bytes)
@@ -91,4 +101,5 @@ fn main() {
   _ = quiet_reply(edit session, edit greedy, edit checksum)
   _ = next_without(edit session, 0)
   _ = first_chance(edit session, random)
+  drop_last(edit session)
 }

@@ -25,8 +25,8 @@ cd "$folder/user"
 stet add "$package" local/tinyformer
 echo "  may use files.read" >> package.stet
 
-# The third example writes the file that the others read.
-readme_example 3 | release_and_run
+# The fourth example writes the file that the others read.
+readme_example 4 | release_and_run
 reply=$(readme_example 1 | release_and_run)
 if ! echo "$reply" | grep -Eqx '[ab]{200}'; then
   echo "README.md's example printed $reply, and not 200 of its model's tokens" >&2
@@ -36,7 +36,12 @@ fi
 # The second bans one of the two tokens.
 readme_example 2 | release_and_run | grep -Eqx 'from 1: a{20}'
 
-# The fourth claims that feeding and generating can't crash.
-readme_example 4 | release_and_run | grep -Eqx '[ab]{20}'
+# The third tries a reply again, and gets another.
+tries=$(readme_example 3 | release_and_run)
+echo "$tries" | grep -Eqx '[ab]{20} or [ab]{20}'
+[ "${tries% or *}" != "${tries#* or }" ]
+
+# The fifth claims that feeding and generating can't crash.
+readme_example 5 | release_and_run | grep -Eqx '[ab]{20}'
 
 sed 's|^import tinyformer|import local/tinyformer|' "$package/checks/caller.stet" | release_and_run
