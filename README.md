@@ -179,23 +179,28 @@ The encoder keeps joining the two neighbors that spell the lowest token, so list
 If the model expects a leading space, adding it to a prompt is left to the caller. Turning "▁" into a space, and a piece such as `<0x0A>` into its byte, is left to the file's writer.
 
 ## What's proved
-Each proof is followed by where it stops. None covers running out of memory, or says that a call ends. That the logits are the right ones for the weights is only tested.
+Each rule is followed by where its proof stops. These gaps apply to all of them:
+- It's only tested that a file's weights and token texts are read correctly, and that the logits are the right ones for those weights.
+- The proofs allow `:overflow` whenever the model runs. That it only comes when a number really overflows is only tested.
+- None covers running out of memory, or says that a call ends. They take the claims of Stet's standard library as given.
 
-- **Softmax.** Its outputs are finite and non-negative, and added up in double precision they're within 0.000001 of one. That's for rows of up to 4,194,304 scores, and assumes that `exp` of a number up to zero is between 0 and 1. The prover can't follow `exp`, so test/exp.sh tries that on every such float. A row is refused just when a score is infinite or NaN, and is then left unchanged.
-- **The caches.** Each key-value head of each layer has one, and it never holds more positions than the window. It holds its own head's entries for exactly the conversation's latest tokens that fit, once, in order and unchanged, whatever has been taken back. How a key or a value is worked out is only tested.
-- **Attention** over a cache is the mean of just those latest values, weighted by the softmax of their keys' scores. That the layers give it the right queries, at the right time, is only tested.
-- **A matrix product** is each row's dot product, with the same roundings whichever tile computes it.
-- **A reply** ends at its first stop token, its first marker or `max_tokens`, whichever comes first, and says which it was. The conversation grows by `token_count`. The text that's written is all that came before the ending, and none of the marker, and none of its valid characters is split between two writes. That goes by a record that the last filter keeps of its writes. It's only tested that `generate` writes nothing else, that text is written as soon as it can be, and that each token's text is the file's.
+The rules are:
+- **Softmax.** Its outputs are finite and non-negative, and added up in double precision they're within 0.000001 of one. A row is refused just when a score is infinite or NaN, and is then left unchanged. The proof about its outputs is for rows of up to 4,194,304 scores. It assumes that `exp` of a number up to zero is between 0 and 1, which test/exp.sh tries on every such float.
+- **The caches.** A cache never holds more positions than the window. It holds exactly the conversation's latest positions that fit, once each and in order, even after tokens are taken back. That holds for each key-value head of each layer. That a position's key and value are worked out correctly is only tested.
+- **Attention** over a cache is the mean of just the values that it holds, weighted by the softmax of their keys' scores. That the layers give it the right queries, at the right time, is only tested.
+- **A matrix product** is each row's dot product, with the same roundings however many tokens are fed at once.
+- **A reply** ends at its first stop token, its first marker or `max_tokens`, whichever comes first, and says which it was. The conversation grows by `token_count`. All the text before the ending is written, with none of the marker, and no valid character is split between two writes. That's proved for a reply that doesn't fail, and goes by the package's own record of its writes. It's only tested that nothing else is written, that text is written as soon as it can be, and what a failed reply has written.
 - **Encoding.** The tokens that `encode` returns spell exactly its text. Which tokens it picks, and which texts it refuses, are only tested.
-- **Tokens.** One that `next` or `encode` returns is in the vocabulary. A prompt with a token that isn't is refused, and changes nothing. So is a reply with such a stop token, which also leaves the sampler as it was. With a greedy sampler, `next` returns the token with the highest score after any bans and penalty, and the lowest such token in a tie.
-- **Controls.** Bans, the penalty and top-k do what's said above, and the penalty goes by just the conversation's latest tokens. `next` never returns a token that's banned or cut, and no reply has a banned one. Top-p leaves the highest score, and that it cuts the right others is only tested. So is that a reply's tokens are the ones that `next` would give. A sampler is refused just for the reasons above, in that order, and nothing changes.
-- **Probabilities.** Within softmax's limits, they're finite and non-negative, sum to one within 0.000001, and are exactly 0 for a token that's banned or cut, or that a greedy sampler wouldn't choose. Asking changes nothing but the session's scratch space. That the others are in the right proportions, and that no later token depends on that space, are only tested.
-- **Taking back.** A call that succeeds removes just the last `count` tokens, from the conversation, the caches and what the penalty sees. It's refused just in the cases above, and then nothing changes, as with a count of 0. A reply that fits in the window is never refused. The only other failure is `:overflow`, and that a smaller model can't reach it isn't proved. That the logits are then a new session's is only tested.
-- **No crashes.** No file can crash `load` or `Model.from_bytes`, and no text can crash `encode`. On any model that loads, `feed`, `next`, `generate`, `probabilities`, `take_back` and `reset` can't crash. A conversation's logits are always finite, and an `:overflow` leaves it empty. Which files are refused, and which prompts overflow, are only tested.
-- **No heap.** `feed`, `next`, `probabilities`, `take_back` and `reset` never allocate or free memory. Nor does `generate`, with a writer that doesn't.
-- **No outside state.** `feed`, `next`, `probabilities`, `take_back` and `generate` reach nothing outside their arguments, such as a clock or the system's random numbers.
+- **Tokens.** One that `next` or `encode` returns is in the vocabulary. A prompt with a token that isn't is refused, and changes nothing. So is a reply with such a stop token.
+- **Choosing a token.** `next` never returns a token that's banned or cut, and a reply that doesn't fail has no banned one. Greedy sampling takes the highest score after any bans and penalty, and the lowest such token in a tie. A sampler is refused just for the reasons under "Controlling the sampler", in that order, and nothing then changes. It's only tested that a reply's tokens are the ones that `next` would give.
+- **Controls.** The penalty lowers just the conversation's latest tokens, apart from exempt ones. Nothing outside the top K is chosen, and no cut removes the highest score. Where top-p cuts is only tested.
+- **Probabilities.** Within softmax's limits, they're finite and non-negative, and sum to one within 0.000001. They're exactly 0 for a token that's banned or cut, or that a greedy sampler wouldn't choose. With a temperature, it's only tested that the other tokens get the shares that it and the penalty call for, and are drawn that often. Asking changes neither the conversation nor its logits. That it changes no later token is only tested.
+- **Taking back.** A call that succeeds removes just the last `count` tokens, from the conversation, the caches and what the penalty sees. It's refused just in the cases under "Taking tokens back", and never for the reply that has just ended, if that fits in the window. A refusal changes nothing, and nor does a count of 0. **That the removed tokens have no effect on later logits is only tested,** since the call works out some keys, values and logits again. Its only other failure is `:overflow`. That this takes over ten billion weights is a hand calculation.
+- **No crashes.** No file can crash `load` or `Model.from_bytes`, and no text can crash `encode`. On any model that loads, `feed`, `next`, `generate`, `probabilities`, `take_back` and `reset` can't crash. A conversation's logits are always finite, and an `:overflow` from `feed`, `next` or `take_back` leaves it empty. That one from `generate` does too, and which files are refused, are only tested.
+- **No heap.** `feed`, `next`, `probabilities`, `take_back` and `reset` never allocate or free memory. Nor does `generate`, if your writer doesn't.
+- **No outside state.** `feed`, `next`, `probabilities`, `take_back` and `generate` reach nothing outside their arguments, such as a clock or the system's random numbers. That a seed always gives the same tokens is only tested.
 
-`generate` is proved for the writers in this package, one of which can fail. The proofs take std's own claims as given.
+A writer is the function that you give `generate` for its text. `generate` is proved with this package's own writers, one of which can fail.
 
 ### Proving that your own code can't crash
 Put `claim never panics` on your function, with no exceptions, and `stet release` proves it. That covers your writer too.
