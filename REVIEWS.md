@@ -24,3 +24,31 @@ These are already settled as rules, and are listed only because they can still h
 - One token that overflows loses the whole conversation, and can't be taken back.
 - A reply that ends inside a character writes bytes that aren't valid UTF-8, such as a lone E4.
 - A window that's too large for memory, such as 2^32 - 1, stops the program.
+
+## 2027-01-07, again, at adc8b7c
+**One small bug was found, in the demo.** None was found in the package itself.
+
+### The demo changes a prompt or a marker that isn't valid UTF-8
+A user can get such a prompt from a Latin-1 file, or by continuing a reply of the demo's own that ended inside a character.
+
+Make model.tfmr by the example under README.md's "The weights file", with the pieces `[[0xe4], ['a']]`. `tmp/demo a --model model.tfmr --tokens 1` then prints 61 E4, which is right. tmp/model.tfmr is bench/chat.stet's, and has a token for every byte. The arguments are for bash, and outputs are in hex, without their last newline.
+
+| The demo's arguments | The right answer | What it did |
+|-|-|-|
+| `$'caf\xe9' --model tmp/model.tfmr --tokens 0` | 63 61 66 E9 | It printed 63 61 66 F4 8F BB A9, with no warning, and exited with 0. |
+| `$'a\xe4' --model model.tfmr --tokens 1` | 61 E4 E4 | It failed with "the model has no token for byte 244, at offset 1". The prompt has no such byte. |
+| `a --model model.tfmr --tokens 3 --stop $'\xe4'` | 61 | It ran past the marker, and printed 61 E4 E4 E4. |
+
+NOTES.md's rule 8 says that a prompt's tokens spell exactly its text, and rule 6 that a reply ends at the first marker. The package's `encode` takes the second prompt, and gives [1, 0]. Refusing these arguments as not UTF-8 would be fair too.
+
+### What else was tried
+This review kept to what the last one left out.
+- **Other projects.** Six new ones that add the package were released, each with `claim never panics` around a different mix of calls. `stet prove deps` passes there.
+- **Callers.** A writer that fails to end a reply early, one that feeds a copy of the session, and taking back in a copy all worked. 32 tasks that shared a model gave the replies that they give alone.
+- **Length and depth.** After 40 million tokens, the logits were within 0.01% of those for the same last tokens in a short conversation. Taking back a window was still exact there, and in models of 12, 32 and 100 layers.
+- **Extreme numbers.** 600 models had subnormal or huge weights, rows of zeros, and the lowest or highest epsilon and rotary base. Three kinds of build agreed to the last bit. They matched a plain transformer, and overflowed just when it did, with one exception: a rotary base of 1e-32 or less, with heads of 4, gives `:overflow` by the second token. No trained model has such a base, and the failure is reported.
+- **Writing a file.** `encode_model` rounded 380,000 weights correctly, at and beside the half floats and the ties between them. It refused 65,520, infinity and NaN, and named the right place.
+- **Time and memory.** The benchmark's chat has the same text as before the last ticket, and takes about as long. Windows that are powers of two or mostly empty, sharp attention and extreme temperatures caused no large slowdown. 50,000 turns with taking back had no more page faults or system calls for memory than one.
+- **The demo's numbers** were tried at and past their limits, and it streams through a pipe.
+
+There's nothing new for the owner to decide.
