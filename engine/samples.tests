@@ -3,7 +3,7 @@
 import half { F16 }
 import random
 import ./matrix { Matrix }
-import ./shape { Shape, Tensor }
+import ./shape { PositiveFloat, Shape, Tensor }
 import ./writer { encode_model }
 
 pub const small = Shape {
@@ -66,4 +66,21 @@ pub const fragments: List<List<u8>> = ["a", "b", "é", "中", "😀"].map(text =
 
 pub fn mixture(edit rng: random.Rng, choices: [List<u8>], count: Size) -> List<u8> {
   List.filled_by(count, _ => choices[rng.below(choices.size)]).flatten()
+}
+
+// A token for each byte, in order.
+pub const every_byte: List<List<u8>> = List.filled_by(256, byte => concat([[u8(byte)]]))
+
+// Every weight is the same, so a greedy choice is always token 0.
+pub fn flat_file(pieces: [List<u8>], rotary_base: PositiveFloat = 10_000.0) -> List<u8> {
+  shape = Shape {
+    ..small,
+    vocabulary_size: pieces.size,
+    hidden_width: 16,
+    layers: 1,
+    context_length: 64,
+    rotary_base,
+  }
+
+  encode_model(shape, pieces, (_, _, _) => 0.5)
 }

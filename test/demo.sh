@@ -1,5 +1,6 @@
 #!/bin/sh
-# Runs the demo with each of its controls, and with values that it has to refuse.
+# Runs the demo with each of its controls, with values that it has to refuse, and with arguments
+# that aren't valid UTF-8.
 set -eu
 
 folder=$(mktemp -d)
@@ -32,3 +33,28 @@ for option in --top-p=0 --top-p=1.1 --top-k=0 --repeat-penalty=0.9 --repeat-pena
     exit 1
   fi
 done
+
+# This model's tokens are the bytes E4 and 61. Every weight is 0.5, so it always produces E4.
+model=$(printf '%s/caf\351.tfmr' "$folder")
+{
+  printf TFMR
+  for number in 001 002 010 020 001 002 001 100 000; do printf "\\$number\\0\\0\\0"; done
+  printf '\0\100\034\106\254\305\047\067'  # 10,000 and 0.00001
+  printf '\1\0\0\0\1\0\0\0\344a'
+  for _ in $(seq 632); do printf '\0\070'; done
+} > "$model"
+
+expect_bytes() {
+  expected=" $1 0a"
+  shift
+  "$folder/demo" "$@" > "$folder/story.txt"
+  found=$(od -An -tx1 "$folder/story.txt")
+  if [ "$found" != "$expected" ]; then
+    echo "with $*, the demo printed$found, and not$expected" >&2
+    exit 1
+  fi
+}
+
+e4=$(printf '\344')
+expect_bytes "61 e4 e4" "a$e4" --model "$model" --tokens 1
+expect_bytes "61 e4" "a$e4" --model "$model" --tokens 3 --stop "$e4$e4"
