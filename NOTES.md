@@ -17,6 +17,7 @@
 10. Asking for probabilities changes neither the conversation nor any later token.
 11. Tokens that were taken back have no effect on later logits, probabilities or tokens, which are those of a new session that was fed only the rest.
 12. `take_back` takes back all the tokens that it's asked to, or it fails and changes nothing.
+13. The demo's prompt and marker are exactly the bytes that it was given, valid UTF-8 or not.
 
 ## Other rules
 - Greedy sampling takes the lowest token when scores tie.

@@ -13,6 +13,8 @@ The demo has a tiny storyteller built in. `--model FILE` runs your own weights, 
 
 That prints ` the little owl flew to the sea and waited for the moon`. With no temperature it's greedy, and sings to the river for ever, unless you add `--repeat-penalty 1.3`. With one, `--top-k` and `--top-p` cut the unlikely words.
 
+The prompt and the `--stop` marker are exactly the bytes that you give, even if they aren't valid UTF-8. So you can continue a reply that ended inside a character.
+
 ## Use it
 Add it with `stet add FOLDER local/tinyformer`. To let it read the file that you hand it, put `may use files.read` under its entry in package.stet. Your first `stet release` proves some of the package's claims again, which takes about a minute.
 
@@ -236,6 +238,7 @@ fn main() {
 - The controls add at most a quarter to a token's time. slow/controls.sh tests that, and is run by hand.
 - A model is read back as it was written. Broken files are refused, and so is one that's rewritten while it's being loaded.
 - For both kinds of vocabulary, `encode` and `find` agree with plain versions.
+- The demo encodes, prints and looks for exactly the bytes that it's given.
 - Another project can add the package, release the examples above, and prove claims of its own from the package's. slow/importer.sh tests that, and is run by hand.
 
 ## What's checked at run time

@@ -2,6 +2,7 @@
 
 import cli
 import io
+import system
 import tinyformer {
   Controls, Count, Model, RepeatPenalty, Sampler, Session, Stop, Temperature, TopK, TopP,
 }
@@ -53,13 +54,17 @@ fn main() -> u8 {
     none => Sampler.greedy(controls)
   }
 
-  prompt = model.vocabulary.encode(options.prompt)
+  // An argument's text has escapes in place of any bytes that aren't valid UTF-8.
+  prompt_bytes = system.raw_name_bytes(options.prompt)
+  marker = system.raw_name_bytes(options.stop)
+
+  prompt = model.vocabulary.encode(prompt_bytes)
   wanted = options.window else model.shape.context_length
   var session = Session.new(model, needed_window(wanted, prompt.size, options.tokens))
   session.feed(prompt)
-  io.write_stdout(options.prompt)
+  io.write_stdout(prompt_bytes)
 
-  stop = Stop { max_tokens: options.tokens, text: options.stop }
+  stop = Stop { max_tokens: options.tokens, text: marker }
   _ = session.generate(edit sampler, stop, text => io.write_stdout(text))
   io.write_stdout("\n")
   0
