@@ -1,3 +1,4 @@
+import file_details
 import system { FakeDisk, OpenFile }
 import tasks
 import ./samples { letters, row_of, sample_file, sample_weight, small }
@@ -49,6 +50,22 @@ test "a model is loaded from a file" {
   io.save("small.tfmr", sample_file(small))
   model = load(io.open("small.tfmr"))
   expect model.shape == small and is_sample(model.output_matrix(), small, :output)
+}
+
+test "a pipe is refused as a pipe" {
+  file_details.make_pipe("weights", 0o600)
+  expect load(io.open("weights")) fails io.Error { path: "weights", reason: :not_file, .. }
+}
+
+test "a folder is refused as a folder" {
+  io.make_folders("weights")
+  expect load(io.open("weights")) fails io.Error { path: "weights", reason: :is_folder, .. }
+}
+
+test "a model is loaded through a link" {
+  io.save("small.tfmr", sample_file(small))
+  file_details.make_symlink("small.tfmr", "weights")
+  expect load(io.open("weights")).shape == small
 }
 
 // Stands for another program, which saves over the file just before one of the reads.

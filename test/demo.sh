@@ -1,6 +1,6 @@
 #!/bin/sh
-# Runs the demo with each of its controls, with values that it has to refuse, and with arguments
-# that aren't valid UTF-8.
+# Runs the demo with each of its controls, with values that it has to refuse, with arguments that
+# aren't valid UTF-8, and with models that aren't regular files.
 set -eu
 
 folder=$(mktemp -d)
@@ -58,3 +58,22 @@ expect_bytes() {
 e4=$(printf '\344')
 expect_bytes "61 e4 e4" "a$e4" --model "$model" --tokens 1
 expect_bytes "61 e4" "a$e4" --model "$model" --tokens 3 --stop "$e4$e4"
+
+ln -s "$model" "$folder/link"
+expect_bytes "61 e4" a --model "$folder/link" --tokens 1
+
+expect_refusal() {
+  status=0
+  "$folder/demo" a --model "$1" > "$folder/story.txt" 2> "$folder/error.txt" || status=$?
+  if [ $status != 1 ] || [ -s "$folder/story.txt" ] || ! grep -q "$2" "$folder/error.txt"; then
+    echo "given $1, the demo exited with $status, and said: $(cat "$folder/error.txt")" >&2
+    exit 1
+  fi
+}
+
+expect_refusal "$folder" "it's a folder"
+cat "$model" | expect_refusal /dev/stdin "it's a pipe"
+
+# Nothing writes to this one, so reading it would wait for ever.
+mkfifo "$folder/named"
+expect_refusal "$folder/named" "it's a pipe"
