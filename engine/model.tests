@@ -1,5 +1,5 @@
 import file_details
-import system { FakeDisk, OpenFile }
+import system { FakeDisk, FileKind, FsError, OpenFile, Stat }
 import tasks
 import ./samples { letters, row_of, sample_file, sample_weight, small }
 import ./writer { encode_model }
@@ -60,6 +60,16 @@ test "a pipe is refused as a pipe" {
 test "a folder is refused as a folder" {
   io.make_folders("weights")
   expect load(io.open("weights")) fails io.Error { path: "weights", reason: :is_folder, .. }
+}
+
+test "whatever isn't a regular file is refused for that, even if it would give a sound model" {
+  io.save("small.tfmr", sample_file(small))
+  file = io.open("small.tfmr")
+  kind = each(FileKind.all.filter(other => other is not :file))
+  Disk.stat_file.answer_next(:ok(Stat { ..file.stat(), kind }))
+
+  reason: FsError = if kind is :folder { :is_folder } else { :not_file }
+  expect load(file) fails io.Error(error) and error == file.error(reason)
 }
 
 test "a model is loaded through a link" {
