@@ -38,5 +38,5 @@
 - The encoder is optional. A caller with another tokenizer can feed token numbers.
 - Text with a byte that has no token of its own can't be encoded, unless the vocabulary is built on characters and that byte's character has one.
 - A window's memory is set aside at once, with 4 bytes for each of the (layers + 2) × window tokens that `take_back` may need, and has no limit of its own. `Session.new` also needs room for one more layer's caches, which is double for a model of one layer. The demo asks for no more than its prompt and reply can fill.
-- `load` refuses a file whose size or time changes while it's being read, and a pipe. It can't tell that a writer has paused, so save new weights under another name, and then rename them.
+- `load` refuses a file whose size or time changes while it's being read. It can't tell that a writer has paused, so save new weights under another name, and then rename them.
 - A weights file has no checksum, so damage that leaves a weight finite isn't noticed.

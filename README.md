@@ -35,7 +35,7 @@ fn main() {
 
 | Call | What it does |
 |-|-|
-| `load(file)`, `Model.from_bytes(bytes)` | Reads a model, or fails with a `BadFile` that says what's wrong. `load` fails with an `io.Error` if the file can't be read, or changes meanwhile. |
+| `load(file)`, `Model.from_bytes(bytes)` | Reads a model, or fails with a `BadFile` that says what's wrong. `load` fails with an `io.Error` if the file can't be read, or changes meanwhile. It has to be a regular file: the error's reason is `:not_file` for a pipe or a device, and `:is_folder` for a folder. |
 | `vocabulary.encode(text)` | Turns text into tokens. `piece(token)` gives a token's bytes, and `find(bytes)` its number. |
 | `Session.new(model, window)` | Sets aside all of a conversation's memory. Sessions can share a model. |
 | `session.feed(tokens)` | Adds a prompt, or the next turn. One call is several times faster than a call for each token, and gives the same result. |
@@ -236,7 +236,7 @@ fn main() {
 - After any mix of feeding, producing and taking back, the logits and probabilities are a new session's to the last bit, before and after the window has slid.
 - Tokens are drawn as often as their probabilities say, and those agree with a plain version of the controls that sorts, in double precision.
 - The controls add at most a quarter to a token's time. slow/controls.sh tests that, and is run by hand.
-- A model is read back as it was written. Broken files are refused, and so is one that's rewritten while it's being loaded.
+- A model is read back as it was written. Broken files are refused, and so is one that's rewritten while it's being loaded. Anything but a regular file is refused with that as the reason.
 - For both kinds of vocabulary, `encode` and `find` agree with plain versions.
 - The demo encodes, prints and looks for exactly the bytes that it's given.
 - Another project can add the package, release the examples above, and prove claims of its own from the package's. slow/importer.sh tests that, and is run by hand.

@@ -49,7 +49,7 @@ pub type LayerTensor = shape.LayerTensor
 pub type BadWeight = writer.BadWeight
 
 // Loads a model from an open weights file, a piece at a time. It fails if the file changes
-// meanwhile.
+// meanwhile, or isn't a regular file, as a pipe isn't.
 pub fn load(file: io.File) -> Model fails BadFile | io.Error uses files.read { model.load(file) }
 
 // Returns the bytes of a weights file. `pieces` has the bytes of each token, and `weight` is asked

@@ -56,6 +56,13 @@ internal spec fn has_size(matrix: Matrix, rows: Int, columns: Int) -> Bool {
 pub fn load(file: io.File) -> Model fails BadFile | io.Error {
   claim never panics
 
+  // `fail_if_changed` would refuse a pipe too, but as if its path were invalid.
+  match file.stat().kind {
+    :file => {}
+    :folder => fail file.error(:is_folder)
+    else => fail file.error(:not_file)
+  }
+
   // Pieces of two versions of a file would make a model that looks sound.
   file.fail_if_changed(() => {
     read_model(file.size(), (offset, size) => {
