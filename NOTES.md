@@ -12,12 +12,13 @@
 5. The same weights, prompt, controls and seed give the same tokens. Controls that lower and remove nothing give the same tokens as no controls.
 6. A reply ends at the first marker, and all the text before it is delivered unchanged, with none of the marker. No valid UTF-8 character is split between two writes.
 7. A file that breaks the layout, or a number that overflows, is reported, and never turns into a crash or made-up text.
-8. A prompt's tokens spell exactly its text, and a file that has ever loaded keeps giving the same tokens.
+8. A prompt's tokens spell exactly its text, and a file that has ever loaded still loads, and gives the same tokens for the same prompt bytes.
 9. A token that's banned or cut is never produced, whatever the seed or the rounding, and its probability is exactly 0.
 10. Asking for probabilities changes neither the conversation nor any later token.
 11. Tokens that were taken back have no effect on later logits, probabilities or tokens, which are those of a new session that was fed only the rest.
 12. `take_back` takes back all the tokens that it's asked to, or it fails and changes nothing.
 13. The demo's prompt and marker are exactly the bytes that it was given, valid UTF-8 or not.
+14. No text ever encodes to a token that has no bytes.
 
 ## Other rules
 - Greedy sampling takes the lowest token when scores tie.

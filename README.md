@@ -47,6 +47,8 @@ fn main() {
 | `session.reset()` | Starts a new conversation in the same memory. |
 | `Sampler.greedy()`, `Sampler.with_temperature(t, seed)` | Say how tokens are chosen. Each takes `Controls` as an optional last argument. |
 
+**Feed control tokens, and stop at them, by number.** If 1 starts a turn and 2 ends it, feed `[1]`, then the encoded text, and then `[2]`, and end a reply with `Stop { max_tokens: 200, token: 2 }`. They should have no bytes in the file (see "Control tokens"), so `encode` takes `</s>` for ordinary text, and a text marker never finds them.
+
 `generate` never splits a valid UTF-8 character between writes, so each can be decoded by itself. It holds back the start of a character, three bytes at most, until that's finished or can no longer be, unless the marker still holds it. Bytes that aren't valid pass through unchanged. **A reply can still end inside a character,** at its limit, its stop token or its marker, and those last bytes are then written as they are. If a reply fails, what was held back isn't written.
 
 If a key or a value is too large for a half float, or a score overflows, the call fails with `:overflow` and the conversation is reset. The same happens to a conversation by the time that it passes 2^56 tokens.
@@ -170,6 +172,11 @@ The head size, D / heads, has to be whole and even, and the key-value heads have
 
 Rotary positions turn neighboring numbers (0 with 1, 2 with 3), so weights that pair a head's two halves need their query and key rows reordered.
 
+### Control tokens
+**Give control tokens no bytes,** such as those that start or end a turn, even if your tokenizer spells them `<s>` and `</s>`. The encoder can't tell such a spelling from any other piece. If you keep it, the text `<s>x</s>` can encode as the start token, `x` and the end token, so a user's text can start or end a turn. No text ever encodes to a token that has no bytes.
+
+The file doesn't name those tokens, so tell its users their numbers.
+
 ### Which kind of vocabulary
 The encoder keeps joining the two neighbors that spell the lowest token, so list tokens in the order of their merges. What it starts from has to match the tokenizer that the model was trained with. The wrong kind still spells the text, but in tokens that the model doesn't expect.
 
@@ -192,7 +199,7 @@ The rules are:
 - **Attention** over a cache is the mean of just the values that it holds, weighted by the softmax of their keys' scores. That the layers give it the right queries, at the right time, is only tested.
 - **A matrix product** is each row's dot product, with the same roundings however many tokens are fed at once.
 - **A reply** ends at its first stop token, its first marker or `max_tokens`, whichever comes first, and says which it was. The conversation grows by `token_count`. All the text before the ending is written, with none of the marker, and no valid character is split between two writes. That's proved for a reply that doesn't fail, and goes by the package's own record of its writes. It's only tested that nothing else is written, that text is written as soon as it can be, and what a failed reply has written.
-- **Encoding.** The tokens that `encode` returns spell exactly its text. Which tokens it picks, and which texts it refuses, are only tested.
+- **Encoding.** The tokens that `encode` returns spell exactly its text, and each has at least one byte. So no text encodes to a control token, if the file gave that token no bytes. Which tokens it picks, and which texts it refuses, are only tested.
 - **Tokens.** One that `next` or `encode` returns is in the vocabulary. A prompt with a token that isn't is refused, and changes nothing. So is a reply with such a stop token.
 - **Choosing a token.** `next` never returns a token that's banned or cut, and a reply that doesn't fail has no banned one. Greedy sampling takes the highest score after any bans and penalty, and the lowest such token in a tie. A sampler is refused just for the reasons under "Controlling the sampler", in that order, and nothing then changes. It's only tested that a reply's tokens are the ones that `next` would give.
 - **Controls.** The penalty lowers just the conversation's latest tokens, apart from exempt ones. Nothing outside the top K is chosen, and no cut removes the highest score. Where top-p cuts is only tested.

@@ -53,7 +53,8 @@ pub type BadWeight = writer.BadWeight
 pub fn load(file: io.File) -> Model fails BadFile | io.Error uses files.read { model.load(file) }
 
 // Returns the bytes of a weights file. `pieces` has the bytes of each token, and `weight` is asked
-// for each tensor's numbers by row and column. They're rounded to the nearest half float.
+// for each tensor's numbers by row and column. They're rounded to the nearest half float. Give a
+// control token no bytes, or a user's text could encode to it.
 pub fn encode_model(
   model_shape: Shape,
   pieces: [List<u8>],

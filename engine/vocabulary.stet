@@ -162,6 +162,11 @@ pub fn Vocabulary.encode(self, text: [u8]) -> List<Token> fails UnknownByte {
 
   claim if succeeds { @text_of(result) == text }
 
+  // No text can pose as a control token, such as the end of a turn.
+  claim if succeeds {
+    every token in result { @piece(token).size > 0 }
+  }
+
   var parts = @first_parts(text), merges = Heap<Merge>()
   for at, part in parts {
     if at > 0 and not part.is_absorbed { @offer(edit merges, text, part.previous, part.end) }

@@ -1,6 +1,6 @@
 import random
 import ./model { Model }
-import ./samples { fragments, mixture, small }
+import ./samples { every_byte, flat_file, fragments, mixture, small }
 import ./shape { Shape }
 import ./writer { encode_model }
 
@@ -67,6 +67,19 @@ test "control tokens and repeated pieces are never chosen" {
   expect vocabulary_of(["", "a", "a"]).encode("aa") == [1, 1]
 }
 
+// Encodes the text with these control tokens, then the bytes, and then two merges.
+fn encoded_with(controls: [Str], text: Str) -> List<Token> {
+  pieces = controls.map(piece => copy piece.bytes)
+    + every_byte
+    + ["</", "s>"].map(piece => copy piece.bytes)
+  Model.from_bytes(flat_file(pieces)).vocabulary.encode(text)
+}
+
+test "text only encodes to a control token if the file gives that token bytes" {
+  expect encoded_with(["", "", ""], "<s>x</s>") == [63, 260, 123, 259, 260]
+  expect encoded_with(["", "<s>", "</s>"], "<s>x</s>") == [1, 123, 2]
+}
+
 test "a byte with no token is refused" {
   expect vocabulary_of(["a", "ab"]).encode("aab") fails UnknownByte { offset: 2, byte: 'b' }
 }
@@ -104,7 +117,7 @@ fn loaded(pieces: [List<u8>], is_built_on_characters: Bool) -> Vocabulary {
 // Three control tokens, the fallback bytes, two merges and then single characters.
 fn published_pieces() -> List<List<u8>> {
   List.filled(3, List<u8>())
-    + List.filled_by(256, byte => concat([[u8(byte)]]))
+    + every_byte
     + [" a", "中文", " ", "a", ".", "中", "文"].map(piece => copy piece.bytes)
 }
 
