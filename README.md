@@ -51,7 +51,7 @@ fn main() {
 
 `generate` never splits a valid UTF-8 character between writes, so each can be decoded by itself. It holds back the start of a character, three bytes at most, until that's finished or can no longer be, unless the marker still holds it. Bytes that aren't valid pass through unchanged. **A reply can still end inside a character,** at its limit, its stop token or its marker, and those last bytes are then written as they are. If a reply fails, what was held back isn't written.
 
-If a key or a value is too large for a half float, or a score overflows, the call fails with `:overflow` and the conversation is reset. The same happens to a conversation by the time that it passes 2^56 tokens.
+If a key or a value is too large for a half float, or a score overflows, the call fails with `:overflow` and the conversation is reset. The same happens to a conversation by the time that it passes 2^56 tokens, and can happen as early as its second if the model's rotary base is under 1.
 
 ## Controlling the sampler
 ```stet
@@ -170,6 +170,8 @@ The head size, D / heads, has to be whole and even, and the key-value heads have
 2. For each layer: attention norm (D), query (D × D), key (K × D), value (K × D), attention output (D × D), feed-forward norm (D), gate (H × D), up (H × D) and down (D × H).
 3. The final norm (D), and the output (V × D) unless it's shared.
 
+**Use a rotary base of at least 1,** as a smaller one can overflow. Such a file still loads.
+
 Rotary positions turn neighboring numbers (0 with 1, 2 with 3), so weights that pair a head's two halves need their query and key rows reordered.
 
 ### Control tokens
@@ -190,7 +192,7 @@ If the model expects a leading space, adding it to a prompt is left to the calle
 ## What's proved
 Each rule is followed by where its proof stops. These gaps apply to all of them:
 - It's only tested that a file's weights and token texts are read correctly, and that the logits are the right ones for those weights.
-- The proofs allow `:overflow` whenever the model runs. That it only comes when a number really overflows is only tested.
+- The proofs allow `:overflow` whenever the model runs. That it only comes for the reasons under "Use it" is only tested.
 - None covers running out of memory, or says that a call ends. They take the claims of Stet's standard library as given.
 
 The rules are:

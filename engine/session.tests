@@ -1,7 +1,7 @@
 import random
 import ./controls { Controls }
 import ./plain { plain_logits }
-import ./samples { constant_file, letters, sample_file, sample_weight, small }
+import ./samples { constant_file, flat_file, letters, sample_file, sample_weight, small }
 import ./shape { LayerTensor, Shape, Tensor }
 import ./stepwise { stepwise_logits }
 import ./writer { encode_model }
@@ -153,6 +153,20 @@ test "a conversation is as accurate a billion tokens in" {
   late.feed([0, 3, 1, 4, 2, 2])
   expected = plain_logits(small, 4, [0, 3, 1, 4, 2, 2])[5]
   expect distance(try late.logits(), expected) <= logit_tolerance
+}
+
+test "a rotary base of 1 doesn't overflow, even very late in a conversation" {
+  model = Model.from_bytes(flat_file([[0xe4], ['a']], rotary_base: 1.0))
+  var session = Session.new(model, 8), greedy = Sampler.greedy()
+  session.length = each(0, 1 << 52)
+  session.feed([0])
+  for _ in 0..3000 { expect session.next(edit greedy) == 0 }
+}
+
+test "a model with a tiny rotary base loads, and can be fed its first token" {
+  model = Model.from_bytes(flat_file([[0xe4], ['a']], rotary_base: 1e-32))
+  var session = Session.new(model, 8)
+  expect session.feed([0]) succeeds
 }
 
 test "a conversation that's too long to count overflows, and is reset" {

@@ -14,7 +14,7 @@ pub data Shape {
   context_length: Count,                   // the longest window that the model was trained on
   shares_embedding: Bool = false,          // whether the embedding is also the output matrix
   has_character_vocabulary: Bool = false,  // whether text starts as characters, and not bytes
-  rotary_base: PositiveFloat = 10_000.0,
+  rotary_base: PositiveFloat = 10_000.0,   // one that's under 1 can overflow
   norm_epsilon: PositiveFloat = 0.00001,
 } where heads_fit(width, heads, key_value_heads)
 
