@@ -1,8 +1,7 @@
 # Notes
 
 ## Open questions
-- **How far back should a long conversation be able to go?** Going back any distance would need every token, and a session's memory is fixed. The ticket leaves the limit open, so it's a window's worth of tokens from the longest that the conversation has been (README.md has the exact rule). A higher limit would cost 4 bytes a token. Tokens that were taken back still count toward that longest, which is the one way in which the session differs from a new one. Refusing every count once the window has slid would remove that difference, but a long chat could then never try a reply again.
-- **Does rule 12 have to hold for a model of over ten billion weights?** Only there can the logits of the last remaining token overflow. `take_back` then reports `:overflow` and resets, as a new session that was fed those tokens would.
+None.
 
 ## Rules that must always hold
 1. Softmax gives finite, non-negative numbers that sum to one within 0.000001.
@@ -16,7 +15,7 @@
 9. A token that's banned or cut is never produced, whatever the seed or the rounding, and its probability is exactly 0.
 10. Asking for probabilities changes neither the conversation nor any later token.
 11. Tokens that were taken back have no effect on later logits, probabilities or tokens, which are those of a new session that was fed only the rest.
-12. `take_back` takes back all the tokens that it's asked to, or it fails and changes nothing.
+12. `take_back` takes back all the tokens that it's asked to, or it fails and changes nothing. The one exception is an overflow, which resets the conversation, as it does everywhere.
 13. The demo's prompt and marker are exactly the bytes that it was given, valid UTF-8 or not.
 14. No text ever encodes to a token that has no bytes.
 

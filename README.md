@@ -123,13 +123,13 @@ Fed and produced tokens count alike, including a stop token and those of a marke
 
 A count of 0 always succeeds, and so does the whole conversation, which is a reset. Any other fails with `:cannot_take_back`, and changes nothing, in these cases:
 - It's negative, or more than the conversation has.
-- The conversation has been longer than (layers + 2) × window since it was last empty, and would end up more than a window short of the longest that it has been. The session no longer has the tokens that it would need, so reset it and feed them again.
+- The conversation has been longer than (layers + 2) × window since it was last empty, and would end up more than a window short of the longest that it has been. Tokens that were taken back still count toward that longest. The session no longer has the tokens that it would need, so reset it and feed them again.
 
 So the latest reply or turn can always be taken back if it fits in the window. But in a long conversation, calls in a row share that window's worth.
 
-Up to a length of one window, the call takes as long as producing a token. After that it has to work out the dropped positions again, from up to (layers + 1) × window tokens, however few are taken back. So take them back in one call. With the model and window at the top of this page, that's up to about 0.3 s, and bench/take_back.stet times it on your machine.
+Up to a length of one window, the call takes as long as producing a token. After that it has to work out the dropped positions again, from up to (layers + 1) × window tokens, however few are taken back. So take them back in one call. **That time grows faster than the window.** With the model at the top of this page, it's about 0.3 s at a window of 512, and 2 s at 2,048. bench/take_back.stet times it on your machine.
 
-The logits that it works out may be ones that `feed` skipped. If they overflow, it fails with `:overflow` and resets, as a new session would. That takes a model of over ten billion weights.
+The logits that it works out may be ones that `feed` skipped. If they overflow, it fails with `:overflow` and resets the conversation, as a new session would. No other failure of `take_back` changes anything. An overflow here takes a model of over ten billion weights.
 
 ## The weights file
 `encode_model` makes one from a function that gives each weight. demo/story.stet is a full example, and this is the least:
