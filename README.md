@@ -36,7 +36,7 @@ fn main() {
 | Call | What it does |
 |-|-|
 | `load(file)`, `Model.from_bytes(bytes)` | Reads a model, or fails with a `BadFile` that says what's wrong. `load` fails with an `io.Error` if the file can't be read, or changes meanwhile. It has to be a regular file: the error's reason is `:not_file` for a pipe or a device, and `:is_folder` for a folder. |
-| `vocabulary.encode(text)` | Turns text into tokens. `piece(token)` gives a token's bytes, and `find(bytes)` its number. |
+| `vocabulary.encode(text)` | Turns text into tokens. `piece(token)` gives a token's bytes, and `find(bytes)` its number. If you have another tokenizer, you can feed its numbers instead. |
 | `Session.new(model, window)` | Sets aside all of a conversation's memory. Sessions can share a model. |
 | `session.feed(tokens)` | Adds a prompt, or the next turn. One call is several times faster than a call for each token, and gives the same result. |
 | `session.next(edit sampler)` | Produces one token. Call it in a loop to stream tokens. |
@@ -45,7 +45,7 @@ fn main() {
 | `session.probabilities(sampler)` | Returns the probability that the sampler would give each token next, and changes no later token. |
 | `session.take_back(count)` | Removes the last tokens, for another try at a reply or a turn. |
 | `session.reset()` | Starts a new conversation in the same memory. |
-| `Sampler.greedy()`, `Sampler.with_temperature(t, seed)` | Say how tokens are chosen. Each takes `Controls` as an optional last argument. |
+| `Sampler.greedy()`, `Sampler.with_temperature(t, seed)` | Say how tokens are chosen. For a temperature of zero, use the greedy one. Each takes `Controls` as an optional last argument. |
 
 **Feed control tokens, and stop at them, by number.** If 1 starts a turn and 2 ends it, feed `[1]`, then the encoded text, and then `[2]`, and end a reply with `Stop { max_tokens: 200, token: 2 }`. They should have no bytes in the file (see "Control tokens"), so `encode` takes `</s>` for ordinary text, and a text marker never finds them.
 
@@ -89,7 +89,7 @@ Each control is optional, and they apply in this order. Ties go to the lower tok
 | `top_k` | Keeps this many of the highest scores, from 1. | `TopK.of` |
 | `top_p` | Takes the softmax of what's left, at the temperature, and keeps the fewest tokens, from the highest score down, whose probabilities sum to at least this. It's above 0 and at most 1. | `TopP.of` |
 
-The token is drawn from those that are left, in proportion to their probabilities. A greedy sampler takes the highest score after the penalty. Controls that lower and remove nothing give the same tokens as none.
+The token is drawn from those that are left, in proportion to their probabilities. A greedy sampler takes the highest score after the penalty, so `top_k` and `top_p` make no difference to it. Controls that lower and remove nothing give the same tokens as none.
 
 **Rounding and top-p.** Its sums are rounded, so one that's within about 0.000001 of P may count as reaching it or not. The cut can then come earlier or later than exact arithmetic would put it, by one token or by several very unlikely ones. It falls in the same place on every run. One token always stays, and a P of 1 cuts nothing.
 
