@@ -1,5 +1,5 @@
 import random
-import ./engine/samples { fragments, mixture }
+import ./engine/samples { flat_model, fragments, mixture }
 
 // The layers of this model do nothing, and each token predicts the next, with 0 after the last.
 fn reciter_of(pieces: [List<u8>]) -> Model {
@@ -61,6 +61,22 @@ test "the writer gets all the text before any marker, and nothing else" {
   (text, ending, _) = reply_to_one(Stop { max_tokens: 7, text: marker })
   expect ending == :text and text == whole.cut_text(marker).0
   expect reply_to_one(Stop { max_tokens: 7, text: "{marker}?" }) == (whole, :max_tokens, 7)
+}
+
+test "a marker doesn't span replies" {
+  weights = flat_model()
+  var chat = Session.new(weights, 8), greedy = Sampler.greedy()
+  chat.feed([0])
+  at_limit = ("a", Reply { ending: :max_tokens, token_count: 1 })
+  at_marker = ("", Reply { ending: :text, token_count: 2 })
+  for (max_tokens, expected) in [(1, at_limit), (1, at_limit), (5, at_marker)] {
+    var text = ""
+    stop = Stop { max_tokens, text: "aa" }
+    reply = chat.generate(edit greedy, stop, piece => text.add(piece.utf8_lossy()))
+    expect (text, reply) == expected
+  }
+
+  expect chat.length == 5
 }
 
 type Interrupted {}

@@ -11,6 +11,33 @@ data Outcome { exit_code: Int? = 0, printed: List<u8> = [], error: Text = "" }
 
 fn printed(text: [u8]) -> Outcome { Outcome { printed: concat([text, "\n"]) } }
 
+fn run_with(arguments: [Text]) -> Outcome {
+  process = start_command(shlex.join(arguments))
+  exit_code = process.wait_for_exit(1m)
+  Outcome { exit_code, printed: process.stdout_bytes(), error: process.stderr() }
+}
+
+test "the storyteller needs a window of two, and a window of 0 is refused" with scenarios {
+  scenarios.run(main, autostart: false, () => {
+    owl: List<Text> = [" the little owl", "--tokens", "8"]
+    story = printed(" the little owl walked to the river and sang to the")
+    expect run_with(owl) == story
+    expect run_with(owl + ["--window", "2"]) == story
+    expect run_with(owl + ["--window", "1"]) == printed(" the little owl . the old . the old . the")
+
+    refused = run_with(owl + ["--window", "0"])
+    expect refused.exit_code == 2 and refused.printed == []
+  })
+}
+
+test "an empty prompt is refused, even if no tokens are asked for" with scenarios {
+  scenarios.run(main, autostart: false, () => {
+    error = "error: the conversation is empty, so there's nothing to continue\n"
+    expect run_with([""]) == Outcome { exit_code: 1, error }
+    expect run_with(["", "--tokens", "0"]) == Outcome { exit_code: 1, error }
+  })
+}
+
 // Runs the demo on a model with these pieces, which is saved under this name.
 fn demo(
   pieces: [List<u8>],
@@ -21,16 +48,13 @@ fn demo(
 ) -> Outcome {
   path = system.decode_file_name(name)
   write_file(path, flat_file(pieces))
-  process = start_command(shlex.join([
+  run_with([
     "--model={path}",
     "--tokens={tokens}",
     "--stop={system.decode_file_name(marker)}",
     "--",
     system.decode_file_name(prompt),
-  ]))
-
-  exit_code = process.wait_for_exit(1m)
-  Outcome { exit_code, printed: process.stdout_bytes(), error: process.stderr() }
+  ])
 }
 
 test "a prompt is printed as it was given, whether or not it's valid UTF-8" with scenarios {

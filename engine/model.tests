@@ -1,7 +1,7 @@
 import file_details
 import system { FakeDisk, FileKind, FsError, OpenFile, Stat }
 import tasks
-import ./samples { letters, row_of, sample_file, sample_weight, small }
+import ./samples { flat_file, letters, one_layer, row_of, sample_file, sample_weight, small }
 import ./writer { encode_model }
 
 with Fs, Disk, FileInfo, FileControl = FakeDisk.new()
@@ -144,4 +144,23 @@ test "a weight that isn't finite is refused" {
   offset = each(73, 153, file.size - 2)
   file.store_le16(offset, each(0x7c00, 0xfc00, 0x7e00))
   expect Model.from_bytes(file) fails BadFile.not_finite(offset)
+}
+
+fn reason_to_refuse(file: [u8]) -> Text? {
+  _ = Model.from_bytes(file) catch reason { return "{reason}" }
+  none
+}
+
+test "a refusal says what's wrong with the file" {
+  file = flat_file(letters(one_layer))
+  expect reason_to_refuse(file[..file.size - 1]) == "the weights file ends too soon"
+  expect reason_to_refuse(file + [0]) == "the weights file goes on past its last tensor"
+
+  var later = copy file, layerless = copy file, infinite = copy file
+  later.store_le32(4, 2)
+  expect reason_to_refuse(later) == "the weights file has version 2, and not 1"
+  layerless.store_le32(20, 0)
+  expect reason_to_refuse(layerless) == "the header's number at offset 20 is out of range"
+  infinite.store_le16(58, 0x7c00)
+  expect reason_to_refuse(infinite) == "the weight at offset 58 is infinite or NaN"
 }

@@ -3,6 +3,7 @@
 import half { F16 }
 import random
 import ./matrix { Matrix }
+import ./model { Model }
 import ./shape { PositiveFloat, Shape, Tensor }
 import ./writer { encode_model }
 
@@ -71,16 +72,35 @@ pub fn mixture(edit rng: random.Rng, choices: [List<u8>], count: Size) -> List<u
 // A token for each byte, in order.
 pub const every_byte: List<List<u8>> = List.filled_by(256, byte => concat([[u8(byte)]]))
 
-// Every weight is the same, so a greedy choice is always token 0.
-pub fn flat_file(pieces: [List<u8>], rotary_base: PositiveFloat = 10_000.0) -> List<u8> {
-  shape = Shape {
-    ..small,
-    vocabulary_size: pieces.size,
-    hidden_width: 16,
-    layers: 1,
-    context_length: 64,
-    rotary_base,
-  }
+pub const one_layer = Shape {
+  ..small,
+  vocabulary_size: 2,
+  hidden_width: 16,
+  layers: 1,
+  context_length: 64,
+}
 
+// Every weight is the same, so the logits are equal, and a greedy choice is always token 0.
+pub fn flat_file(pieces: [List<u8>], rotary_base: PositiveFloat = 10_000.0) -> List<u8> {
+  shape = Shape { ..one_layer, vocabulary_size: pieces.size, rotary_base }
   encode_model(shape, pieces, (_, _, _) => 0.5)
+}
+
+// The same, with the tokens "a" and "b".
+pub fn flat_model() -> Model { Model.from_bytes(flat_file(letters(one_layer))) }
+
+// The `huge` matrix makes a key or a value too large for a half float. Token 0's embedding is all
+// zeros, so only the other tokens overflow.
+pub fn overflowing_weight(huge: Tensor, tensor: Tensor, row: Size) -> F32 {
+  match tensor {
+    :embedding => F32(row)
+    _ if tensor == huge => 60_000.0
+    else => 1.0
+  }
+}
+
+pub fn overflowing_model(shape: Shape, huge: Tensor) -> Model {
+  Model.from_bytes(
+    encode_model(shape, letters(shape), (tensor, row, _) => overflowing_weight(huge, tensor, row))
+  )
 }

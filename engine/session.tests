@@ -1,7 +1,10 @@
 import random
 import ./controls { Controls }
 import ./plain { plain_logits }
-import ./samples { constant_file, flat_file, letters, sample_file, sample_weight, small }
+import ./samples {
+  constant_file, flat_file, flat_model, letters, one_layer, overflowing_model, overflowing_weight,
+  sample_file, sample_weight, small,
+}
 import ./shape { LayerTensor, Shape, Tensor }
 import ./stepwise { stepwise_logits }
 import ./writer { encode_model }
@@ -122,18 +125,12 @@ test "logits are exactly the stepwise engine's, when every size is over several 
 }
 
 test "a turn overflows if the stepwise engine does, wherever the token is in it" {
-  // Only token 1 has anything in its embedding, so it's the only one that overflows.
-  layer = each(0, 1)
-  huge = each(LayerTensor.key, :value)
+  huge = Tensor.layer(each(0, 1), each(LayerTensor.key, :value))
   var tokens = List.filled(40, Token(0)), rng = random.new(each(0..3))
   tokens[each(0, 5, 23, 24, 38, 39)] = 1
   expect agrees_with_stepwise(
     small,
-    (tensor, row, _) => match tensor {
-      :embedding => F32(row)
-      :layer(index, part) if index == layer and part == huge => 60_000.0
-      else => 1.0
-    },
+    (tensor, row, _) => overflowing_weight(huge, tensor, row),
     3,
     tokens,
     edit rng,
@@ -200,14 +197,7 @@ test "a prompt with an unknown token changes nothing" {
 }
 
 test "a key or a value that's too large for the cache is reported, and resets the conversation" {
-  // Token 0's embedding is all zeros, so only token 1 overflows.
-  huge = each(LayerTensor.key, :value)
-  model = Model.from_bytes(encode_model(small, letters(small), (tensor, row, _) => match tensor {
-    :embedding => F32(row)
-    :layer(1, part) if part == huge => 60_000.0
-    else => 1.0
-  }))
-
+  model = overflowing_model(small, :layer(1, each(LayerTensor.key, :value)))
   var session = Session.new(model, 3)
   session.feed([0, 0])
   expect session.feed([1]) fails :overflow
@@ -215,6 +205,23 @@ test "a key or a value that's too large for the cache is reported, and resets th
 
   session.feed([0])
   expect session.logits() == logits_after(model, 3, [0])
+}
+
+// Returns the words of a call's failure.
+fn complaint(call: fn() fails Problem) -> Text? {
+  call() catch problem { return "{problem}" }
+  none
+}
+
+test "each failure says what went wrong" {
+  model = flat_model()
+  var session = Session.new(model, 8), sampler = Sampler.greedy(Controls { banned: [0, 1] })
+  expect complaint(() => session.feed([2])) == "token 2 isn't in the model's vocabulary"
+  expect complaint(() => session.take_back(1)) == "the conversation can't go back by 1 token"
+  expect complaint(() => session.take_back(4)) == "the conversation can't go back by 4 tokens"
+  expect complaint(() => { _ = session.next(edit sampler) })
+    == "every token in the model's vocabulary is banned"
+  expect "{Problem.overflow}" == "a number in the model overflowed, so the conversation was reset"
 }
 
 test "a state whose squares overflow single precision is still normalized" {
@@ -256,6 +263,19 @@ test "another seed gives other tokens" {
   model = Model.from_bytes(sample_file(small))
   first = continuation(model, Sampler.with_temperature(1.0, 1), [0, 1])
   expect continuation(model, Sampler.with_temperature(1.0, 2), [0, 1]) != first
+}
+
+test "a reset doesn't rewind a sampler" {
+  model = flat_model()
+  var session = Session.new(model, 8), sampler = Sampler.with_temperature(1.0, 7)
+  session.feed([0])
+  expect List.filled_by(10, _ => session.next(edit sampler)) == [1, 0, 1, 1, 1, 1, 0, 0, 0, 0]
+  if each(true, false) {
+    session.reset()
+    session.feed([0])
+  }
+
+  expect List.filled_by(10, _ => session.next(edit sampler)) == [1, 1, 1, 1, 0, 1, 0, 0, 0, 0]
 }
 
 test "sessions that share a model don't disturb each other" {
@@ -369,6 +389,19 @@ test "a long conversation can go back by a window from the longest that it has b
   expect session.is_as_if_fed(tokens[..tokens.size - 3])
   session.take_back(session.length)
   expect session.is_as_if_fed([])
+}
+
+test "an overflow starts the limit on taking back afresh" {
+  model = overflowing_model(one_layer, :layer(0, :key))
+  var session = Session.new(model, 2)
+  session.feed([0; 20])
+  expect session.take_back(5) fails :cannot_take_back(5)
+  expect session.feed([1]) fails :overflow
+  expect session.take_back(1) fails :cannot_take_back(1)
+
+  session.feed([0; 6])
+  session.take_back(5)
+  expect session.length == 1
 }
 
 test "a conversation of up to `layers + 2` windows can go back by any count" {
