@@ -10,6 +10,7 @@ import ./engine/cuts
 import ./engine/header
 import ./engine/matrix
 import ./engine/model
+import ./engine/reply
 import ./engine/sampler
 import ./engine/session
 import ./engine/shape
@@ -39,9 +40,9 @@ pub type RepeatPenalty = controls.RepeatPenalty
 pub type Lookback = controls.Lookback
 pub type TopK = cuts.TopK
 pub type TopP = cuts.TopP
-pub type Stop = session.Stop
-pub type Reply = session.Reply
-pub type Ending = session.Ending
+pub type Stop = reply.Stop
+pub type Reply = reply.Reply
+pub type Ending = reply.Ending
 
 // Making a weights file
 pub type Tensor = shape.Tensor

@@ -1,8 +1,9 @@
 import ./controls { Lookback, RepeatPenalty }
 import ./cuts { TopK, TopP }
 import ./model { Model }
+import ./reply { Reply, Stop }
 import ./samples { constant_file, letters, sample_file, small }
-import ./session { Problem, Reply, Session, Stop }
+import ./session { Problem, Session }
 import ./softmax { softmax }
 import ./vocabulary { Token }
 import ./writer { encode_model }

@@ -5,10 +5,10 @@ import ./characters { Cuts }
 import ./controls { bans_are_counted, nothing_is_lowered }
 import ./cuts { place_of }
 import ./layers { Overflow, Workspace, are_layer_caches, batch_size, zeros }
-import ./marker { has_marker, is_before_marker }
 import ./matrix { Count }
 import ./model { Model }
 import ./recent { Recent }
+import ./reply { Reply, Stop, is_reply, is_unfinished }
 import ./sampler { Sampler, allowed_is_safe, is_greedy_choice }
 import ./shape { Shape }
 import ./softmax { are_finite, are_probabilities, exp_gives_fractions, longest_proved_row }
@@ -29,17 +29,6 @@ Problem is Shown {
     }
   }
 }
-
-// When a reply ends. Whichever comes first applies.
-pub data Stop {
-  max_tokens: Size,
-  token: Token? = none,  // such as the model's end-of-text token
-  text: [u8] = [],       // a marker, which may span tokens. An empty one is never found.
-}
-
-pub type Ending = max_tokens | token | text
-
-pub data Reply { ending: Ending, token_count: Size }
 
 pub type Session {
   model: read Model,
@@ -268,38 +257,6 @@ pub fn Session.next(edit self, edit sampler: Sampler) -> Token fails Problem use
   token = Token(index)
   @feed([token])
   token
-}
-
-// Whether a reply that has produced these tokens has met neither its stop token nor its marker.
-spec fn is_unfinished(model: Model, produced: [Token], stop: Stop) -> Bool {
-  (every token in produced { token != stop.token })
-    and not has_marker(model.vocabulary.text_of(produced), stop.text)
-}
-
-// Whether a reply with these tokens ended as soon as it should have, and wrote all it should have.
-spec fn is_reply(
-  model: Model,
-  produced: [Token],
-  stop: Stop,
-  ending: Ending,
-  written: [u8],
-) -> Bool {
-  if ending is :max_tokens {
-    return produced.size == stop.max_tokens
-      and is_unfinished(model, produced, stop)
-      and written == model.vocabulary.text_of(produced)
-  }
-
-  last = produced.last() else return false
-  earlier = produced[..produced.size - 1]
-  is_unfinished(model, earlier, stop)
-    and if ending is :token {
-      last == stop.token and written == model.vocabulary.text_of(earlier)
-    } else {
-      last != stop.token
-        and has_marker(model.vocabulary.text_of(produced), stop.text)
-        and is_before_marker(written, model.vocabulary.text_of(produced), stop.text)
-    }
 }
 
 // Produces tokens until `stop` applies, and passes their text to `write` as it appears. The marker
