@@ -7,6 +7,7 @@ import half { F16 }
 import math
 import cpu/simd512
 import ./cache { Cache, Entry, Source }
+import ./layer_caches { are_layer_caches }
 import ./matrix { Count, Matrix, all_finite }
 import ./model { Layer, has_size }
 import ./shape { Shape, heads_divide }
@@ -56,13 +57,6 @@ internal type Workspace {
   claim @gates.size == batch_size * @shape.hidden_width and @hidden.size == @gates.size
   claim every method { identical(@shape, old @shape) and @window == old @window }
   claim every method except [begin] { @first == old @first and @tokens == old @tokens }
-
-// There's a cache for each key-value head.
-internal spec fn are_layer_caches(caches: [Cache], shape: Shape, window: Int) -> Bool {
-  caches.size == shape.key_value_heads and every cache in caches {
-    cache.window() == window and cache.head_size() == shape.head_size()
-  }
-}
 
 type Rotation { cos: F32, sin: F32 }
 

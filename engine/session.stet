@@ -1,16 +1,19 @@
 // One conversation with a model.
 
-import ./cache { Cache, Source }
+import ./cache { Cache }
 import ./characters { Cuts }
 import ./controls { bans_are_counted, nothing_is_lowered }
 import ./cuts { place_of }
-import ./layers { Overflow, Workspace, are_layer_caches, batch_size, zeros }
+import ./layer_caches {
+  all_follow, are_caches, clear_all, have_grown, layer_follows, layer_has_had, layer_is_full,
+  truncate_all,
+}
+import ./layers { Overflow, Workspace, batch_size, zeros }
 import ./matrix { Count }
 import ./model { Model }
 import ./recent { Recent }
 import ./reply { Reply, Stop, is_reply, is_unfinished }
 import ./sampler { Sampler, allowed_is_safe, is_greedy_choice }
-import ./shape { Shape }
 import ./softmax { are_finite, are_probabilities, exp_gives_fractions, longest_proved_row }
 import ./stream { Stream }
 import ./vocabulary { Token }
@@ -63,34 +66,6 @@ pub type Session {
   claim every method except [probabilities] {
     @window == old @window and identical(@model, old @model)
   }
-
-spec fn are_caches(caches: [List<Cache>], shape: Shape, window: Int) -> Bool {
-  caches.size == shape.layers
-    and every layer_caches in caches { are_layer_caches(layer_caches, shape, window) }
-}
-
-spec fn all_follow(caches: [List<Cache>], tokens: [Token]) -> Bool {
-  every layer_caches in caches { layer_follows(layer_caches, tokens) }
-}
-
-spec fn layer_follows(caches: [Cache], tokens: [Token]) -> Bool {
-  every head, cache in caches {
-    first = tokens.size - cache.history.size
-    first >= 0 and every at, entry in cache.history {
-      entry.source == Source { position: first + at, token: tokens[first + at], head }
-    }
-  }
-}
-
-// Whether each cache has as many positions as it can, in a conversation of this length.
-spec fn layer_is_full(caches: [Cache], length: Int) -> Bool {
-  every cache in caches { cache.history.size >= min(length, cache.window()) }
-}
-
-// Whether each cache has been given just this many positions.
-spec fn layer_has_had(caches: [Cache], count: Int) -> Bool {
-  every cache in caches { cache.history.size == count }
-}
 
 // Sets aside all the memory that a conversation will need. Each layer attends to the last `window`
 // positions, counting the current one.
@@ -529,60 +504,6 @@ fn refill(
       is_last = position + tokens.size == length
       run_layers(model, depth, tokens, position, earlier, is_last, edit workspace, edit caches)
       position += tokens.size
-    }
-  }
-}
-
-fn truncate_all(edit caches: [List<Cache>], size: Size) {
-  proved require every layer_caches in caches { can_truncate(layer_caches, size) }
-
-  claim every index, layer_caches in caches {
-    are_truncated(layer_caches, (old caches)[index], size)
-  }
-
-  for index in 0..caches.size { truncate_layer(edit caches[index], size) }
-}
-
-fn truncate_layer(edit caches: [Cache], size: Size) {
-  proved require can_truncate(caches, size)
-
-  claim are_truncated(caches, old caches, size)
-
-  for edit cache in caches { cache.truncate(size) }
-}
-
-spec fn can_truncate(caches: [Cache], size: Int) -> Bool {
-  every cache in caches { size < cache.history.size <= cache.window() }
-}
-
-spec fn are_truncated(caches: [Cache], before: [Cache], size: Size) -> Bool {
-  caches.size == before.size and every head, cache in caches {
-    cache.window() == before[head].window()
-      and cache.head_size() == before[head].head_size()
-      and cache.history.size == size
-      and cache.history.is_prefix_of(before[head].history)
-  }
-}
-
-fn clear_all(edit caches: [List<Cache>]) {
-  claim all_follow(caches, [])
-  claim every index, layer_caches in caches {
-    layer_caches.size == (old caches)[index].size and every head, cache in layer_caches {
-      cache.window() == (old caches)[index][head].window()
-        and cache.head_size() == (old caches)[index][head].head_size()
-    }
-  }
-
-  for edit layer_caches in caches {
-    for edit cache in layer_caches { cache.clear() }
-  }
-}
-
-// Whether the first `depth` layers have had `count` more positions, and the others none.
-spec fn have_grown(caches: [List<Cache>], before: [List<Cache>], depth: Int, count: Int) -> Bool {
-  caches.size == before.size and every index, layer_caches in caches {
-    layer_caches.size == before[index].size and every head, cache in layer_caches {
-      cache.history.size == before[index][head].history.size + if index < depth { count } else { 0 }
     }
   }
 }
