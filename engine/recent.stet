@@ -93,6 +93,34 @@ pub fn Recent.get(self, age: Size) -> Token {
   @slots[@slot_of(age)]
 }
 
+// Turns the ring if the newest `count` tokens wrap round it, so that `latest` can return them.
+pub fn Recent.line_up(edit self, count: Size) {
+  proved require count <= @held
+
+  claim never panics
+  claim count <= @end() and @held == old @held
+  claim @history == old @history and @longest() == (old self).longest()
+
+  if count <= @end() { return }
+  @slots.rotate_left(@next_slot)
+  @next_slot = 0
+}
+
+// Returns the newest `count` tokens, from the oldest.
+pub fn Recent.latest(self, count: Size) -> [Token] {
+  proved require count <= @held, count <= @end()
+
+  claim never panics
+  claim result == @history[@history.size - count..]
+
+  @slots[@end() - count..@end()]
+}
+
+// Where the newest token's slot ends.
+pub fn Recent.end(self) -> Size {
+  if @next_slot == 0 { @slots.size } else { @next_slot }
+}
+
 fn Recent.slot_of(self, age: Size) -> Int {
   if age < @next_slot { @next_slot - 1 - age } else { @next_slot - 1 - age + @slots.size }
 }

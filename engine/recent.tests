@@ -18,6 +18,12 @@ test "the ring agrees with a list that drops its first item" (seed: u32) {
       plain.truncate(plain.size - count)
     }
 
+    if rng.chance(0.3) {
+      newest = plain.last_items(rng.between(0, plain.size))
+      recent.line_up(newest.size)
+      expect recent.latest(newest.size) == newest
+    }
+
     expect List.filled_by(recent.held, age => recent.get(age)) == plain.reversed()
     expect recent.size() == min(plain.size, window)
   }

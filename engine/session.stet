@@ -4,11 +4,8 @@ import ./cache { Cache }
 import ./characters { Cuts }
 import ./controls { bans_are_counted, nothing_is_lowered }
 import ./cuts { place_of }
-import ./layer_caches {
-  all_follow, are_caches, clear_all, have_grown, layer_follows, layer_has_had, layer_is_full,
-  truncate_all,
-}
-import ./layers { Overflow, Workspace, batch_size, zeros }
+import ./layer_caches { all_follow, layer_has_had, layer_is_full }
+import ./layers { Overflow, zeros }
 import ./matrix { Count }
 import ./model { Model }
 import ./recent { Recent }
@@ -16,6 +13,7 @@ import ./reply { Reply, Stop, is_reply, is_unfinished }
 import ./sampler { Sampler, allowed_is_safe, is_greedy_choice }
 import ./softmax { are_finite, are_probabilities, exp_gives_fractions, longest_proved_row }
 import ./stream { Stream }
+import ./transformer { Transformer }
 import ./vocabulary { Token }
 
 pub type Problem = unknown_token(Token) | no_prompt | overflow | all_banned | cannot_take_back(Int)
@@ -37,9 +35,8 @@ pub type Session {
   model: read Model,
   pub readonly window: Count,
   pub readonly length: Size,  // how many tokens the conversation has had, including dropped ones
-  caches: List<List<Cache>>,  // by layer, and then by key-value head
+  transformer: Transformer,
   recent: Recent,
-  workspace: Workspace,
   next_logits: List<F32>,
   chances: List<F32>,  // where a sampler works out each token's probability
   powers: List<F32>,  // and where top-p adds them up
@@ -51,7 +48,7 @@ pub type Session {
   claim @next_logits.size == @model.vocabulary.size()
   claim @chances.size == @next_logits.size and @powers.size == @next_logits.size
 
-  claim identical(@workspace.shape, @model.shape) and @workspace.window == @window
+  claim identical(@transformer.model, @model) and @transformer.window() == @window
   claim @length == 0 or are_finite(@next_logits)
   claim @recent.history == @tokens and @recent.window == @window
 
@@ -60,8 +57,8 @@ pub type Session {
 
   // Each head of each layer has a cache with the session's window. It has been given that head's
   // entry for each of the latest tokens, once and in order, and for at least all that fit.
-  claim are_caches(@caches, @model.shape, @window) and all_follow(@caches, @tokens)
-  claim every layer_caches in @caches { layer_is_full(layer_caches, @length) }
+  claim all_follow(@transformer.caches, @tokens)
+  claim every layer_caches in @transformer.caches { layer_is_full(layer_caches, @length) }
 
   claim every method except [probabilities] {
     @window == old @window and identical(@model, old @model)
@@ -73,14 +70,12 @@ pub fn Session.new(model: Model, window: Count) -> Session {
   claim result.window == window and result.length == 0
 
   shape = model.shape
-  layer_caches = List.filled(shape.key_value_heads, Cache.new(window, shape.head_size()))
   Session {
     model,
     window,
     length: 0,
-    caches: List.filled(model.layers.size, layer_caches),
+    transformer: Transformer.new(model, window),
     recent: Recent.new(window, older: refill_size(shape.layers, window)),
-    workspace: Workspace.new(shape, window),
     next_logits: zeros(shape.vocabulary_size),
     chances: zeros(shape.vocabulary_size),
     powers: zeros(shape.vocabulary_size),
@@ -132,21 +127,15 @@ pub fn Session.feed(edit self, tokens: [Token]) fails Problem uses nothing {
 
   if tokens.is_empty() { return }
   {
-    var fed: Size = 0
-    while fed < tokens.size {
-      batch = tokens[fed..min(fed + batch_size, tokens.size)]
-      fed += batch.size
-      (depth, is_last) = (@model.layers.size, fed == tokens.size)
-      run_layers(@model, depth, batch, @length, @tokens, is_last, edit @workspace, edit @caches)
-      @length = Size.of(@length + batch.size) else fail Overflow {}
-      @tokens = proof_only(@tokens + batch)
-      @recent.extend(batch)
-    }
-
-    @workspace.predict(@model.final_norm, @model.output_matrix(), edit @next_logits)
+    length = Size.of(@length + tokens.size) else fail Overflow {}
+    @transformer.run(@model.layers.size, tokens, @length, @tokens)
+    @transformer.predict(edit @next_logits)
+    @length = length
+    @tokens = proof_only(@tokens + tokens)
+    @recent.extend(tokens)
   } catch Overflow {} {
     // Some layers have already dropped their oldest position, so there's no way back.
-    clear_all(edit @caches)
+    @transformer.clear()
     @recent.clear()
     @length = 0
     @tokens = proof_only([])
@@ -362,7 +351,7 @@ pub fn Session.reset(edit self) {
   claim never panics
   claim @length == 0
 
-  clear_all(edit @caches)
+  @transformer.clear()
   @recent.clear()
   @length = 0
   @tokens = proof_only([])
@@ -403,23 +392,24 @@ pub fn Session.take_back(edit self, count: Int) fails Problem uses nothing {
 
   // While the caches have dropped nothing, only the last token has to run again, for its logits.
   first = if @length <= @window {
-    truncate_all(edit @caches, remaining - 1)
+    @transformer.truncate(remaining - 1)
     remaining - 1
   } else {
-    clear_all(edit @caches)
+    @transformer.clear()
     max(refill_start(@model.layers.size, @window, remaining), 0)
   }
 
   @length = remaining
   @tokens = proof_only(@tokens[..remaining])
   @recent.take_back(count)
+  @recent.line_up(remaining - first)
   {
-    refill(@model, @recent, first, remaining, edit @workspace, edit @caches)
-    @workspace.predict(@model.final_norm, @model.output_matrix(), edit @next_logits)
+    refill(edit @transformer, @recent.latest(remaining - first), first, @tokens)
+    @transformer.predict(edit @next_logits)
   } catch Overflow {} {
     // Every key and value has been worked out before, and only the logits can be new. Those can't
     // overflow in a model of under ten billion weights.
-    clear_all(edit @caches)
+    @transformer.clear()
     @recent.clear()
     @length = 0
     @tokens = proof_only([])
@@ -445,46 +435,42 @@ spec fn are_staggered(caches: [List<Cache>], start: Int, window: Int, end: Int) 
   }
 }
 
-// Runs the conversation again from `first`, and leaves its last token's state in the workspace. A
-// position only attends in a layer that has all of its window, so it gets the numbers that it did
-// before.
+// Runs the conversation's `latest` tokens again, which start at `first`, so that the next can be
+// predicted. A position only attends in a layer that has all of its window, so it gets the numbers
+// that it did before.
 fn refill(
-  model: Model,
-  recent: Recent,
+  edit transformer: Transformer,
+  latest: [Token],
   first: Size,
-  length: Size,
-  edit workspace: Workspace,
-  edit caches: [List<Cache>],
+  conversation: ProofOnly<List<Token>>,
 ) fails Overflow {
-  spec start = refill_start(model.layers.size, recent.window, length)
-  proved require length == recent.history.size, max(start, 0) <= first < length
-  proved require recent.window == workspace.window,
-    length - first <= recent.held,
-    every token in recent.history { token < model.vocabulary.size() }
-  proved require identical(workspace.shape, model.shape),
-    are_caches(caches, model.shape, workspace.window)
-  proved require first == max(start, 0) or length < workspace.window
-  proved require all_follow(caches, recent.history[..first]),
-    are_staggered(caches, start, workspace.window, first)
+  proved require first < conversation.size <= 1 << 56, latest == conversation[first..]
+  spec before = old transformer
+  spec start = refill_start(before.model.layers.size, before.window(), conversation.size)
+  proved require every token in latest { token < transformer.model.vocabulary.size() }
+  proved require start <= first, first == max(start, 0) or conversation.size < transformer.window()
+  proved require all_follow(transformer.caches, conversation[..first]),
+    are_staggered(transformer.caches, start, transformer.window(), first)
 
   claim never panics
-  claim identical(workspace.shape, model.shape) and workspace.window == old workspace.window
-  claim are_caches(caches, model.shape, workspace.window)
+  claim identical(transformer.model, before.model) and transformer.window() == before.window()
   claim if succeeds {
-    all_follow(caches, recent.history) and workspace.positions == 1
+    all_follow(transformer.caches, conversation) and transformer.can_predict()
   }
 
   claim if succeeds {
-    every layer_caches in caches { layer_is_full(layer_caches, length) }
+    every layer_caches in transformer.caches { layer_is_full(layer_caches, conversation.size) }
   }
 
-  (layers, window) = (model.layers.size, workspace.window)
-  var position = first, batch = [Token(0); batch_size]
+  (layers, window) = (transformer.model.layers.size, transformer.window())
+  length = first + latest.size
+  var position = first
   for depth in 1..layers + 1 {
     invariant position
       == if depth > layers { length } else { max(first, start + (depth - 1) * window) }
-    invariant all_follow(caches, recent.history[..position])
-      and are_staggered(caches, start, window, position)
+    invariant all_follow(transformer.caches, conversation[..position])
+      and are_staggered(transformer.caches, start, window, position)
+    invariant if depth > layers { transformer.can_predict() }
 
     end = if depth < layers {
       refill_start(layers, window, length) + depth * window
@@ -492,66 +478,9 @@ fn refill(
       length
     }
 
-    while position < end {
-      invariant are_caches(caches, model.shape, window)
-      invariant max(first, start + (depth - 1) * window) <= position <= max(first, end)
-      invariant all_follow(caches, recent.history[..position])
-        and are_staggered(caches, start, window, position)
-
-      edit tokens = batch[..min(batch_size, end - position)]
-      for at in 0..tokens.size { tokens[at] = recent.get(length - 1 - position - at) }
-      earlier: ProofOnly<List<Token>> = proof_only(recent.history[..position])
-      is_last = position + tokens.size == length
-      run_layers(model, depth, tokens, position, earlier, is_last, edit workspace, edit caches)
-      position += tokens.size
-    }
-  }
-}
-
-// Adds tokens to the caches of the first `depth` layers. If `will_predict` is set, the last token's
-// state is left in the workspace.
-fn run_layers(
-  model: Model,
-  depth: Size,
-  tokens: [Token],
-  position: Size,
-  earlier: ProofOnly<List<Token>>,
-  will_predict: Bool,
-  edit workspace: Workspace,
-  edit caches: [List<Cache>],
-) fails Overflow {
-  proved require 0 < tokens.size <= batch_size,
-    every token in tokens { token < model.vocabulary.size() }
-  proved require identical(workspace.shape, model.shape),
-    are_caches(caches, model.shape, workspace.window)
-  proved require position == earlier.size, all_follow(caches, earlier)
-  proved require 0 < depth <= caches.size, depth == caches.size or not will_predict
-
-  // A layer that passes the batch on has its whole window, and no cache is left with a gap.
-  proved require every at in 0..depth - 1 { layer_is_full(caches[at], position) }
-  proved require every at in depth..caches.size { layer_has_had(caches[at], 0) }
-
-  claim never panics
-  claim identical(workspace.shape, model.shape) and workspace.window == old workspace.window
-  claim are_caches(caches, model.shape, workspace.window)
-  claim if succeeds { all_follow(caches, earlier + tokens) }
-  claim if succeeds { have_grown(caches, old caches, depth, tokens.size) }
-  claim if succeeds and will_predict { workspace.positions == 1 }
-
-  workspace.begin(model.embedding, tokens, position)
-  for index, layer in model.layers[..depth] {
-    invariant index == depth or workspace.positions == tokens.size
-
-    // The layers so far have had the batch, and the others haven't.
-    invariant every at, layer_caches in caches {
-      layer_follows(layer_caches, if at < index { earlier + tokens } else { earlier })
-    }
-
-    // Only a prediction reads the last layer's states, so the other positions stop at its caches.
-    // That hides no overflow. A state that isn't finite gives a key that isn't, and a normed state
-    // and half-float weights can't make a query large enough to overflow a score.
-    kept = if index + 1 < depth { tokens.size } else if will_predict { 1 } else { 0 }
-    workspace.attend(layer, edit caches[index], kept)
-    workspace.feed_forward(layer)
+    if end <= position { continue }
+    tokens = latest[position - first..end - first]
+    transformer.run(depth, tokens, position, proof_only(conversation[..position]))
+    position = end
   }
 }
