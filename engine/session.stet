@@ -1,14 +1,14 @@
 // One conversation with a model.
 
-import ./cache { Cache }
 import ./characters { Cuts }
 import ./controls { bans_are_counted, nothing_is_lowered }
 import ./cuts { place_of }
-import ./layer_caches { all_follow, layer_has_had, layer_is_full }
+import ./layer_caches { all_follow, layer_is_full }
 import ./layers { Overflow, zeros }
 import ./matrix { Count }
 import ./model { Model }
 import ./recent { Recent }
+import ./refill { refill, refill_size, rewind }
 import ./reply { Reply, Stop, is_reply, is_unfinished }
 import ./sampler { Sampler, allowed_is_safe, is_greedy_choice }
 import ./softmax { are_finite, are_probabilities, exp_gives_fractions, longest_proved_row }
@@ -135,10 +135,7 @@ pub fn Session.feed(edit self, tokens: [Token]) fails Problem uses nothing {
     @recent.extend(tokens)
   } catch Overflow {} {
     // Some layers have already dropped their oldest position, so there's no way back.
-    @transformer.clear()
-    @recent.clear()
-    @length = 0
-    @tokens = proof_only([])
+    forget(edit @transformer, edit @recent, edit @length, edit @tokens)
     fail :overflow
   }
 }
@@ -351,10 +348,21 @@ pub fn Session.reset(edit self) {
   claim never panics
   claim @length == 0
 
-  @transformer.clear()
-  @recent.clear()
-  @length = 0
-  @tokens = proof_only([])
+  forget(edit @transformer, edit @recent, edit @length, edit @tokens)
+}
+
+// This takes fields, since an overflow leaves the session's claims broken until it's emptied, and
+// no method can be called meanwhile.
+inline fn forget(
+  edit transformer: Transformer,
+  edit recent: Recent,
+  edit length: Size,
+  edit tokens: ProofOnly<List<Token>>,
+) {
+  transformer.clear()
+  recent.clear()
+  length = 0
+  tokens = proof_only([])
 }
 
 // Removes the conversation's last `count` tokens, as if they had never been fed or produced. A long
@@ -390,15 +398,7 @@ pub fn Session.take_back(edit self, count: Int) fails Problem uses nothing {
     fail :cannot_take_back(count)
   }
 
-  // While the caches have dropped nothing, only the last token has to run again, for its logits.
-  first = if @length <= @window {
-    @transformer.truncate(remaining - 1)
-    remaining - 1
-  } else {
-    @transformer.clear()
-    max(refill_start(@model.layers.size, @window, remaining), 0)
-  }
-
+  first = rewind(edit @transformer, @length, remaining, @tokens)
   @length = remaining
   @tokens = proof_only(@tokens[..remaining])
   @recent.take_back(count)
@@ -409,78 +409,7 @@ pub fn Session.take_back(edit self, count: Int) fails Problem uses nothing {
   } catch Overflow {} {
     // Every key and value has been worked out before, and only the logits can be new. Those can't
     // overflow in a model of under ten billion weights.
-    @transformer.clear()
-    @recent.clear()
-    @length = 0
-    @tokens = proof_only([])
+    forget(edit @transformer, edit @recent, edit @length, edit @tokens)
     fail :overflow
-  }
-}
-
-// Where the first layer starts, when the caches are refilled for a conversation of this length.
-// A layer's keys depend on a window of positions in the layer below, so each starts a window after
-// that one, and the last gets at least a window. Each starts at a multiple of the window, so that a
-// position has the slot that it had before, or at 0 if its start would be negative.
-fn refill_start(layers: Count, window: Count, length: Size) -> Int {
-  length.round_down(window) - layers * window
-}
-
-// How many of a conversation's latest tokens are always enough to refill the caches.
-fn refill_size(layers: Count, window: Count) -> Int { (layers + 1) * window }
-
-// Whether each layer has had the positions from its own start up to `end`.
-spec fn are_staggered(caches: [List<Cache>], start: Int, window: Int, end: Int) -> Bool {
-  every index, layer_caches in caches {
-    layer_has_had(layer_caches, max(end - max(start + index * window, 0), 0))
-  }
-}
-
-// Runs the conversation's `latest` tokens again, which start at `first`, so that the next can be
-// predicted. A position only attends in a layer that has all of its window, so it gets the numbers
-// that it did before.
-fn refill(
-  edit transformer: Transformer,
-  latest: [Token],
-  first: Size,
-  conversation: ProofOnly<List<Token>>,
-) fails Overflow {
-  proved require first < conversation.size <= 1 << 56, latest == conversation[first..]
-  spec before = old transformer
-  spec start = refill_start(before.model.layers.size, before.window(), conversation.size)
-  proved require every token in latest { token < transformer.model.vocabulary.size() }
-  proved require start <= first, first == max(start, 0) or conversation.size < transformer.window()
-  proved require all_follow(transformer.caches, conversation[..first]),
-    are_staggered(transformer.caches, start, transformer.window(), first)
-
-  claim never panics
-  claim identical(transformer.model, before.model) and transformer.window() == before.window()
-  claim if succeeds {
-    all_follow(transformer.caches, conversation) and transformer.can_predict()
-  }
-
-  claim if succeeds {
-    every layer_caches in transformer.caches { layer_is_full(layer_caches, conversation.size) }
-  }
-
-  (layers, window) = (transformer.model.layers.size, transformer.window())
-  length = first + latest.size
-  var position = first
-  for depth in 1..layers + 1 {
-    invariant position
-      == if depth > layers { length } else { max(first, start + (depth - 1) * window) }
-    invariant all_follow(transformer.caches, conversation[..position])
-      and are_staggered(transformer.caches, start, window, position)
-    invariant if depth > layers { transformer.can_predict() }
-
-    end = if depth < layers {
-      refill_start(layers, window, length) + depth * window
-    } else {
-      length
-    }
-
-    if end <= position { continue }
-    tokens = latest[position - first..end - first]
-    transformer.run(depth, tokens, position, proof_only(conversation[..position]))
-    position = end
   }
 }
