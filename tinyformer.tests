@@ -1,5 +1,5 @@
 import random
-import ./engine/samples { flat_model, fragments, mixture }
+import ./engine/samples { flat_model, fragments, is_character, mixture }
 
 // The layers of this model do nothing, and each token predicts the next, with 0 after the last.
 fn reciter_of(pieces: [List<u8>]) -> Model {
@@ -145,8 +145,6 @@ test "the start of a character is written as soon as it can't be finished" {
   expect recital([[0xe4], ['a'], ['b']], Stop { max_tokens: 9, text: "ab" })
     == ([wrote(2, [0xe4])], :text, 3)
 }
-
-fn is_character(bytes: [u8]) -> Bool { bytes.utf8() is some(text) and text.char_count() == 1 }
 
 // Whether these bytes are a character or the start of one. If any continuation bytes would finish
 // it, the lowest or the highest will.

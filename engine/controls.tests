@@ -5,7 +5,7 @@ import math
 import random
 import ./model { Model }
 import ./sampler { Sampler }
-import ./samples { constant_file, sample_file, small }
+import ./samples { constant_file, random_tokens, sample_file, small }
 import ./session { Session }
 import ./shape { Shape }
 
@@ -67,16 +67,12 @@ fn are_chances_of(probabilities: [F32], kept: [Candidate], temperature: F32) -> 
     and (math.exact_sum(probabilities.map(probability => F64(probability))) - 1.0).abs() <= 0.000001
 }
 
-fn random_tokens(edit rng: random.Rng, vocabulary_size: Size, most: Size) -> List<Token> {
-  List.filled_by(rng.between(0, most), _ => Token(rng.below(vocabulary_size)))
-}
-
 fn random_controls(edit rng: random.Rng, size: Size) -> Controls {
   Controls {
-    banned: if rng.chance(0.5) { random_tokens(edit rng, size, size - 1) } else { [] },
+    banned: if rng.chance(0.5) { random_tokens(edit rng, size, rng.below(size)) } else { [] },
     repeat_penalty: [F32(1), 1.1, 2.0, 3e38][rng.below(4)],
     lookback: if rng.chance(0.5) { rng.between(1, 8) } else { none },
-    exempt: if rng.chance(0.5) { random_tokens(edit rng, size, size) } else { [] },
+    exempt: if rng.chance(0.5) { random_tokens(edit rng, size, rng.between(0, size)) } else { [] },
     top_k: if rng.chance(0.5) { rng.between(1, size + 1) } else { none },
     top_p: [1.0, 0.5, 0.9999999, 1.0 - rng.float(), 1.0 - rng.float()][rng.below(5)],
   }
@@ -103,7 +99,8 @@ test "any controls give the plain account's probabilities, through a conversatio
       seen.clear()
     }
 
-    turn = random_tokens(edit rng, size, if rng.chance(0.8) { 1 } else { 30 })
+    longest = if rng.chance(0.8) { 1 } else { 30 }
+    turn = random_tokens(edit rng, size, rng.between(0, longest))
       + if seen.is_empty() { [Token(0)] } else { List<Token>() }
     session.feed(turn)
     seen.extend(turn)

@@ -2,7 +2,7 @@ import ./controls { Lookback, RepeatPenalty }
 import ./cuts { TopK, TopP }
 import ./model { Model }
 import ./reply { Reply, Stop }
-import ./samples { constant_file, letters, sample_file, small }
+import ./samples { constant_file, constant_logits, constant_model, letters, sample_file, small }
 import ./session { Problem, Session }
 import ./softmax { softmax }
 import ./vocabulary { Token }
@@ -41,8 +41,6 @@ test "scores that aren't finite give no token" {
   expect choices(sampler, [1.0, F32.nan()], 1) == [none]
 }
 
-fn model_c() -> Model { Model.from_bytes(constant_file([2.0, 1.0, 1.0, 0.0, -2.0])) }
-
 fn started(model: Model, prompt: [Token] = [4], window: Int = 8) -> Session {
   var session = Session.new(model, window)
   session.feed(prompt)
@@ -55,7 +53,7 @@ fn shown(probabilities: [F32]) -> Text {
 }
 
 fn chances(sampler: Sampler, prompt: [Token] = [4]) -> Text {
-  model = model_c()
+  model = constant_model()
   var session = started(model, prompt)
   shown(session.probabilities(sampler))
 }
@@ -84,7 +82,7 @@ fn warm(controls: Controls, temperature: Temperature = 1.0) -> Sampler {
 }
 
 fn produced(take sampler: Sampler, count: Size, window: Int = 8) -> List<Token> {
-  model = model_c()
+  model = constant_model()
   var session = started(model, window: window)
   List.filled_by(count, _ => session.next(edit sampler))
 }
@@ -106,7 +104,7 @@ test "what rounding leaves over doesn't go to a banned token" {
 }
 
 test "a penalty no longer counts the tokens that were taken back" {
-  model = model_c()
+  model = constant_model()
   var session = started(model, [3, 0, 4])
   sampler = warm(Controls { repeat_penalty: 2.0 })
   expect shown(session.probabilities(sampler)) == "0.296 0.296 0.296 0.109 0.002"
@@ -115,7 +113,7 @@ test "a penalty no longer counts the tokens that were taken back" {
 }
 
 test "a penalty looks back from the last token that remains" {
-  model = model_c()
+  model = constant_model()
   var session = started(model, [0, 3])
   sampler = warm(Controls { repeat_penalty: 2.0, lookback: 1 })
   expect shown(session.probabilities(sampler)) == "0.529 0.195 0.195 0.072 0.010"
@@ -124,7 +122,7 @@ test "a penalty looks back from the last token that remains" {
 }
 
 test "banning the stop token forces a long reply" {
-  model = model_c()
+  model = constant_model()
   var session = started(model), sampler = Sampler.greedy(Controls { banned: [0] }), text = ""
   stop = Stop { max_tokens: 3, token: 0 }
   reply = session.generate(edit sampler, stop, piece => text.add(piece.utf8_lossy()))
@@ -141,7 +139,7 @@ test "a sampler that doesn't fit the vocabulary is refused, and nothing changes"
     (Controls { banned: [4, 3, 2, 1, 0, 0] }, Problem.all_banned),
   )
 
-  model = model_c()
+  model = constant_model()
   prompt = [Token(4)][..each(0, 1)]
   var session = started(model, prompt), sampler = warm(controls), text = ""
   stop = Stop { max_tokens: each(0, 3) }
@@ -176,18 +174,18 @@ test "a penalty lowers the latest tokens, apart from exempt ones" {
 }
 
 test "the logits stay the model's own" {
-  model = model_c()
+  model = constant_model()
   var session = started(model)
   var sampler = Sampler.greedy(Controls { banned: [3], repeat_penalty: 4.0 })
   for _ in 0..6 {
     _ = session.next(edit sampler)
     _ = session.probabilities(sampler)
-    expect session.logits() == [2.0, 1.0, 1.0, 0.0, -2.0]
+    expect session.logits() == constant_logits
   }
 }
 
 test "a token is lowered once, and not after a reset or for a refused prompt" {
-  model = model_c()
+  model = constant_model()
   var session = started(model, [0, 0, 4])
   sampler = warm(Controls { repeat_penalty: 2.0 })
   expect shown(session.probabilities(sampler)) == "0.296 0.296 0.296 0.109 0.002"
@@ -199,7 +197,7 @@ test "a token is lowered once, and not after a reset or for a refused prompt" {
 }
 
 test "a token that another sampler made is lowered too" {
-  model = model_c()
+  model = constant_model()
   var session = started(model), plain = Sampler.greedy()
   var penalizing = Sampler.greedy(Controls { repeat_penalty: 4.0 })
   expect session.next(edit plain) == 0
@@ -255,14 +253,14 @@ test "top-p keeps the fewest tokens that reach it, after top-k and at the temper
 }
 
 test "controls that lower and remove nothing change no token" (seed: u64) {
-  model = model_c()
+  model = constant_model()
   controls = each(
     Controls { banned: [], repeat_penalty: 1.0, top_k: 9, top_p: 1.0 },
     Controls { repeat_penalty: 2.0, exempt: [0, 1, 2, 4], top_k: 5, top_p: 0.999 },
   )
 
   // This is how tokens were drawn before there were controls.
-  var rng = random.new(seed), row = [F32(2), 1.0, 1.0, 0.0, -2.0]
+  var rng = random.new(seed), row = copy constant_logits
   expect softmax(edit row, 1.0)
   expected = List.filled_by(100, _ => Token(index_at(row, rng.float()) else 0))
   expect produced(Sampler.with_temperature(1.0, seed, controls), 100) == expected

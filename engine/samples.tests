@@ -5,6 +5,7 @@ import random
 import ./matrix { Matrix }
 import ./model { Model }
 import ./shape { PositiveFloat, Shape, Tensor }
+import ./vocabulary { Token }
 import ./writer { encode_model }
 
 pub const small = Shape {
@@ -55,6 +56,15 @@ pub fn constant_file(logits: [F32]) -> List<u8> {
   })
 }
 
+// Two tokens tie, and the others have a score of each sign, and of zero.
+pub const constant_logits: List<F32> = [2.0, 1.0, 1.0, 0.0, -2.0]
+
+pub fn constant_model() -> Model { Model.from_bytes(constant_file(constant_logits)) }
+
+pub fn random_tokens(edit rng: random.Rng, vocabulary_size: Size, count: Size) -> List<Token> {
+  List.filled_by(count, _ => Token(rng.below(vocabulary_size)))
+}
+
 pub fn row_of(matrix: Matrix, row: Int) -> List<F32> {
   var numbers = List.filled(matrix.columns, F32.nan())
   matrix.copy_row(row, edit numbers)
@@ -64,6 +74,8 @@ pub fn row_of(matrix: Matrix, row: Int) -> List<F32> {
 // Characters of each size, and then a cut one, an overlong one, a surrogate and some stray bytes.
 pub const fragments: List<List<u8>> = ["a", "b", "é", "中", "😀"].map(text => copy text.bytes)
   + [[0xe4, 0xb8], [0xc0, 0xad], [0xed, 0xb8, 0xad], [0xe4], [0xad], [0xff]]
+
+pub fn is_character(bytes: [u8]) -> Bool { bytes.utf8() is some(text) and text.char_count() == 1 }
 
 pub fn mixture(edit rng: random.Rng, choices: [List<u8>], count: Size) -> List<u8> {
   List.filled_by(count, _ => choices[rng.below(choices.size)]).flatten()

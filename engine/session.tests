@@ -2,16 +2,12 @@ import random
 import ./controls { Controls }
 import ./plain { plain_logits }
 import ./samples {
-  constant_file, flat_file, flat_model, letters, one_layer, overflowing_model, overflowing_weight,
-  sample_file, sample_weight, small,
+  constant_model, flat_file, flat_model, letters, one_layer, overflowing_model, overflowing_weight,
+  random_tokens, sample_file, sample_weight, small,
 }
 import ./shape { LayerTensor, Shape, Tensor }
 import ./stepwise { stepwise_logits }
 import ./writer { encode_model }
-
-fn random_tokens(edit rng: random.Rng, shape: Shape, count: Size) -> List<Token> {
-  List.filled_by(count, _ => Token(rng.below(shape.vocabulary_size)))
-}
 
 fn logits_after(model: Model, window: Count, tokens: [Token]) -> List<F32> {
   var session = Session.new(model, window)
@@ -59,14 +55,15 @@ test "logits agree with a plain transformer, for any small shape" (seed: u32) {
     norm_epsilon: F32(0.001 + rng.float()),
   }
 
-  tokens = random_tokens(edit rng, shape, 12)
+  tokens = random_tokens(edit rng, shape.vocabulary_size, 12)
   expect distance_from_plain(shape, rng.between(1, 7), tokens) <= logit_tolerance
 }
 
 test "logits agree with a plain transformer, when every size is over a panel" {
   shape = Shape { ..small, vocabulary_size: 35, width: 34, hidden_width: 37, heads: 1 }
   var rng = random.new(1)
-  expect distance_from_plain(shape, 33, random_tokens(edit rng, shape, 70)) <= logit_tolerance
+  expect distance_from_plain(shape, 33, random_tokens(edit rng, shape.vocabulary_size, 70))
+    <= logit_tolerance
 }
 
 // Feeds the tokens in turns of random sizes. Each turn has to end with exactly the stepwise
@@ -107,7 +104,7 @@ test "logits are exactly the stepwise engine's, for any small shape and any turn
     shares_embedding: rng.chance(0.5),
   }
 
-  tokens = random_tokens(edit rng, shape, rng.between(1, 60))
+  tokens = random_tokens(edit rng, shape.vocabulary_size, rng.between(1, 60))
   expect agrees_with_stepwise(shape, sample_weight, rng.between(1, 20), tokens, edit rng)
 }
 
@@ -119,7 +116,7 @@ test "logits are exactly the stepwise engine's, when every size is over several 
     shape,
     sample_weight,
     67,
-    random_tokens(edit rng, shape, 90),
+    random_tokens(edit rng, shape.vocabulary_size, 90),
     edit rng,
   )
 }
@@ -327,7 +324,7 @@ test "extreme weights overflow just when the stepwise engine does" (seed: u32) {
 
   // Each kind of tensor is all zeros, nearly zero, ordinary, large or as large as it can be.
   scales = List.filled_by(10, _ => [F32(0), 0.000001, 1.0, 1.0, 100.0, 65_504.0][rng.below(6)])
-  tokens = random_tokens(edit rng, shape, 30)
+  tokens = random_tokens(edit rng, shape.vocabulary_size, 30)
   expect agrees_with_stepwise(shape, (tensor, row, column) => {
     kind = if tensor is :layer(_, part) { Int(part) } else { 9 }
     sample_weight(tensor, row, column) * scales[kind]
@@ -355,7 +352,7 @@ test "taking tokens back leaves a session as if it had been fed only the rest" {
 }
 
 test "none or all of a conversation can be taken back, but no more" {
-  model = Model.from_bytes(constant_file([2.0, 1.0, 1.0, 0.0, -2.0]))
+  model = constant_model()
   var session = Session.new(model, 8), sampler = Sampler.greedy()
   session.feed([0, 1, 2])
   count = each(4, -1, Int.max_value(), Int.min_value())
@@ -374,7 +371,7 @@ test "none or all of a conversation can be taken back, but no more" {
 test "a long conversation can go back by a window from the longest that it has been" {
   model = Model.from_bytes(sample_file(small))
   var session = Session.new(model, 3), rng = random.new(1)
-  tokens = random_tokens(edit rng, small, each(13..20))
+  tokens = random_tokens(edit rng, small.vocabulary_size, each(13..20))
   session.feed(tokens)
   expect session.take_back(4) fails :cannot_take_back(4)
   expect session.is_as_if_fed(tokens)
@@ -407,7 +404,7 @@ test "an overflow starts the limit on taking back afresh" {
 test "a conversation of up to `layers + 2` windows can go back by any count" {
   model = Model.from_bytes(sample_file(small))
   var session = Session.new(model, 3), rng = random.new(1)
-  tokens = random_tokens(edit rng, small, 12)
+  tokens = random_tokens(edit rng, small.vocabulary_size, 12)
   session.feed(tokens)
   count = each(0..=12)
   session.take_back(count)
@@ -418,7 +415,7 @@ test "tokens can be taken back when a window is longer than a batch" {
   shape = Shape { ..small, layers: 3, key_value_heads: 2 }
   model = Model.from_bytes(sample_file(shape))
   var session = Session.new(model, 29), rng = random.new(1)
-  tokens = random_tokens(edit rng, shape, 175)
+  tokens = random_tokens(edit rng, shape.vocabulary_size, 175)
   session.feed(tokens)
   count = each(1, 2, 29)
   session.take_back(count)
@@ -434,7 +431,7 @@ test "after any mix of calls, a session is as if it had been fed just what remai
   var sampler = Sampler.with_temperature(1.0, seed, Controls { repeat_penalty: 1.5 })
   for _ in 0..10 {
     if tokens.is_empty() or rng.chance(0.3) {
-      turn = random_tokens(edit rng, shape, rng.between(1, 3 * window))
+      turn = random_tokens(edit rng, shape.vocabulary_size, rng.between(1, 3 * window))
       session.feed(turn)
       tokens.extend(turn)
     } else if rng.chance(0.3) {

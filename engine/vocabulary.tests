@@ -1,14 +1,25 @@
 import random
 import ./model { Model }
-import ./samples { every_byte, flat_file, fragments, mixture, small }
+import ./samples { every_byte, fragments, is_character, mixture, small }
 import ./shape { Shape }
 import ./writer { encode_model }
 
-fn vocabulary_of(pieces: [Str]) -> Vocabulary {
-  Vocabulary.new(pieces.map(piece => copy piece.bytes))
-}
+fn pieces_of(texts: [Str]) -> List<List<u8>> { texts.map(text => copy text.bytes) }
 
-fn is_character(bytes: [u8]) -> Bool { bytes.utf8() is some(text) and text.char_count() == 1 }
+// Returns the vocabulary of a weights file that has these pieces. `Vocabulary.new` has to agree.
+fn vocabulary_of(pieces: [List<u8>], is_built_on_characters: Bool = false) -> Vocabulary {
+  shape = Shape {
+    ..small,
+    vocabulary_size: pieces.size,
+    width: 2,
+    heads: 1,
+    has_character_vocabulary: is_built_on_characters,
+  }
+
+  vocabulary = Model.from_bytes(encode_model(shape, pieces, (_, _, _) => 0.0)).vocabulary
+  if vocabulary != Vocabulary.new(pieces, is_built_on_characters) { panic("they don't agree") }
+  vocabulary
+}
 
 fn plain_find(pieces: [List<u8>], piece: [u8], is_built_on_characters: Bool) -> Int? {
   if is_built_on_characters and is_character(piece) {
@@ -55,7 +66,7 @@ fn plain_encode(pieces: [List<u8>], text: [u8], is_built_on_characters: Bool = f
 }
 
 test "lower tokens are merged first, and from the left" {
-  vocabulary = vocabulary_of(["a", "b", "c", "bc", "ab", "aa", "abc"])
+  vocabulary = vocabulary_of(pieces_of(["a", "b", "c", "bc", "ab", "aa", "abc"]))
   expect vocabulary.encode("") == []
   expect vocabulary.encode("ab") == [4]
   expect vocabulary.encode("abc") == [6]
@@ -64,65 +75,46 @@ test "lower tokens are merged first, and from the left" {
 }
 
 test "control tokens and repeated pieces are never chosen" {
-  expect vocabulary_of(["", "a", "a"]).encode("aa") == [1, 1]
-}
-
-// Encodes the text with these control tokens, then the bytes, and then two merges.
-fn encoded_with(controls: [Str], text: Str) -> List<Token> {
-  pieces = controls.map(piece => copy piece.bytes)
-    + every_byte
-    + ["</", "s>"].map(piece => copy piece.bytes)
-  Model.from_bytes(flat_file(pieces)).vocabulary.encode(text)
+  expect vocabulary_of(pieces_of(["", "a", "a"])).encode("aa") == [1, 1]
 }
 
 test "text only encodes to a control token if the file gives that token bytes" {
-  expect encoded_with(["", "", ""], "<s>x</s>") == [63, 260, 123, 259, 260]
-  expect encoded_with(["", "<s>", "</s>"], "<s>x</s>") == [1, 123, 2]
+  // The control tokens are followed by the bytes, and then by two merges.
+  others = every_byte + pieces_of(["</", "s>"])
+  unspelled = vocabulary_of(pieces_of(["", "", ""]) + others)
+  spelled = vocabulary_of(pieces_of(["", "<s>", "</s>"]) + others)
+  expect unspelled.encode("<s>x</s>") == [63, 260, 123, 259, 260]
+  expect spelled.encode("<s>x</s>") == [1, 123, 2]
 }
 
 test "a byte with no token is refused" {
-  expect vocabulary_of(["a", "ab"]).encode("aab") fails UnknownByte { offset: 2, byte: 'b' }
+  expect vocabulary_of(pieces_of(["a", "ab"])).encode("aab") fails UnknownByte {
+    offset: 2,
+    byte: 'b',
+  }
 }
 
 test "encoding agrees with a plain version, and spells the text" (seed: u32) {
   var rng = random.new(seed)
-  var pieces = List.filled_by(12, _ => letters(edit rng, rng.below(5)))
-  pieces.extend([copy "a".bytes, copy "b".bytes])
+  both = pieces_of(["a", "b"])
+  var pieces = List.filled_by(12, _ => mixture(edit rng, both, rng.below(5)))
+  pieces.extend(both)
   rng.shuffle(edit pieces)
-  text = letters(edit rng, rng.below(40))
+  text = mixture(edit rng, both, rng.below(40))
 
-  vocabulary = Vocabulary.new(pieces)
+  vocabulary = vocabulary_of(pieces)
   tokens = vocabulary.encode(text)
   expect tokens.map(token => Int(token)) == plain_encode(pieces, text)
   expect tokens.flat_map(token => copy vocabulary.piece(token)) == text
 }
 
-fn letters(edit rng: random.Rng, count: Size) -> List<u8> {
-  List.filled_by(count, _ => u8('a' + rng.below(2)))
-}
-
-// Returns the vocabulary of a weights file that has these pieces.
-fn loaded(pieces: [List<u8>], is_built_on_characters: Bool) -> Vocabulary {
-  shape = Shape {
-    ..small,
-    vocabulary_size: pieces.size,
-    width: 2,
-    heads: 1,
-    has_character_vocabulary: is_built_on_characters,
-  }
-
-  Model.from_bytes(encode_model(shape, pieces, (_, _, _) => 0.0)).vocabulary
-}
-
 // Three control tokens, the fallback bytes, two merges and then single characters.
 fn published_pieces() -> List<List<u8>> {
-  List.filled(3, List<u8>())
-    + every_byte
-    + [" a", "中文", " ", "a", ".", "中", "文"].map(piece => copy piece.bytes)
+  List.filled(3, List<u8>()) + every_byte + pieces_of([" a", "中文", " ", "a", ".", "中", "文"])
 }
 
 test "a vocabulary that's built on characters starts from them, and falls back on bytes" {
-  vocabulary = loaded(published_pieces(), is_built_on_characters: true)
+  vocabulary = vocabulary_of(published_pieces(), is_built_on_characters: true)
   expect vocabulary.encode("a a.") == [262, 259, 263]
   expect vocabulary.encode("中文中") == [260, 264]
   expect vocabulary.find(".") == 263
@@ -131,7 +123,7 @@ test "a vocabulary that's built on characters starts from them, and falls back o
 }
 
 test "any other vocabulary starts from bytes" {
-  vocabulary = loaded(published_pieces(), is_built_on_characters: false)
+  vocabulary = vocabulary_of(published_pieces(), is_built_on_characters: false)
   expect vocabulary.encode("a a.") == [100, 259, 49]
   expect vocabulary.encode("中文中") == [231, 187, 176, 233, 153, 138, 231, 187, 176]
   expect vocabulary.find(".") == 49
@@ -149,7 +141,7 @@ test "both kinds of vocabulary agree with a plain one, on any bytes" (seed: u32)
   }
 
   rng.shuffle(edit pieces)
-  vocabulary = loaded(pieces, is_built_on_characters)
+  vocabulary = vocabulary_of(pieces, is_built_on_characters)
   for piece in pieces + fragments {
     found = vocabulary.find(piece).map(token => Int(token))
     expect found == plain_find(pieces, piece, is_built_on_characters)

@@ -1,6 +1,6 @@
 import codec
 
-const small = Shape {
+const tiny = Shape {
   vocabulary_size: 2,
   width: 2,
   hidden_width: 3,
@@ -44,19 +44,19 @@ test "a file has the documented layout" {
     "b064 b164 b464 b564",  // output
   ]
 
-  expect codec.hex(encode_model(small, pieces, telltale)) == expected.join("").replace(" ", "")
+  expect codec.hex(encode_model(tiny, pieces, telltale)) == expected.join("").replace(" ", "")
 }
 
 test "a shared embedding is flagged, and stored once" {
-  separate = encode_model(small, pieces, telltale)
-  sharing = encode_model(Shape { ..small, shares_embedding: true }, pieces, telltale)
+  separate = encode_model(tiny, pieces, telltale)
+  sharing = encode_model(Shape { ..tiny, shares_embedding: true }, pieces, telltale)
   expect sharing.le32(36) == 1
   expect sharing[40..] == separate[40..separate.size - 8]
 }
 
 test "a weight that a half float can't hold is refused" {
   bad = each(F32(65520), F32(-1e9), F32.nan())
-  expect encode_model(small, pieces, (tensor, row, _) => {
+  expect encode_model(tiny, pieces, (tensor, row, _) => {
     if tensor == :layer(0, :up) and row == 2 { bad } else { 65504.0 }
   }) fails BadWeight { tensor: :layer(0, :up), row: 2, column: 0 }
 }
