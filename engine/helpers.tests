@@ -15,6 +15,10 @@ pub fn started(model: Model, prompt: [Token] = [4], window: Int = 8) -> Session 
   session
 }
 
+pub fn logits_after(model: Model, window: Int, tokens: [Token]) -> List<F32> {
+  copy (started(model, tokens, window).logits() else panic("no tokens"))
+}
+
 // Gives probabilities to three places, with a bare 0 or 1 only for one that's exact.
 pub fn shown(probabilities: [F32]) -> Text {
   probabilities.map(p => if p == 0.0 or p == 1.0 { "{p}" } else { p.to_fixed(3) }).join(" ")

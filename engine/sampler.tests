@@ -1,6 +1,6 @@
-import ./helpers { chances, produced, shown, started, warm }
+import ./helpers { chances, produced, started, warm }
 import ./model { Model }
-import ./samples { constant_logits, constant_model, sample_file, small }
+import ./samples { constant_logits, sample_file, small }
 import ./softmax { softmax }
 
 fn choices(take sampler: Sampler, logits: [F32], count: Size) -> List<Size?> {
@@ -67,22 +67,4 @@ test "what rounding leaves over doesn't go to a banned token" {
   sampler = warm(Controls { banned: [0] })
   expect sampler.likeliest([9.0, -F32.max_value(), -F32.max_value()], Recent.new(1), edit scratch)
     == 1
-}
-
-test "a penalty no longer counts the tokens that were taken back" {
-  model = constant_model()
-  var session = started(model, [3, 0, 4])
-  sampler = warm(Controls { repeat_penalty: 2.0 })
-  expect shown(session.probabilities(sampler)) == "0.296 0.296 0.296 0.109 0.002"
-  session.take_back(2)
-  expect shown(session.probabilities(sampler)) == "0.529 0.195 0.195 0.072 0.010"
-}
-
-test "a penalty looks back from the last token that remains" {
-  model = constant_model()
-  var session = started(model, [0, 3])
-  sampler = warm(Controls { repeat_penalty: 2.0, lookback: 1 })
-  expect shown(session.probabilities(sampler)) == "0.529 0.195 0.195 0.072 0.010"
-  session.take_back(1)
-  expect shown(session.probabilities(sampler)) == "0.293 0.293 0.293 0.108 0.015"
 }

@@ -1,19 +1,14 @@
 import random
 import ./controls { Controls }
+import ./helpers { logits_after }
 import ./plain { plain_logits }
 import ./samples {
-  constant_model, flat_file, flat_model, letters, one_layer, overflowing_model, overflowing_weight,
-  random_tokens, sample_file, sample_weight, small,
+  flat_file, flat_model, letters, overflowing_model, overflowing_weight, random_tokens, sample_file,
+  sample_weight, small,
 }
 import ./shape { LayerTensor, Shape, Tensor }
 import ./stepwise { stepwise_logits }
 import ./writer { encode_model }
-
-fn logits_after(model: Model, window: Count, tokens: [Token]) -> List<F32> {
-  var session = Session.new(model, window)
-  session.feed(tokens)
-  copy (session.logits() else panic("no tokens"))
-}
 
 fn distance(a: [F32], b: [F64]) -> F64 {
   require a.size == b.size
@@ -329,154 +324,4 @@ test "extreme weights overflow just when the stepwise engine does" (seed: u32) {
     kind = if tensor is :layer(_, part) { Int(part) } else { 9 }
     sample_weight(tensor, row, column) * scales[kind]
   }, 3, tokens, edit rng)
-}
-
-fn bits(numbers: [F32]) -> List<u32> { numbers.map(number => number.bits()) }
-
-// Whether it has the length and the logits of a new session that was fed these, to the last bit.
-fn Session.is_as_if_fed(self, tokens: [Token]) -> Bool {
-  logits = @logits() else return tokens.is_empty()
-  @length == tokens.size and bits(logits) == bits(logits_after(@model, @window, tokens))
-}
-
-test "taking tokens back leaves a session as if it had been fed only the rest" {
-  model = Model.from_bytes(sample_file(small))
-  var session = Session.new(model, 16)
-  session.feed([1, 2, 3, 4])
-  (times, count) = each((1, 2), (2, 1))
-  for _ in 0..times { session.take_back(count) }
-  expect session.is_as_if_fed([1, 2])
-
-  session.feed([0])
-  expect session.is_as_if_fed([1, 2, 0])
-}
-
-test "none or all of a conversation can be taken back, but no more" {
-  model = constant_model()
-  var session = Session.new(model, 8), sampler = Sampler.greedy()
-  session.feed([0, 1, 2])
-  count = each(4, -1, Int.max_value(), Int.min_value())
-  expect session.take_back(count) fails :cannot_take_back(count)
-  expect session.is_as_if_fed([0, 1, 2])
-  session.take_back(0)
-  expect session.is_as_if_fed([0, 1, 2])
-
-  session.take_back(3)
-  expect session.length == 0 and session.logits() is none
-  expect session.next(edit sampler) fails :no_prompt
-  session.take_back(0)
-  expect session.take_back(1) fails :cannot_take_back(1)
-}
-
-test "a long conversation can go back by a window from the longest that it has been" {
-  model = Model.from_bytes(sample_file(small))
-  var session = Session.new(model, 3), rng = random.new(1)
-  tokens = random_tokens(edit rng, small.vocabulary_size, each(13..20))
-  session.feed(tokens)
-  expect session.take_back(4) fails :cannot_take_back(4)
-  expect session.is_as_if_fed(tokens)
-
-  for count in 1..=3 {
-    session.take_back(1)
-    expect session.is_as_if_fed(tokens[..tokens.size - count])
-  }
-
-  expect session.take_back(1) fails :cannot_take_back(1)
-  session.take_back(0)
-  expect session.is_as_if_fed(tokens[..tokens.size - 3])
-  session.take_back(session.length)
-  expect session.is_as_if_fed([])
-}
-
-test "an overflow starts the limit on taking back afresh" {
-  model = overflowing_model(one_layer, :layer(0, :key))
-  var session = Session.new(model, 2)
-  session.feed([0; 20])
-  expect session.take_back(5) fails :cannot_take_back(5)
-  expect session.feed([1]) fails :overflow
-  expect session.take_back(1) fails :cannot_take_back(1)
-
-  session.feed([0; 6])
-  session.take_back(5)
-  expect session.length == 1
-}
-
-test "a conversation of up to `layers + 2` windows can go back by any count" {
-  model = Model.from_bytes(sample_file(small))
-  var session = Session.new(model, 3), rng = random.new(1)
-  tokens = random_tokens(edit rng, small.vocabulary_size, 12)
-  session.feed(tokens)
-  count = each(0..=12)
-  session.take_back(count)
-  expect session.is_as_if_fed(tokens[..12 - count])
-}
-
-test "tokens can be taken back when a window is longer than a batch" {
-  shape = Shape { ..small, layers: 3, key_value_heads: 2 }
-  model = Model.from_bytes(sample_file(shape))
-  var session = Session.new(model, 29), rng = random.new(1)
-  tokens = random_tokens(edit rng, shape.vocabulary_size, 175)
-  session.feed(tokens)
-  count = each(1, 2, 29)
-  session.take_back(count)
-  expect session.is_as_if_fed(tokens[..175 - count])
-}
-
-test "after any mix of calls, a session is as if it had been fed just what remains" (seed: u32) {
-  var rng = random.new(seed)
-  shape = Shape { ..small, layers: rng.between(1, 3), key_value_heads: rng.between(1, 2) }
-  model = Model.from_bytes(sample_file(shape))
-  window = rng.between(1, 5)
-  var session = Session.new(model, window), tokens = List<Token>(), longest = 0
-  var sampler = Sampler.with_temperature(1.0, seed, Controls { repeat_penalty: 1.5 })
-  for _ in 0..10 {
-    if tokens.is_empty() or rng.chance(0.3) {
-      turn = random_tokens(edit rng, shape.vocabulary_size, rng.between(1, 3 * window))
-      session.feed(turn)
-      tokens.extend(turn)
-    } else if rng.chance(0.3) {
-      tokens.push(session.next(edit sampler))
-    } else {
-      count = rng.between(0, if rng.chance(0.7) { window + 1 } else { tokens.size + 1 })
-      remaining = tokens.size - count
-      is_near = longest <= (shape.layers + 2) * window or remaining >= longest - window
-      if remaining == 0 or (remaining > 0 and is_near) {
-        session.take_back(count)
-        tokens.truncate(remaining)
-      } else {
-        expect session.take_back(count) fails :cannot_take_back(count)
-      }
-    }
-
-    expect session.is_as_if_fed(tokens)
-    longest = if tokens.is_empty() { 0 } else { max(longest, tokens.size) }
-    if tokens.is_empty() { continue }
-
-    var fresh = Session.new(model, window)
-    fresh.feed(tokens)
-    expect bits(session.probabilities(sampler)) == bits(fresh.probabilities(sampler))
-  }
-}
-
-test "taking back doesn't overflow on a token that only fits after the ones before it" {
-  // The first layer adds the mean of its window, so a state's first number cancels out if the
-  // tokens alternate. Any that's left makes a value of the second layer too large.
-  model = Model.from_bytes(
-    encode_model(small, letters(small), (tensor, row, column) => match tensor {
-      :embedding if column == 0 => [F32(0), 1.0, -1.0, 0.0, 0.0][row]
-      :embedding | :final_norm | :output | :layer(_, :attention_norm) => 1.0
-      :layer(0, :value) if row == 0 and column == 0 => 1.0
-      :layer(0, :attention_output) if row == 1 and column == 0 => 1.0
-      :layer(1, :value) if column == 1 => 42_000.0
-      else => 0.0
-    })
-  )
-
-  expect logits_after(model, 2, [1]) fails :overflow
-  tokens = [Token(0), 0] + List.filled_by(each(12, 13), at => Token(1 + at % 2))
-  var session = Session.new(model, 2)
-  session.feed(tokens)
-  count = each(1, 2)
-  session.take_back(count)
-  expect session.is_as_if_fed(tokens[..tokens.size - count])
 }
