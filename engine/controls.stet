@@ -3,6 +3,7 @@
 part proofs/controls
 
 import ./cuts { TopK, TopP }
+import ./prediction { Prediction }
 import ./recent { Recent }
 import ./softmax { are_finite, is_top, largest, removed }
 import ./vocabulary { Token }
@@ -85,22 +86,25 @@ internal fn Controls.unknown_token(self, vocabulary_size: Size) -> Token? {
 // Whether any score could differ from its logit, before the cuts.
 pub fn Controls.can_lower(self) -> Bool { not @banned.is_empty() or @repeat_penalty > 1.0 }
 
-// Writes each token's score before the cuts, and returns the highest, or none if a logit isn't
-// finite.
-internal fn Controls.score(self, logits: [F32], recent: Recent, edit scores: [F32]) -> F32? {
-  require 0 < logits.size <= 0xffff_ffff, scores.size == logits.size
-  proved require @fit(logits.size), every token in recent.tokens() { token < logits.size }
+// Leaves each token's score before the cuts in the scratch space, and returns the highest, or none
+// if a logit isn't finite.
+internal fn Controls.score(self, edit prediction: Prediction, recent: Recent) -> F32? {
+  proved require @fit(prediction.logits.size),
+    every token in recent.tokens() { token < prediction.logits.size }
 
   claim never panics
-  claim (result is not none) == are_finite(logits)
+  claim identical(prediction.logits, old prediction.logits)
+  claim (result is not none) == are_finite(prediction.logits)
   claim if result is some(top) {
-    identical(scores, @scores(logits, recent.tokens()))
-      and is_top(scores, top)
-      and identical(top, top_of(scores))
+    identical(prediction.scratch, @scores(prediction.logits, recent.tokens()))
+      and is_top(prediction.scratch, top)
+      and identical(top, top_of(prediction.scratch))
   }
 
+  logits = prediction.logits[..]
+  edit scratch = prediction.scratch[..]
   highest_logit = try largest(logits)
-  scores.copy_from(logits)
+  scratch.copy_from(logits)
   if not @can_lower() {
     proof nothing_is_lowered(self, logits, recent.tokens())
     return highest_logit
@@ -109,9 +113,9 @@ internal fn Controls.score(self, logits: [F32], recent: Recent, edit scores: [F3
   // Each score is worked out from its logit, so a token that's there twice is only lowered once.
   spec window = recent.tokens()
   for age in 0..min(recent.size(), @lookback else recent.size()) {
-    invariant every at in 0..scores.size {
+    invariant every at in 0..scratch.size {
       identical(
-        scores[at],
+        scratch[at],
         if has_token(window[window.size - age..], at) {
           penalized(logits[at], @repeat_penalty)
         } else {
@@ -121,27 +125,27 @@ internal fn Controls.score(self, logits: [F32], recent: Recent, edit scores: [F3
     }
 
     token = recent.get(age)
-    scores[token] = penalized(logits[token], @repeat_penalty)
+    scratch[token] = penalized(logits[token], @repeat_penalty)
   }
 
-  spec lowered = scores
+  spec lowered = scratch
   for done, token in @exempt {
-    invariant every at in 0..scores.size {
-      identical(scores[at], if has_token(@exempt[..done], at) { logits[at] } else { lowered[at] })
+    invariant every at in 0..scratch.size {
+      identical(scratch[at], if has_token(@exempt[..done], at) { logits[at] } else { lowered[at] })
     }
 
-    scores[token] = logits[token]
+    scratch[token] = logits[token]
   }
 
   // `largest` only takes finite scores, so banned tokens wait at the lowest one until it's done.
-  prove are_finite(scores)
-  set_each(edit scores, @banned, -F32.max_value())
-  spec waiting = scores
-  top = largest(scores)
-  set_each(edit scores, @banned, removed)
-  prove identical(scores, @scores(logits, window))
+  prove are_finite(scratch)
+  set_each(edit scratch, @banned, -F32.max_value())
+  spec waiting = scratch
+  top = largest(scratch)
+  set_each(edit scratch, @banned, removed)
+  prove identical(scratch, @scores(logits, window))
   prove identical(
-    scores.map(score => if score == removed { -F32.max_value() } else { score }),
+    scratch.map(score => if score == removed { -F32.max_value() } else { score }),
     waiting,
   )
   top

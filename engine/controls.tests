@@ -1,5 +1,5 @@
 import random
-import ./helpers { chances, produced, shown, started, warm }
+import ./helpers { chances, no_tokens, prediction_of, produced, shown, started, warm }
 import ./model { Model }
 import ./plain_sampler { are_chances_of, fewest_to_reach, ranking, shares }
 import ./reply { Reply, Stop }
@@ -235,9 +235,10 @@ test "a vocabulary of 32,000 gives the plain account's probabilities" {
   (spread, top_p) = each((0.1, 0.9), (4.0, 0.99))
   logits = List.filled_by(32_000, _ => F32(rng.normal() * spread))
   controls = Controls { banned: [7, 31_999], top_k: 31_000, top_p }
-  var probabilities = copy logits, powers = copy logits
+  var prediction = prediction_of(logits)
   sampler = Sampler.with_temperature(1.0, 1, controls)
-  expect sampler.weigh(logits, Recent.new(1), edit probabilities, edit powers)
+  expect sampler.weigh(edit prediction, no_tokens())
+  probabilities = prediction.scratch
 
   ranked = ranking(logits, [], controls)
   count = probabilities.count(probability => probability > 0.0)

@@ -2,6 +2,8 @@
 
 import ./controls { Controls }
 import ./model { Model }
+import ./prediction { Prediction }
+import ./recent { Recent }
 import ./sampler { Sampler }
 import ./samples { constant_model }
 import ./session { Session }
@@ -41,3 +43,10 @@ pub fn produced(take sampler: Sampler, count: Size, window: Int = 8) -> List<Tok
   var session = started(model, window: window)
   List.filled_by(count, _ => session.next(edit sampler))
 }
+
+// These two let a test use a sampler with no session.
+pub fn prediction_of(logits: [F32]) -> Prediction {
+  Prediction { ..Prediction.new(logits.size), logits }
+}
+
+pub fn no_tokens() -> Recent { Recent.new(1, older: 0) }

@@ -25,7 +25,7 @@ pub type Recent {
   }
 
 // `older` is how many tokens it has room for, beyond the window.
-pub fn Recent.new(window: Count, older: Size = 0) -> Recent {
+pub fn Recent.new(window: Count, older: Size) -> Recent {
   claim result.window == window and result.capacity() == window + older and result.longest() == 0
 
   Recent {

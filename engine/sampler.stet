@@ -5,6 +5,7 @@ part proofs/sampler
 import random
 import ./controls { Controls, nothing_is_lowered, top_of }
 import ./cuts { after_top_k, after_top_p, keep_top_k, keep_top_p, place_of }
+import ./prediction { Prediction }
 import ./recent { Recent }
 import ./softmax {
   Temperature, are_finite, are_probabilities, certainty_is_normalized, exp_gives_fractions, largest,
@@ -60,66 +61,54 @@ pub fn Sampler.with_temperature(
 }
 
 // Returns the index of the chosen logit, or none if one of them isn't finite.
-internal fn Sampler.choose(
-  edit self,
-  logits: [F32],
-  recent: Recent,
-  edit scratch: [F32],
-  edit powers: [F32],
-) -> Size? {
-  require 0 < logits.size <= 0xffff_ffff, scratch.size == logits.size, powers.size == logits.size
+internal fn Sampler.choose(edit self, edit prediction: Prediction, recent: Recent) -> Size? {
+  spec logits = old prediction.logits
   proved require @controls.fit(logits.size), every token in recent.tokens() { token < logits.size }
 
   claim never panics
+  claim identical(prediction.logits, logits)
   claim (result is not none) == are_finite(logits)
   claim if result is some(index) { index < logits.size }
   claim @is_greedy() == (old self).is_greedy()
   claim if result is some(index) { (old self).allows(logits, recent.tokens(), index) }
 
-  if @method is :random(_, _) and not @weigh(logits, recent, edit scratch, edit powers) {
-    return none
+  point = match edit @method {
+    :greedy => return @likeliest(edit prediction, recent)
+    :random(_, rng) => rng.float()
   }
+
+  if not @weigh(edit prediction, recent) { return none }
 
   // The probabilities may sum to a little under one. What's left goes to the likeliest token, where
   // it matters least.
-  if edit @method is :random(_, rng) and index_at(scratch, rng.float()) is some(index) {
-    return index
-  }
-
-  @likeliest(logits, recent, edit scratch)
+  index_at(prediction.scratch, point) else @likeliest(edit prediction, recent)
 }
 
-// Writes each token's chance of being chosen, or returns false if a logit isn't finite.
-internal fn Sampler.weigh(
-  self,
-  logits: [F32],
-  recent: Recent,
-  edit probabilities: [F32],
-  edit powers: [F32],
-) -> Bool {
-  require 0 < logits.size <= 0xffff_ffff,
-    probabilities.size == logits.size,
-    powers.size == logits.size
+// Leaves each token's probability in the scratch space, or returns false if a logit isn't finite.
+internal fn Sampler.weigh(self, edit prediction: Prediction, recent: Recent) -> Bool {
+  spec logits = old prediction.logits
   proved require @controls.fit(logits.size), every token in recent.tokens() { token < logits.size }
 
   claim never panics
+  claim identical(prediction.logits, logits)
   claim result == are_finite(logits)
   claim if result {
     every token in 0..logits.size {
-      @allows(logits, recent.tokens(), token) or not probabilities[token] > 0.0
+      @allows(logits, recent.tokens(), token) or not prediction.scratch[token] > 0.0
     }
   }
 
   claim if result and logits.size <= longest_proved_row and exp_gives_fractions() {
-    are_probabilities(probabilities) and every token in 0..logits.size {
-      @allows(logits, recent.tokens(), token) or probabilities[token] == 0.0
+    are_probabilities(prediction.scratch) and every token in 0..logits.size {
+      @allows(logits, recent.tokens(), token) or prediction.scratch[token] == 0.0
     }
   }
 
   claim if result {
     every token in 0..logits.size {
       if is_greedy_choice(@controls.scores(logits, recent.tokens()), token) {
-        @allows(logits, recent.tokens(), token) and if @is_greedy() { probabilities[token] == 1.0 }
+        @allows(logits, recent.tokens(), token)
+          and if @is_greedy() { prediction.scratch[token] == 1.0 }
       }
     }
   }
@@ -127,25 +116,25 @@ internal fn Sampler.weigh(
   match @method {
     // No cut removes the highest score.
     :greedy => {
-      index = @likeliest(logits, recent, edit probabilities) else return false
-      probabilities.fill(0.0)
-      probabilities[index] = 1.0
-      proof certainty_is_normalized(probabilities, index)
+      index = @likeliest(edit prediction, recent) else return false
+      prediction.scratch.fill(0.0)
+      prediction.scratch[index] = 1.0
+      proof certainty_is_normalized(prediction.scratch, index)
     }
     :random(temperature, _) => {
-      top = @controls.score(logits, recent, edit probabilities) else return false
-      spec scores = probabilities
-      if @controls.top_k is some(count) { keep_top_k(edit probabilities, top, count) }
-      spec few = probabilities
-      keep_top_p(edit probabilities, top, temperature, @controls.top_p, edit powers)
+      top = @controls.score(edit prediction, recent) else return false
+      spec scores = prediction.scratch
+      if @controls.top_k is some(count) { keep_top_k(edit prediction.scratch, top, count) }
+      spec few = prediction.scratch
+      keep_top_p(edit prediction.scratch, top, temperature, @controls.top_p, edit prediction.powers)
       prove scores.find(top) is some(first)
         and few.find(top) == first
-        and probabilities[first] == top
+        and prediction.scratch[first] == top
       prove every token in 0..logits.size {
         if is_greedy_choice(scores, token) { scores.find(top) == token }
       }
 
-      softmax_from(edit probabilities, top, temperature)
+      softmax_from(edit prediction.scratch, top, temperature)
     }
   }
 
@@ -153,24 +142,25 @@ internal fn Sampler.weigh(
 }
 
 // Returns the first token with the highest score, or none if a logit isn't finite.
-fn Sampler.likeliest(self, logits: [F32], recent: Recent, edit scratch: [F32]) -> Size? {
-  require 0 < logits.size <= 0xffff_ffff, scratch.size == logits.size
+fn Sampler.likeliest(self, edit prediction: Prediction, recent: Recent) -> Size? {
+  spec logits = old prediction.logits
   proved require @controls.fit(logits.size), every token in recent.tokens() { token < logits.size }
 
   claim never panics
+  claim identical(prediction.logits, logits)
   claim (result is not none) == are_finite(logits)
   claim if result is some(index) {
     is_greedy_choice(@controls.scores(logits, recent.tokens()), index)
   }
 
   if not @controls.can_lower() {
-    top = try largest(logits)
+    top = try largest(prediction.logits)
     proof nothing_is_lowered(@controls, logits, recent.tokens())
-    return logits.find(top)
+    return prediction.logits.find(top)
   }
 
-  top = try @controls.score(logits, recent, edit scratch)
-  scratch.find(top)
+  top = try @controls.score(edit prediction, recent)
+  prediction.scratch.find(top)
 }
 
 // Lays the probabilities end to end from zero, and returns the one that covers `point`.

@@ -1,11 +1,11 @@
-import ./helpers { chances, produced, started, warm }
+import ./helpers { chances, no_tokens, prediction_of, produced, started, warm }
 import ./model { Model }
 import ./samples { constant_logits, sample_file, small }
 import ./softmax { softmax }
 
 fn choices(take sampler: Sampler, logits: [F32], count: Size) -> List<Size?> {
-  var scratch = List.filled(logits.size, F32(0)), powers = List.filled(logits.size, F32(0))
-  List.filled_by(count, _ => sampler.choose(logits, Recent.new(1), edit scratch, edit powers))
+  var prediction = prediction_of(logits)
+  List.filled_by(count, _ => sampler.choose(edit prediction, no_tokens()))
 }
 
 test "greedy sampling takes the first of the highest scores" (scores: List<i8>) {
@@ -63,8 +63,6 @@ test "asking for probabilities changes no later token" (seed: u64) {
 }
 
 test "what rounding leaves over doesn't go to a banned token" {
-  var scratch = [F32(0); 3]
-  sampler = warm(Controls { banned: [0] })
-  expect sampler.likeliest([9.0, -F32.max_value(), -F32.max_value()], Recent.new(1), edit scratch)
-    == 1
+  var prediction = prediction_of([9.0, -F32.max_value(), -F32.max_value()])
+  expect warm(Controls { banned: [0] }).likeliest(edit prediction, no_tokens()) == 1
 }

@@ -4,9 +4,10 @@ import ./characters { Cuts }
 import ./controls { bans_are_counted, nothing_is_lowered }
 import ./cuts { place_of }
 import ./layer_caches { all_follow, layer_is_full }
-import ./layers { Overflow, zeros }
+import ./layers { Overflow }
 import ./matrix { Count }
 import ./model { Model }
+import ./prediction { Prediction }
 import ./recent { Recent }
 import ./refill { refill, refill_size, rewind }
 import ./reply { Reply, Stop, is_reply, is_unfinished }
@@ -37,19 +38,15 @@ pub type Session {
   pub readonly length: Size,  // how many tokens the conversation has had, including dropped ones
   transformer: Transformer,
   recent: Recent,
-  next_logits: List<F32>,
-  chances: List<F32>,  // where a sampler works out each token's probability
-  powers: List<F32>,  // and where top-p adds them up
-  pub readonly tokens: ProofOnly<List<Token>>,  // the whole conversation
+  prediction: Prediction,
+  pub readonly tokens: ProofOnly<List<Token>>,   // the whole conversation
   pub readonly last_reply: ProofOnly<List<u8>>,  // what the last `generate` to succeed wrote
-  last_cuts: ProofOnly<Cuts>,  // how that was cut into writes
+  last_cuts: ProofOnly<Cuts>,                    // how that was cut into writes
 }
   claim @tokens.size == @length and every token in @tokens { token < @model.vocabulary.size() }
-  claim @next_logits.size == @model.vocabulary.size()
-  claim @chances.size == @next_logits.size and @powers.size == @next_logits.size
-
+  claim @prediction.logits.size == @model.vocabulary.size()
   claim identical(@transformer.model, @model) and @transformer.window() == @window
-  claim @length == 0 or are_finite(@next_logits)
+  claim @length == 0 or are_finite(@prediction.logits)
   claim @recent.history == @tokens and @recent.window == @window
 
   // The tokens that are kept are always enough to refill the caches.
@@ -76,9 +73,7 @@ pub fn Session.new(model: Model, window: Count) -> Session {
     length: 0,
     transformer: Transformer.new(model, window),
     recent: Recent.new(window, older: refill_size(shape.layers, window)),
-    next_logits: zeros(shape.vocabulary_size),
-    chances: zeros(shape.vocabulary_size),
-    powers: zeros(shape.vocabulary_size),
+    prediction: Prediction.new(shape.vocabulary_size),
     tokens: proof_only([]),
     last_reply: proof_only([]),
     last_cuts: proof_only(Cuts { offsets: [] }),
@@ -129,7 +124,7 @@ pub fn Session.feed(edit self, tokens: [Token]) fails Problem uses nothing {
   {
     length = Size.of(@length + tokens.size) else fail Overflow {}
     @transformer.run(@model.layers.size, tokens, @length, @tokens)
-    @transformer.predict(edit @next_logits)
+    @transformer.predict(edit @prediction.logits)
     @length = length
     @tokens = proof_only(@tokens + tokens)
     @recent.extend(tokens)
@@ -208,11 +203,10 @@ pub fn Session.next(edit self, edit sampler: Sampler) -> Token fails Problem use
   }
 
   @check(sampler)
-  index = sampler.choose(@next_logits, @recent, edit @chances, edit @powers)
-    else panic("logits are kept finite")
-  proof allowed_is_safe(old sampler, @next_logits, @tokens_in_window(), index)
+  index = sampler.choose(edit @prediction, @recent) else panic("logits are kept finite")
+  proof allowed_is_safe(old sampler, @prediction.logits, @tokens_in_window(), index)
   proof if not sampler.controls.can_lower() {
-    nothing_is_lowered(sampler.controls, @next_logits, @tokens_in_window())
+    nothing_is_lowered(sampler.controls, @prediction.logits, @tokens_in_window())
   }
 
   token = Token(index)
@@ -301,14 +295,14 @@ pub fn Session.generate<E>(
 
 // Returns each token's score as the next one, or none if the conversation is empty.
 pub fn Session.logits(self) -> [F32]? {
-  if @length > 0 { @next_logits[..] } else { none }
+  if @length > 0 { @prediction.logits[..] } else { none }
 }
 
 // Returns the probability that this sampler would give each token as the next one. They're in the
 // session's scratch space, so neither asking nor editing them changes any later token.
 pub fn Session.probabilities(edit self, sampler: Sampler) -> edit [F32] fails Problem uses nothing {
   @weigh(sampler)
-  @chances
+  @prediction.scratch
 }
 
 // Whether these sum to one, and give nothing to a token that the sampler doesn't allow. That's only
@@ -328,17 +322,16 @@ pub spec fn Session.are_chances_for(self, sampler: Sampler, chances: [F32]) -> B
 // A method that lends a place can't make claims, so this does its work.
 fn Session.weigh(edit self, sampler: Sampler) fails Problem {
   claim never panics
-  claim identical(self, Session { ..old self, chances: @chances, powers: @powers })
+  claim identical(self, Session { ..old self, prediction: @prediction })
+  claim identical(@prediction.logits, old @prediction.logits)
   claim if (old self).refusal(sampler) is some(refusal) {
     (fails problem and problem == refusal) and identical(self, old self)
   } else {
-    succeeds and @are_chances_for(sampler, @chances)
+    succeeds and @are_chances_for(sampler, @prediction.scratch)
   }
 
   @check(sampler)
-  if not sampler.weigh(@next_logits, @recent, edit @chances, edit @powers) {
-    panic("logits are kept finite")
-  }
+  if not sampler.weigh(edit @prediction, @recent) { panic("logits are kept finite") }
 }
 
 // Forgets the conversation, and keeps the memory.
@@ -405,7 +398,7 @@ pub fn Session.take_back(edit self, count: Int) fails Problem uses nothing {
   @recent.line_up(remaining - first)
   {
     refill(edit @transformer, @recent.latest(remaining - first), first, @tokens)
-    @transformer.predict(edit @next_logits)
+    @transformer.predict(edit @prediction.logits)
   } catch Overflow {} {
     // Every key and value has been worked out before, and only the logits can be new. Those can't
     // overflow in a model of under ten billion weights.
