@@ -122,11 +122,17 @@ internal fn Workspace.begin(edit self, embedding: Matrix, tokens: [Token], first
 
 // The batch's first `count` entries for a key-value head.
 internal spec fn Workspace.entries(self, head: Int, count: Int) -> [Entry] {
-  range_list(0, min(count, @tokens.size)).map(at => Entry {
+  range_list(0, min(count, @tokens.size)).map(at => @entry(head, at))
+}
+
+spec fn Workspace.entry(self, head: Int, at: Int) -> Entry {
+  require 0 <= at < @tokens.size
+
+  Entry {
     key: head_of(@keys, @shape, at, head),
     value: head_of(@values, @shape, at, head),
     source: Source { position: @first + at, token: @tokens[at], head },
-  })
+  }
 }
 
 // One head's part of one position's key or value, as half floats.
@@ -155,65 +161,131 @@ internal fn Workspace.attend(edit self, layer: Layer, edit caches: [Cache], kept
     }
   }
 
-  (count, dropped) = (@positions, @positions - kept)
-  (width, key_width, size) = (@shape.width, @shape.key_value_width(), @shape.head_size())
-  proof heads_divide(@shape)
-  @normalize(layer.attention_norm)
-  layer.key.multiply(@inputs[..count * width], edit @keys[..count * key_width], count)
-  layer.value.multiply(@inputs[..count * width], edit @values[..count * key_width], count)
-  if kept > 0 {
-    inputs = @inputs[dropped * width..count * width]
-    layer.query.multiply(inputs, edit @outputs[..kept * width], kept)
-  }
-
-  for at in 0..count {
-    rotations = @rotations.chunk(at, size / 2)
-    rotate(edit @keys.chunk(at, key_width), rotations)
-    if at >= dropped { rotate(edit @outputs.chunk(at - dropped, width), rotations) }
-  }
-
-  groups = caches.size
+  @project(layer, kept)
+  @rotate_keys_and_queries(kept)
   spec batch = self
-  for group in 0..groups {
+  for group in 0..caches.size {
     invariant are_layer_caches(caches, @shape, @window)
     invariant every head, cache in caches {
       cache.history
-        == (old caches)[head].history + batch.entries(head, if head < group { count } else { 0 })
+        == (old caches)[head].history
+          + batch.entries(head, if head < group { @positions } else { 0 })
     }
 
-    for at in 0..count {
-      invariant are_layer_caches(caches, @shape, @window)
-      invariant every head, cache in caches {
-        cache.history
-          == (old caches)[head].history
-            + batch.entries(head, if head < group { count } else if head == group { at } else { 0 })
-      }
-
-      to_halves(@keys.chunk(at * groups + group, size), edit @half_key)
-      to_halves(@values.chunk(at * groups + group, size), edit @half_value)
-      prove @half_key == head_of(batch.keys, @shape, at, group)
-        and @half_value == head_of(batch.values, @shape, at, group)
-      caches[group].push(
-        @half_key,
-        @half_value,
-        proof_only(Source { position: @first + at, token: @tokens[at], head: group }),
-      )
-      prove caches[group].history == (old caches)[group].history + batch.entries(group, at + 1)
-      if at < dropped { continue }
-
-      heads = (at - dropped) * groups + group
-      queries = @outputs.chunk(heads, width / groups)
-      if not caches[group].attend(queries, edit @scores, edit @inputs.chunk(heads, queries.size)) {
-        fail Overflow {}
-      }
-    }
+    @attend_in_group(group, edit caches[group], kept)
   }
 
-  @positions = kept
+  @keep_last(kept)
+  @add_attention(layer)
+}
+
+// Works out each position's key and value, and the queries of the last `kept`.
+fn Workspace.project(edit self, layer: Layer, kept: Size) {
+  proved require @positions > 0, kept <= @positions, layer.fits(@shape)
+
+  claim never panics
+  claim @positions == old @positions
+
+  (count, width, key_width) = (@positions, @shape.width, @shape.key_value_width())
+  @normalize(layer.attention_norm)
+  layer.key.multiply(@inputs[..count * width], edit @keys[..count * key_width], count)
+  layer.value.multiply(@inputs[..count * width], edit @values[..count * key_width], count)
   if kept == 0 { return }
-  if dropped > 0 { @states.copy_items(dropped * width, 0, kept * width) }
-  layer.attention_output.multiply(@inputs[..kept * width], edit @outputs[..kept * width], kept)
-  add(edit @states[..kept * width], @outputs[..kept * width])
+  inputs = @inputs[(count - kept) * width..count * width]
+  layer.query.multiply(inputs, edit @outputs[..kept * width], kept)
+}
+
+fn Workspace.rotate_keys_and_queries(edit self, kept: Size) {
+  proved require kept <= @positions
+
+  claim never panics
+
+  (first_kept, key_width) = (@positions - kept, @shape.key_value_width())
+  proof heads_divide(@shape)
+  for at in 0..@positions {
+    rotations = @rotations.chunk(at, @frequencies.size)
+    rotate(edit @keys.chunk(at, key_width), rotations)
+    if at >= first_kept {
+      rotate(edit @outputs.chunk(at - first_kept, @shape.width), rotations)
+    }
+  }
+}
+
+// Runs the attention of the heads that share one key-value head, and so one cache. Storing and
+// attending take turns, since a later position may drop one that an earlier position needs.
+fn Workspace.attend_in_group(edit self, group: Size, edit cache: Cache, kept: Size) fails Overflow {
+  proved require group < @shape.key_value_heads, kept <= @positions, @positions == @tokens.size
+  proved require cache.window() == @window, cache.head_size() == @shape.head_size()
+
+  claim never panics
+  claim cache.window() == @window and cache.head_size() == @shape.head_size()
+  claim if succeeds {
+    cache.history == old cache.history + (old self).entries(group, @positions)
+  }
+
+  (first_kept, groups) = (@positions - kept, @shape.key_value_heads)
+  group_width = @shape.width / groups
+  proof heads_divide(@shape)
+  for at in 0..@positions {
+    invariant cache.history == old cache.history + (old self).entries(group, at)
+
+    @store(at, group, edit cache)
+    if at < first_kept { continue }
+
+    part = (at - first_kept) * groups + group
+    queries = @outputs.chunk(part, group_width)
+    if not cache.attend(queries, edit @scores, edit @inputs.chunk(part, group_width)) {
+      fail Overflow {}
+    }
+  }
+}
+
+// Adds one key-value head's part of a position's key and value to that head's cache.
+fn Workspace.store(edit self, at: Size, group: Size, edit cache: Cache) fails Overflow {
+  proved require group < @shape.key_value_heads, at < @positions, @positions == @tokens.size
+  proved require cache.head_size() == @shape.head_size()
+
+  claim never panics
+  claim cache.window() == (old cache).window() and cache.head_size() == @shape.head_size()
+  claim if succeeds {
+    cache.history == old cache.history + [(old self).entry(group, at)]
+  }
+
+  (part, size) = (at * @shape.key_value_heads + group, @half_key.size)
+  proof heads_divide(@shape)
+  to_halves(@keys.chunk(part, size), edit @half_key)
+  to_halves(@values.chunk(part, size), edit @half_value)
+  prove @half_key == head_of(@keys, @shape, at, group)
+    and @half_value == head_of(@values, @shape, at, group)
+  cache.push(
+    @half_key,
+    @half_value,
+    proof_only(Source { position: @first + at, token: @tokens[at], head: group }),
+  )
+}
+
+// Shrinks the batch to its last `kept` positions.
+fn Workspace.keep_last(edit self, kept: Size) {
+  proved require kept <= @positions
+
+  claim never panics
+  claim @positions == kept
+
+  (first_kept, width) = (@positions - kept, @shape.width)
+  if first_kept > 0 { @states.copy_items(first_kept * width, 0, kept * width) }
+  @positions = kept
+}
+
+// Adds what the heads attended to into the states.
+fn Workspace.add_attention(edit self, layer: Layer) {
+  proved require layer.fits(@shape)
+
+  claim never panics
+
+  if @positions == 0 { return }
+  size = @positions * @shape.width
+  layer.attention_output.multiply(@inputs[..size], edit @outputs[..size], @positions)
+  add(edit @states[..size], @outputs[..size])
 }
 
 internal fn Workspace.feed_forward(edit self, layer: Layer) {
@@ -245,6 +317,8 @@ internal fn Workspace.predict(edit self, final_norm: [F32], output: Matrix, edit
 
   @normalize(final_norm)
   output.multiply(@inputs[..@shape.width], edit logits)
+
+  // `largest` is only called to check that the logits are finite, which it does in vector code.
   if largest(logits) is none { fail Overflow {} }
 }
 
