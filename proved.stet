@@ -79,14 +79,14 @@ pub fn filtered_text(marker: [u8], pieces: [List<u8>]) -> List<u8> {
 
   var stream = Stream.new(marker), text = List<u8>()
   for at, piece in pieces {
-    invariant stream.is_in_step() and stream.filter.marker == marker
-    invariant stream.filter.given == pieces[..at].flat_map(each => each)
-    invariant stream.characters.written == text
+    invariant stream.is_in_step() and stream.marker_filter.marker == marker
+    invariant stream.marker_filter.given == pieces[..at].flat_map(each => each)
+    invariant stream.character_filter.written == text
 
     _ = stream.push(piece, part => text.extend(part))
   }
 
   stream.finish(part => text.extend(part))
-  prove stream.characters.written == text
+  prove stream.character_filter.written == text
   text
 }

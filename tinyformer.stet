@@ -6,9 +6,9 @@ pub module
 
 import io
 import ./engine/controls
+import ./engine/count
 import ./engine/cuts
 import ./engine/header
-import ./engine/matrix
 import ./engine/model
 import ./engine/reply
 import ./engine/sampler
@@ -22,7 +22,7 @@ import ./engine/writer
 pub type Model = model.Model
 pub type BadFile = header.BadFile
 pub type Shape = shape.Shape
-pub type Count = matrix.Count
+pub type Count = count.Count
 pub type PositiveFloat = shape.PositiveFloat
 
 // Text

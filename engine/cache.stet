@@ -5,7 +5,8 @@
 part proofs/cache
 
 import half { F16 }
-import ./matrix { Count, Matrix, dot_product }
+import ./count { Count }
+import ./matrix { Matrix, dot_product }
 import ./softmax { are_finite, softmax, softmax_of }
 
 pub spec data Entry { key: List<F16>, value: List<F16>, source: Source }
@@ -73,9 +74,9 @@ spec fn is_attention(output: [F32], entries: [Entry], query: [F32]) -> Bool {
   require all_have_size(entries, query.size), output.size == query.size
   require 0 < query.size <= 0xffff_ffff
 
-  shares = softmax_of(scores_of(entries, query), F32(query.size).sqrt())
+  probabilities = softmax_of(scores_of(entries, query), F32(query.size).sqrt())
   every at in 0..query.size {
-    identical(output[at], dot_product(entries.map(entry => entry.value[at]), shares))
+    identical(output[at], dot_product(entries.map(entry => entry.value[at]), probabilities))
   }
 }
 

@@ -8,15 +8,15 @@ pub type CharacterFilter {
   buffer: [u8; 4],
   held: Size,
   pub readonly written: ProofOnly<List<u8>>,  // all the text that `write` has accepted
-  pub readonly cuts: ProofOnly<Cuts>,
+  pub readonly boundaries: ProofOnly<Boundaries>,
 } where held <= 3
   claim @held == 0 or is_unfinished(@buffer[..@held])
 
 // The offsets in a text where its writes start and end.
-pub spec data Cuts { offsets: List<Int> }
+pub spec data Boundaries { offsets: List<Int> }
 
-// Whether no cut is inside one of the text's valid characters.
-pub spec fn Cuts.keep_whole(self, text: [u8]) -> Bool {
+// Whether no boundary is inside one of the text's valid characters.
+pub spec fn Boundaries.keep_whole(self, text: [u8]) -> Bool {
   every offset in @offsets { not is_inside_character(text, offset) }
 }
 
@@ -43,7 +43,7 @@ pub fn CharacterFilter.new() -> CharacterFilter {
     buffer: [0; 4],
     held: 0,
     written: proof_only([]),
-    cuts: proof_only(Cuts { offsets: [0] }),
+    boundaries: proof_only(Boundaries { offsets: [0] }),
   }
 }
 
@@ -87,16 +87,18 @@ pub fn CharacterFilter.finish<E>(edit self, write: fn([u8]) fails E) fails E {
   claim never panics
   claim if succeeds { @written == (old self).given() and @given() == @written }
   claim if succeeds {
-    every offset in @cuts.offsets { (old @cuts).offsets.has(offset) or offset == @written.size }
+    every offset in @boundaries.offsets {
+      (old @boundaries).offsets.has(offset) or offset == @written.size
+    }
   }
 
   claim every text: AnyText {
     if succeeds and @written.is_prefix_of(text.bytes) and (old self).keeps_whole(text.bytes) {
-      @cuts.keep_whole(@written)
+      @boundaries.keep_whole(@written)
     }
   }
 
-  deliver(@buffer[..@held], write, edit @written, edit @cuts)
+  deliver(@buffer[..@held], write, edit @written, edit @boundaries)
   @held = 0
 }
 
@@ -114,7 +116,7 @@ fn CharacterFilter.pass_on<E>(edit self, unwritten: [u8], write: fn([u8]) fails 
   }
 
   size = finished_size(unwritten)
-  deliver(unwritten[..size], write, edit @written, edit @cuts)
+  deliver(unwritten[..size], write, edit @written, edit @boundaries)
   @held = unwritten.size - size
   @buffer[..@held].copy_from(unwritten[size..])
 }
@@ -159,10 +161,10 @@ inline fn deliver<E>(
   text: [u8],
   write: fn([u8]) fails E,
   edit written: ProofOnly<List<u8>>,
-  edit cuts: ProofOnly<Cuts>,
+  edit boundaries: ProofOnly<Boundaries>,
 ) fails E {
   if text.is_empty() { return }
   write(text)
   written = proof_only(written + text)
-  cuts = proof_only(Cuts { offsets: cuts.offsets + [written.size] })
+  boundaries = proof_only(Boundaries { offsets: boundaries.offsets + [written.size] })
 }

@@ -1,7 +1,7 @@
 import random
 import ./helpers { chances, no_tokens, prediction_of, produced, shown, started, warm }
 import ./model { Model }
-import ./plain_sampler { are_chances_of, fewest_to_reach, ranking, shares }
+import ./plain_sampler { are_chances_of, fewest_to_reach, ranking, plain_probabilities }
 import ./reply { Reply, Stop }
 import ./sampler { Sampler }
 import ./samples {
@@ -213,8 +213,8 @@ test "any controls give the plain account's probabilities, through a conversatio
     ranked = ranking(try session.logits(), seen.last_items(window), controls)
     temperature = [F32.from_bits(1), 0.1, 1.0, 3.0, F32.max_value()][rng.below(5)]
     var sampler = Sampler.with_temperature(temperature, rng.next(), controls)
-    var least = fewest_to_reach(shares(ranked, temperature), controls.top_p - margin)
-    var most = fewest_to_reach(shares(ranked, temperature), controls.top_p + margin)
+    var least = fewest_to_reach(plain_probabilities(ranked, temperature), controls.top_p - margin)
+    var most = fewest_to_reach(plain_probabilities(ranked, temperature), controls.top_p + margin)
     if controls.top_p == 1.0 { least = most }
     if rng.chance(0.3) { (sampler, least, most) = (Sampler.greedy(controls), 1, 1) }
 
@@ -242,7 +242,7 @@ test "a vocabulary of 32,000 gives the plain account's probabilities" {
 
   ranked = ranking(logits, [], controls)
   count = probabilities.count(probability => probability > 0.0)
-  expect count >= fewest_to_reach(shares(ranked, 1.0), top_p - margin)
-  expect count <= fewest_to_reach(shares(ranked, 1.0), top_p + margin)
+  expect count >= fewest_to_reach(plain_probabilities(ranked, 1.0), top_p - margin)
+  expect count <= fewest_to_reach(plain_probabilities(ranked, 1.0), top_p + margin)
   expect are_chances_of(probabilities, ranked[..count], 1.0)
 }

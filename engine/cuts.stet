@@ -58,36 +58,36 @@ pub fn keep_top_k(edit scores: [F32], top: F32, count: TopK) {
 }
 
 // This names the scores that top-p keeps. That they're the fewest that will do is only tested.
-pub spec fn after_top_p(scores: [F32], top: F32, temperature: Temperature, share: TopP) -> [F32] {
-  if share == 1.0 or not 0 < scores.size <= 0xffff_ffff or not top.is_finite() { return scores }
+pub spec fn after_top_p(scores: [F32], top: F32, temperature: Temperature, top_p: TopP) -> [F32] {
+  if top_p == 1.0 or not 0 < scores.size <= 0xffff_ffff or not top.is_finite() { return scores }
   powers = scores.map(score => ((score - top) / temperature).exp())
-  (last, ties) = end_of_top_p(scores, powers, top, temperature, share)
+  (last, ties) = end_of_top_p(scores, powers, top, temperature, top_p)
   after_cut(scores, last, ties)
 }
 
-// Keeps the fewest of the highest scores whose probabilities add up to at least `share`. `top` is
+// Keeps the fewest of the highest scores whose probabilities add up to at least `top_p`. `top` is
 // the highest of all, and `powers` is scratch space.
 pub simd fn keep_top_p(
   edit scores: [F32],
   top: F32,
   temperature: Temperature,
-  share: TopP,
+  top_p: TopP,
   edit powers: [F32],
 ) {
   require scores.size <= 0xffff_ffff, powers.size == scores.size
   proved require is_top(scores, top)
 
   claim never panics
-  claim identical(scores, after_top_p(old scores, top, temperature, share))
+  claim identical(scores, after_top_p(old scores, top, temperature, top_p))
   claim is_top(scores, top) and is_cut_from(scores, old scores, top)
 
   simd512.enable()
-  if share == 1.0 { return }
+  if top_p == 1.0 { return }
 
   // Dividing each power by their total would only add a rounding.
   for at, score in scores { powers[at] = ((score - top) / temperature).exp() }
   prove identical(powers, scores.map(score => ((score - top) / temperature).exp()))
-  (last, ties) = end_of_top_p(scores, powers, top, temperature, share)
+  (last, ties) = end_of_top_p(scores, powers, top, temperature, top_p)
   proof cut_keeps_top(scores, top, last, ties)
   cut(edit scores, last, ties)
 }
@@ -106,14 +106,14 @@ fn end_of_top_p(
   powers: [F32],
   top: F32,
   temperature: Temperature,
-  share: TopP,
+  top_p: TopP,
 ) -> (F32, Int) {
   require scores.size > 0, powers.size == scores.size, top.is_finite()
 
   claim never panics
   claim result.0 <= top and result.1 >= 1
 
-  target = share * power_above(scores, powers, removed)
+  target = top_p * power_above(scores, powers, removed)
   last = lowest_where(top, floor => power_above(scores, powers, floor) < target)
   ties = (target - power_above(scores, powers, last)) / F64(((last - top) / temperature).exp())
   (last, ties.ceil().to_int_clamped(1, scores.size))

@@ -40,15 +40,15 @@ test "top-k keeps the scores that a sort puts first" (seed: u32) {
   expect top_k(scores, count) == expected
 }
 
-fn top_p(scores: [F32], share: TopP, temperature: Temperature = 1.0) -> List<F32> {
+fn top_p(scores: [F32], p: TopP, temperature: Temperature = 1.0) -> List<F32> {
   var row = copy scores, powers = List.filled(scores.size, F32(0))
-  keep_top_p(edit row, scores.max() else panic("no scores"), temperature, share, edit powers)
+  keep_top_p(edit row, scores.max() else panic("no scores"), temperature, p, edit powers)
   row
 }
 
 test "a sum that's exactly P is enough" {
-  (size, share, count) = each((4, 0.5, 2), (14, 0.5, 7), (5, 0.2, 1), (10, 0.3, 3), (100, 0.9, 90))
-  expect top_p(List.filled(size, F32(3)), share)
+  (size, p, count) = each((4, 0.5, 2), (14, 0.5, 7), (5, 0.2, 1), (10, 0.3, 3), (100, 0.9, 90))
+  expect top_p(List.filled(size, F32(3)), p)
     == List.filled(count, F32(3)) + List.filled(size - count, removed)
 }
 

@@ -2,7 +2,7 @@
 
 must not panic
 
-import ./matrix { Count }
+import ./count { Count }
 import ./shape { PositiveFloat, Shape, heads_fit }
 
 const magic = "TFMR"

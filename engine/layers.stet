@@ -7,8 +7,9 @@ import half { F16 }
 import math
 import cpu/simd512
 import ./cache { Cache, Entry, Source }
+import ./count { Count }
 import ./layer_caches { are_layer_caches }
-import ./matrix { Count, Matrix, all_finite }
+import ./matrix { Matrix, all_finite }
 import ./model { Layer, has_size }
 import ./shape { Shape, heads_divide }
 import ./softmax { are_finite, largest }

@@ -7,11 +7,9 @@ part proofs/matrix
 
 import half { F16 }
 import cpu/simd512
+import ./count { Count }
 
 const panel_rows = 16
-
-// The file stores each of a model's sizes in 32 bits.
-pub type Count = Int where 1 <= it <= 0xffff_ffff
 
 type Column = [F16; panel_rows]
 type Lanes = [F32; panel_rows]

@@ -3,7 +3,7 @@
 import half { F16 }
 import io
 import ./header { BadFile, header_size, parse_header }
-import ./matrix { Count, Matrix, all_finite, is_finite_half }
+import ./matrix { Matrix, all_finite, is_finite_half }
 import ./shape { Shape, Tensor }
 import ./vocabulary { Vocabulary }
 

@@ -29,7 +29,7 @@ pub fn ranking(logits: [F32], seen: [Token], controls: Controls) -> List<Candida
   candidates
 }
 
-pub fn shares(ranked: [Candidate], temperature: F32) -> List<F64> {
+pub fn plain_probabilities(ranked: [Candidate], temperature: F32) -> List<F64> {
   powers = ranked.map(each_one => {
     ((F64(each_one.score) - F64(ranked[0].score)) / F64(temperature)).exp()
   })
@@ -51,9 +51,9 @@ pub fn fewest_to_reach(probabilities: [F64], sum: F64) -> Size {
 // Whether just these tokens have a chance, and each has its own.
 pub fn are_chances_of(probabilities: [F32], kept: [Candidate], temperature: F32) -> Bool {
   var rest = copy probabilities
-  for at, share in shares(kept, temperature) {
+  for at, expected in plain_probabilities(kept, temperature) {
     found = F64(replace(edit rest[kept[at].token], 0.0))
-    if not (found >= 0.0 and (found - share).abs() <= share * 0.0001 + 1e-37) { return false }
+    if not (found >= 0.0 and (found - expected).abs() <= expected * 0.0001 + 1e-37) { return false }
   }
 
   rest.all(probability => probability == 0.0)

@@ -1,7 +1,7 @@
 // The next token's logits, and the space that a sampler needs to choose from them.
 
+import ./count { Count }
 import ./layers { zeros }
-import ./matrix { Count }
 
 // Each list has a number for each token. A sampler only reads the logits.
 internal data Prediction {

@@ -1,9 +1,10 @@
 // A conversation's latest tokens, in a ring. It holds those in the window, and can hold older ones
 // for when some are taken back.
 
-import ./matrix { Count }
+import ./count { Count }
 import ./vocabulary { Token }
 
+// This is a spec type because a history has no limit, and a bare Int in a `ProofOnly` has 64 bits.
 spec data Peak { size: Int }
 
 pub type Recent {

@@ -1,9 +1,9 @@
 // Works out the caches again, for a conversation that has had tokens taken back.
 
 import ./cache { Cache }
+import ./count { Count }
 import ./layer_caches { all_follow, layer_has_had, layer_is_full }
 import ./layers { Overflow }
-import ./matrix { Count }
 import ./transformer { Transformer }
 import ./vocabulary { Token }
 

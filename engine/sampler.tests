@@ -18,9 +18,9 @@ test "tokens are drawn as often as their scores and the temperature say" {
   logits = [F32(0), F32(4).ln(), -1000.0, F32(9).ln()]
   (temperature, odds) = each((F32(1), [1, 4, 0, 9]), (F32(2), [1, 2, 0, 3]))
   drawn = choices(Sampler.with_temperature(temperature, 7), logits, 4200)
-  for token, share in odds {
+  for token, weight in odds {
     // That's within four standard deviations, and exactly for a token that has no chance.
-    expected = 4200 * share / odds.sum()
+    expected = 4200 * weight / odds.sum()
     expect (drawn.count(choice => choice == token) - expected).abs() <= 4 * expected.isqrt()
   }
 }

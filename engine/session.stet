@@ -1,11 +1,11 @@
 // One conversation with a model.
 
-import ./characters { Cuts }
+import ./characters { Boundaries }
 import ./controls { bans_are_counted, nothing_is_lowered }
+import ./count { Count }
 import ./cuts { place_of }
 import ./layer_caches { all_follow, layer_is_full }
 import ./layers { Overflow }
-import ./matrix { Count }
 import ./model { Model }
 import ./prediction { Prediction }
 import ./recent { Recent }
@@ -41,7 +41,7 @@ pub type Session {
   prediction: Prediction,
   pub readonly tokens: ProofOnly<List<Token>>,   // the whole conversation
   pub readonly last_reply: ProofOnly<List<u8>>,  // what the last `generate` to succeed wrote
-  last_cuts: ProofOnly<Cuts>,                    // how that was cut into writes
+  last_boundaries: ProofOnly<Boundaries>,        // where its writes ended
 }
   claim @tokens.size == @length and every token in @tokens { token < @model.vocabulary.size() }
   claim @prediction.logits.size == @model.vocabulary.size()
@@ -76,7 +76,7 @@ pub fn Session.new(model: Model, window: Count) -> Session {
     prediction: Prediction.new(shape.vocabulary_size),
     tokens: proof_only([]),
     last_reply: proof_only([]),
-    last_cuts: proof_only(Cuts { offsets: [] }),
+    last_boundaries: proof_only(Boundaries { offsets: [] }),
   }
 }
 
@@ -234,7 +234,7 @@ pub fn Session.generate<E>(
     is_reply(@model, @tokens[old @length..], stop, result.ending, @last_reply)
   }
 
-  claim if succeeds { @last_cuts.keep_whole(@last_reply) }
+  claim if succeeds { @last_boundaries.keep_whole(@last_reply) }
   claim if succeeds { @longest() == max((old self).longest(), @length) }
 
   // No reply waits for a token that can never come.
@@ -267,8 +267,8 @@ pub fn Session.generate<E>(
     invariant @tokens == old @tokens + produced and produced.size == token_count - 1
     invariant @longest() == max((old self).longest(), @length)
     invariant stream.is_in_step()
-      and stream.filter.marker == stop.text
-      and stream.filter.given == @model.vocabulary.text_of(produced)
+      and stream.marker_filter.marker == stop.text
+      and stream.marker_filter.given == @model.vocabulary.text_of(produced)
     invariant is_unfinished(@model, produced, stop)
     invariant every token in produced { not sampler.controls.banned.has(token) }
 
@@ -288,8 +288,8 @@ pub fn Session.generate<E>(
   }
 
   stream.finish(write)
-  @last_reply = stream.characters.written
-  @last_cuts = stream.characters.cuts
+  @last_reply = stream.character_filter.written
+  @last_boundaries = stream.character_filter.boundaries
   reply
 }
 

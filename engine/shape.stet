@@ -1,6 +1,6 @@
 // A model's sizes, and the tensors that they call for.
 
-import ./matrix { Count }
+import ./count { Count }
 
 pub type PositiveFloat = F32 where it > 0.0 and it.is_finite()
 

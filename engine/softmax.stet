@@ -39,7 +39,7 @@ pub simd fn softmax_from(edit row: [F32], top: F32, temperature: Temperature) {
   proved require is_top(row, top)
 
   claim never panics
-  claim identical(row, shares_of(old row, top, temperature))
+  claim identical(row, probabilities_of(old row, top, temperature))
   claim every at in 0..row.size {
     if (old row)[at] == removed { not row[at] > 0.0 }
   }
@@ -80,10 +80,10 @@ pub spec fn softmax_of(scores: [F32], temperature: Temperature) -> [F32] {
 
   if not 0 < scores.size <= 1 << 48 { return scores }
   top = largest(scores) else return scores
-  shares_of(scores, top, temperature)
+  probabilities_of(scores, top, temperature)
 }
 
-spec fn shares_of(scores: [F32], top: F32, temperature: Temperature) -> [F32] {
+spec fn probabilities_of(scores: [F32], top: F32, temperature: Temperature) -> [F32] {
   powers = scores.map(score => power_of(score, top, temperature))
   powers.map(power => power / tree_sum(powers, 0, 1))
 }
@@ -100,7 +100,7 @@ pub spec fn are_probabilities(row: [F32]) -> Bool {
 }
 
 // Adds a row in order. Double precision's own error is far below the tolerance.
-spec fn total_of(row: [F32]) -> F64 { share(row, 0, 1, row.size) }
+spec fn total_of(row: [F32]) -> F64 { partial_sum(row, 0, 1, row.size) }
 
 // The prover can't follow `exp`, so test/exp.sh tries this on every float.
 pub spec fn exp_gives_fractions() -> Bool {
@@ -158,7 +158,7 @@ pub spec fn are_finite(row: [F32]) -> Bool {
 }
 
 // A bad score among the first `count` has marked its lane. If the row has none, each lane holds the
-// largest of its share.
+// largest of its own scores.
 spec fn has_scanned(row: [F32], count: Int, tops: [F32; lanes], bad: [u32; lanes]) -> Bool {
   count <= row.size
     and (every at in 0..count { row[at].is_finite() or bad[at % lanes] != 0 })

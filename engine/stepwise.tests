@@ -65,8 +65,10 @@ fn attention(
     for head in 0..shape.heads {
       start = head * shape.key_value_heads / shape.heads * size
       scores = keys.map(row => dot(row[start..start + size], query[head * size..(head + 1) * size]))
-      shares = stepwise_softmax(scores, F32(size).sqrt())
-      for at in start..start + size { attended.push(dot(values.map(row => row[at]), shares)) }
+      probabilities = stepwise_softmax(scores, F32(size).sqrt())
+      for at in start..start + size {
+        attended.push(dot(values.map(row => row[at]), probabilities))
+      }
     }
 
     changed.push(sum(state, times(to_change, attended)))

@@ -1,12 +1,12 @@
 // A model's layers at work on one conversation.
 
 import ./cache { Cache }
+import ./count { Count }
 import ./layer_caches {
   all_follow, are_caches, are_truncated, can_truncate, clear_all, have_grown, layer_follows,
   layer_has_had, layer_is_full, truncate_all,
 }
 import ./layers { Overflow, Workspace, batch_size }
-import ./matrix { Count }
 import ./model { Model }
 import ./softmax { are_finite }
 import ./vocabulary { Token }

@@ -7,7 +7,7 @@ pub spec data AnyText { bytes: List<u8> }
 
 // Whether the writes so far split no character, if this turns out to be the whole text.
 pub spec fn CharacterFilter.keeps_whole(self, text: [u8]) -> Bool {
-  @cuts.keep_whole(text) and not is_inside_character(text, @written.size)
+  @boundaries.keep_whole(text) and not is_inside_character(text, @written.size)
 }
 
 // Whether the writes since `earlier` split no character of any text that starts with `known`.

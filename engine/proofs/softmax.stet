@@ -14,11 +14,11 @@ spec fn are_fractions(row: [F32]) -> Bool {
 spec fn is_within(x: F64, target: F64, bound: F64) -> Bool { target - bound <= x <= target + bound }
 
 // Of the first `count` numbers, adds every `stride`th one, starting at index `lane`.
-spec fn share(row: [F32], lane: Int, stride: Int, count: Int) -> F64 {
+spec fn partial_sum(row: [F32], lane: Int, stride: Int, count: Int) -> F64 {
   require stride > 0, count <= row.size
 
   if count <= 0 { return 0.0 }
-  before = share(row, lane, stride, count - 1)
+  before = partial_sum(row, lane, stride, count - 1)
   if (count - 1) % stride == lane { before + F64(row[count - 1]) } else { before }
 }
 
@@ -71,11 +71,11 @@ spec fn Kahan.tracks(self, total: F64, bound: F64) -> Bool {
     and is_within(F64(@sum) - F64(@excess), total, bound)
 }
 
-proof fn shares_are_bounded(row: [F32], lane: Int, stride: Int, count: Int) {
+proof fn partial_sums_are_bounded(row: [F32], lane: Int, stride: Int, count: Int) {
   require are_fractions(row), stride > 0, 0 <= count <= row.size <= longest_proved_row
-  claim 0.0 <= share(row, lane, stride, count) <= 2.0 * F64(count)
+  claim 0.0 <= partial_sum(row, lane, stride, count) <= 2.0 * F64(count)
 
-  if count > 0 { shares_are_bounded(row, lane, stride, count - 1) }
+  if count > 0 { partial_sums_are_bounded(row, lane, stride, count - 1) }
 }
 
 proof fn allowance_is_small(total: F64, count: Int) {
@@ -185,13 +185,13 @@ proof fn step_tracks(lane: Kahan, term: F32, total: F64, count: Int) {
 proof fn lane_tracks(row: [F32], lane: Int, count: Int) {
   require are_fractions(row), 0 <= count <= row.size <= longest_proved_row
 
-  spec total = share(row, lane, lanes, count)
+  spec total = partial_sum(row, lane, lanes, count)
   claim lane_sum(row, lane, count).tracks(total, allowance(total, count))
 
   if count == 0 { return }
-  before = share(row, lane, lanes, count - 1)
+  before = partial_sum(row, lane, lanes, count - 1)
   lane_tracks(row, lane, count - 1)
-  shares_are_bounded(row, lane, lanes, count - 1)
+  partial_sums_are_bounded(row, lane, lanes, count - 1)
   if (count - 1) % lanes == lane {
     step_tracks(lane_sum(row, lane, count - 1), row[count - 1], before, count - 1)
   } else {
@@ -216,12 +216,13 @@ proof fn drift_grows(whole: F64, a: F64, b: F64, term: F64, count: Int) {
   claim is_within(a + b, whole, drift(whole, count + 1))
 }
 
-proof fn share_splits(row: [F32], lane: Int, stride: Int, count: Int) {
+proof fn partial_sum_splits(row: [F32], lane: Int, stride: Int, count: Int) {
   require are_fractions(row), 0 <= count <= row.size <= longest_proved_row
   require stride is 1 | 2 | 4 | 8, 0 <= lane < stride
 
-  spec whole = share(row, lane, stride, count)
-  spec halves = share(row, lane, 2 * stride, count) + share(row, lane + stride, 2 * stride, count)
+  spec whole = partial_sum(row, lane, stride, count)
+  spec halves =
+    partial_sum(row, lane, 2 * stride, count) + partial_sum(row, lane + stride, 2 * stride, count)
   claim is_within(halves, whole, drift(whole, count))
 
   if count == 0 { return }
@@ -231,14 +232,14 @@ proof fn share_splits(row: [F32], lane: Int, stride: Int, count: Int) {
     cases stride
   }
 
-  share_splits(row, lane, stride, at)
-  shares_are_bounded(row, lane, stride, at)
-  shares_are_bounded(row, lane, 2 * stride, at)
-  shares_are_bounded(row, lane + stride, 2 * stride, at)
+  partial_sum_splits(row, lane, stride, at)
+  partial_sums_are_bounded(row, lane, stride, at)
+  partial_sums_are_bounded(row, lane, 2 * stride, at)
+  partial_sums_are_bounded(row, lane + stride, 2 * stride, at)
   drift_grows(
-    share(row, lane, stride, at),
-    share(row, lane, 2 * stride, at),
-    share(row, lane + stride, 2 * stride, at),
+    partial_sum(row, lane, stride, at),
+    partial_sum(row, lane, 2 * stride, at),
+    partial_sum(row, lane + stride, 2 * stride, at),
     F64(row[at]),
     at,
   )
@@ -279,10 +280,10 @@ proof fn level_rounds(x: F32, y: F32, a: F64, b: F64, whole: F64, stride: Int, c
 proof fn lane_is_near(row: [F32], lane: Int) {
   require are_fractions(row), row.size <= longest_proved_row
 
-  spec whole = share(row, lane, lanes, row.size)
+  spec whole = partial_sum(row, lane, lanes, row.size)
   claim is_level_sum(lane_sum(row, lane, row.size).sum, whole, lanes)
 
-  shares_are_bounded(row, lane, lanes, row.size)
+  partial_sums_are_bounded(row, lane, lanes, row.size)
   lane_tracks(row, lane, row.size)
   allowance_is_small(whole, row.size)
   sum_is_near(lane_sum(row, lane, row.size), whole, allowance(whole, row.size))
@@ -292,7 +293,7 @@ proof fn tree_is_near(row: [F32], lane: Int, stride: Int) {
   require are_fractions(row), row.size <= longest_proved_row
   require stride is 1 | 2 | 4 | 8 | 16, 0 <= lane < stride
   decreases lanes - stride
-  claim is_level_sum(tree_sum(row, lane, stride), share(row, lane, stride, row.size), stride)
+  claim is_level_sum(tree_sum(row, lane, stride), partial_sum(row, lane, stride, row.size), stride)
 
   if stride == lanes {
     lane_is_near(row, lane)
@@ -301,22 +302,22 @@ proof fn tree_is_near(row: [F32], lane: Int, stride: Int) {
 
   (wider, other, count) = (2 * stride, lane + stride, row.size)
   (x, y) = (tree_sum(row, lane, wider), tree_sum(row, other, wider))
-  (a, b) = (share(row, lane, wider, count), share(row, other, wider, count))
+  (a, b) = (partial_sum(row, lane, wider, count), partial_sum(row, other, wider, count))
   prove identical(tree_sum(row, lane, stride), x + y)
   tree_is_near(row, lane, wider)
   tree_is_near(row, other, wider)
-  shares_are_bounded(row, lane, stride, count)
-  shares_are_bounded(row, lane, wider, count)
-  shares_are_bounded(row, other, wider, count)
-  share_splits(row, lane, stride, count)
-  level_rounds(x, y, a, b, share(row, lane, stride, count), stride, count)
+  partial_sums_are_bounded(row, lane, stride, count)
+  partial_sums_are_bounded(row, lane, wider, count)
+  partial_sums_are_bounded(row, other, wider, count)
+  partial_sum_splits(row, lane, stride, count)
+  level_rounds(x, y, a, b, partial_sum(row, lane, stride, count), stride, count)
 }
 
 proof fn total_has_a_one(row: [F32], at: Int, count: Int) {
   require are_fractions(row), 0 <= at < count <= row.size <= longest_proved_row, row[at] == 1.0
-  claim share(row, 0, 1, count) >= 1.0
+  claim partial_sum(row, 0, 1, count) >= 1.0
 
-  shares_are_bounded(row, 0, 1, count - 1)
+  partial_sums_are_bounded(row, 0, 1, count - 1)
   if at < count - 1 { total_has_a_one(row, at, count - 1) }
 }
 
@@ -358,15 +359,19 @@ proof fn quotients_add_up(quotients: [F32], row: [F32], divisor: F32, count: Int
   require are_fractions(row), 0 <= count <= row.size <= longest_proved_row
   require 0.5 <= divisor <= 1e8, are_divided(quotients, row, divisor)
 
-  spec total = share(row, 0, 1, count)
-  claim 0.0 <= share(quotients, 0, 1, count) <= 3.0 * F64(count)
-  claim is_within(share(quotients, 0, 1, count) * F64(divisor), total, quotient_error(total, count))
+  spec total = partial_sum(row, 0, 1, count)
+  claim 0.0 <= partial_sum(quotients, 0, 1, count) <= 3.0 * F64(count)
+  claim is_within(
+    partial_sum(quotients, 0, 1, count) * F64(divisor),
+    total,
+    quotient_error(total, count),
+  )
 
   if count == 0 { return }
   at = count - 1
-  (done, before) = (share(quotients, 0, 1, at), share(row, 0, 1, at))
+  (done, before) = (partial_sum(quotients, 0, 1, at), partial_sum(row, 0, 1, at))
   quotients_add_up(quotients, row, divisor, at)
-  shares_are_bounded(row, 0, 1, at)
+  partial_sums_are_bounded(row, 0, 1, at)
   quotient_rounds(done, row[at], divisor, before + 0.001)
   quotient_error_grows(
     done * F64(divisor),
@@ -421,15 +426,15 @@ proof fn is_normalized(quotients: [F32], row: [F32], one_at: Int) {
   require are_fractions(row), 0 <= one_at < row.size <= longest_proved_row, row[one_at] == 1.0
   require are_divided(quotients, row, tree_sum(row, 0, 1))
   claim every quotient in quotients { quotient.is_finite() and quotient >= 0.0 }
-  claim (share(quotients, 0, 1, row.size) - 1.0).abs() <= tolerance
+  claim (partial_sum(quotients, 0, 1, row.size) - 1.0).abs() <= tolerance
 
-  (total, divisor) = (share(row, 0, 1, row.size), tree_sum(row, 0, 1))
-  shares_are_bounded(row, 0, 1, row.size)
+  (total, divisor) = (partial_sum(row, 0, 1, row.size), tree_sum(row, 0, 1))
+  partial_sums_are_bounded(row, 0, 1, row.size)
   total_has_a_one(row, one_at, row.size)
   tree_is_near(row, 0, 1)
   prove 0.5 <= divisor <= 1e8
   quotients_add_up(quotients, row, divisor, row.size)
-  ratio_is_near_one(share(quotients, 0, 1, row.size), divisor, total, row.size)
+  ratio_is_near_one(partial_sum(quotients, 0, 1, row.size), divisor, total, row.size)
 }
 
 // A row with a single 1 among zeros sums to one.
@@ -448,7 +453,7 @@ spec fn is_certain(row: [F32], one_at: Int) -> Bool {
 
 proof fn zeros_add_nothing(row: [F32], one_at: Int, count: Int) {
   require is_certain(row, one_at), 0 <= count <= row.size
-  claim share(row, 0, 1, count) == if count > one_at { 1.0 } else { 0.0 }
+  claim partial_sum(row, 0, 1, count) == if count > one_at { 1.0 } else { 0.0 }
 
   if count > 0 { zeros_add_nothing(row, one_at, count - 1) }
 }
