@@ -10,6 +10,7 @@ import error
 import io
 import random
 import tinyformer { Sampler, Session, Shape, Stop }
+import ../checks/random_model { random_file }
 
 const shape = Shape {
   vocabulary_size: 4096,
@@ -41,10 +42,7 @@ fn random_pieces(edit rng: random.Rng) -> List<List<u8>> {
 
 fn random_weights() -> List<u8> {
   var rng = random.new(1)
-  tinyformer.encode_model(shape, random_pieces(edit rng), (tensor, _, _) => {
-    is_norm = tensor is :final_norm | :layer(_, :attention_norm | :feed_forward_norm)
-    if is_norm { 1.0 } else { F32(rng.normal() * 0.05) }
-  })
+  random_file(shape, random_pieces(edit rng), :normal, edit rng)
 }
 
 fn chat(path: Path) {

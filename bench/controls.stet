@@ -7,6 +7,7 @@
 import error
 import random
 import tinyformer { Controls, Model, Sampler, Session, Shape, Token }
+import ../checks/random_model { numbered_pieces, random_file }
 
 const shape = Shape {
   vocabulary_size: 32_000,
@@ -22,15 +23,6 @@ const shape = Shape {
 const rounds = 300
 
 data Trial { name: Text, sampler: Sampler, times: List<Duration> = [] }
-
-fn random_model() -> Model {
-  var rng = random.new(1)
-  pieces = List.filled_by(shape.vocabulary_size, token => copy "{token} ".bytes)
-  Model.from_bytes(tinyformer.encode_model(shape, pieces, (tensor, _, _) => {
-    is_norm = tensor is :final_norm | :layer(_, :attention_norm | :feed_forward_norm)
-    if is_norm { 1.0 } else { F32(rng.float() * 0.2 - 0.1) }
-  }))
-}
 
 fn trial(name: Str, controls: Controls) -> Trial {
   Trial { name, sampler: Sampler.with_temperature(0.8, seed: 1, controls) }
@@ -49,7 +41,8 @@ fn main() {
     }),
   ]
 
-  model = random_model()
+  var rng = random.new(1)
+  model = Model.from_bytes(random_file(shape, numbered_pieces(shape), :uniform, edit rng))
   var session = Session.new(model, shape.context_length)
   session.feed([1, 2, 3])
 

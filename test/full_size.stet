@@ -7,6 +7,7 @@ import error
 import io
 import random
 import tinyformer { Count, Model, Sampler, Session, Shape, Token }
+import ../checks/random_model { numbered_pieces, random_file }
 
 const shape = Shape {
   vocabulary_size: 8192,
@@ -17,15 +18,6 @@ const shape = Shape {
   key_value_heads: 4,
   context_length: 256,
   shares_embedding: true,
-}
-
-fn random_weights() -> List<u8> {
-  var rng = random.new(1)
-  pieces = List.filled_by(shape.vocabulary_size, token => copy "{token} ".bytes)
-  tinyformer.encode_model(shape, pieces, (tensor, _, _) => {
-    is_norm = tensor is :final_norm | :layer(_, :attention_norm | :feed_forward_norm)
-    if is_norm { 1.0 } else { F32(rng.float() * 0.2 - 0.1) }
-  })
 }
 
 fn continuation(model: Model, window: Count, seed: u64) -> List<Token> {
@@ -48,7 +40,9 @@ fn main() {
   }
 
   model = io.with_temp_folder(folder => {
-    io.save("{folder}/model.tfmr", random_weights(), durable: false)
+    var rng = random.new(1)
+    file = random_file(shape, numbered_pieces(shape), :uniform, edit rng)
+    io.save("{folder}/model.tfmr", file, durable: false)
     start = Clock.monotonic()
     loaded = tinyformer.load(io.open("{folder}/model.tfmr"))
     Console.print("loaded in {Clock.monotonic() - start}")
