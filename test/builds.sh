@@ -1,7 +1,7 @@
 #!/bin/sh
-# A seed has to give the same tokens whichever instructions run. This compares three builds with
-# what the untuned engine printed: one that uses AVX-512 if the processor has it, one that never
-# does, and one with no vectors at all. The lines with controls came later, from the last of those.
+# A seed has to give the same tokens whichever instructions run, and in every version. This compares
+# three builds with the lines pinned in checks/shapes.txt, which must never change: one build uses
+# AVX-512 if the processor has it, one never does, and one has no vectors at all.
 set -eu
 
 folder=$(mktemp -d)

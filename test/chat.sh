@@ -1,6 +1,7 @@
 #!/bin/sh
 # Runs the benchmark's whole chat through an optimized build, since tests run vector code a lane at
-# a time. Its 6,000 tokens have to be the ones that the untuned engine produced.
+# a time. Its 6,000 tokens are pinned by a checksum, since a seed has to give the same ones in
+# every version.
 set -eu
 
 folder=$(mktemp -d)

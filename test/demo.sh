@@ -34,15 +34,9 @@ for option in --top-p=0 --top-p=1.1 --top-k=0 --repeat-penalty=0.9 --repeat-pena
   fi
 done
 
-# This model's tokens are the bytes E4 and 61. Every weight is 0.5, so it always produces E4.
+# This model's tokens are the bytes E4 and 61, and it always produces E4. Its name isn't valid UTF-8.
 model=$(printf '%s/caf\351.tfmr' "$folder")
-{
-  printf TFMR
-  for number in 001 002 010 020 001 002 001 100 000; do printf "\\$number\\0\\0\\0"; done
-  printf '\0\100\034\106\254\305\047\067'  # 10,000 and 0.00001
-  printf '\1\0\0\0\1\0\0\0\344a'
-  for _ in $(seq 632); do printf '\0\070'; done
-} > "$model"
+stet run checks/flat_model.stet > "$model"
 
 expect_bytes() {
   expected=" $1 0a"
