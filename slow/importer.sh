@@ -20,18 +20,22 @@ release_and_run() {
   out/main
 }
 
-stet new "$folder/user" tool empty
-cd "$folder/user"
+cd "$folder"
+stet new chat tool empty
+cd chat
 stet add "$package" local/tinyformer
 echo "  may use files.read" >> package.stet
 
-# The fourth example writes the file that the others read.
-readme_example 4 | release_and_run
-reply=$(readme_example 1 | release_and_run)
+# The first example runs as it's shown, and leaves the file that the others read.
+readme_example 1 > src/main.stet
+stet needs src/main.stet --fix
+reply=$(stet run src/main.stet)
 if ! echo "$reply" | grep -Eqx '[ab]{200}'; then
   echo "README.md's example printed $reply, and not 200 of its model's tokens" >&2
   exit 1
 fi
+
+[ "$(readme_example 1 | release_and_run)" = "$reply" ]
 
 # The second bans one of the two tokens.
 readme_example 2 | release_and_run | grep -Eqx 'from 1: a{20}'
@@ -41,7 +45,7 @@ tries=$(readme_example 3 | release_and_run)
 echo "$tries" | grep -Eqx '[ab]{20} or [ab]{20}'
 [ "${tries% or *}" != "${tries#* or }" ]
 
-# The fifth claims that feeding and generating can't crash.
-readme_example 5 | release_and_run | grep -Eqx '[ab]{20}'
+# The fourth claims that feeding and generating can't crash.
+readme_example 4 | release_and_run | grep -Eqx '[ab]{20}'
 
 sed 's|^import tinyformer|import local/tinyformer|' "$package/checks/caller.stet" | release_and_run
