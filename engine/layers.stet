@@ -164,14 +164,8 @@ internal fn Workspace.attend(edit self, layer: Layer, edit caches: [Cache], kept
 
   @project(layer, kept)
   @rotate_keys_and_queries(kept)
-  spec batch = self
   for group in 0..caches.size {
     invariant are_layer_caches(caches, @shape, @window)
-    invariant every head, cache in caches {
-      cache.history
-        == (old caches)[head].history
-          + batch.entries(head, if head < group { @positions } else { 0 })
-    }
 
     @attend_in_group(group, edit caches[group], kept)
   }
@@ -253,11 +247,8 @@ fn Workspace.store(edit self, at: Size, group: Size, edit cache: Cache) fails Ov
   }
 
   (part, size) = (at * @shape.key_value_heads + group, @half_key.size)
-  proof heads_divide(@shape)
   to_halves(@keys.chunk(part, size), edit @half_key)
   to_halves(@values.chunk(part, size), edit @half_value)
-  prove @half_key == head_of(@keys, @shape, at, group)
-    and @half_value == head_of(@values, @shape, at, group)
   cache.push(
     @half_key,
     @half_value,

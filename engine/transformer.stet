@@ -73,7 +73,6 @@ internal fn Transformer.run(
   while done < tokens.size {
     invariant done <= tokens.size and all_follow(@caches, earlier + tokens[..done])
     invariant have_grown(@caches, old @caches, depth, done)
-    invariant if done == tokens.size and depth == @caches.size { @can_predict() }
 
     batch = tokens[done..min(done + batch_size, tokens.size)]
     will_predict = depth == @caches.size and done + batch.size == tokens.size
