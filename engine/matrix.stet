@@ -172,12 +172,14 @@ inline fn Matrix.multiply_in_tiles<panels, vectors>(
     every r in 0..corner.rows { @has_product(corner, inputs, outputs, v, r) }
   }
 
-  end = count - (count - done) % vectors
-  if end == done { return }
+  groups = (count - done) / vectors
+  if groups == 0 { return }
 
-  some_inputs = inputs[done * corner.columns..end * corner.columns]
-  edit some_outputs = outputs[done * corner.rows..end * corner.rows]
-  @multiply_groups<panels, vectors>(corner, some_inputs, edit some_outputs, (end - done) / vectors)
+  // These sizes are written just as `multiply_groups` requires them, so no guard has to test that.
+  some_inputs = inputs[done * corner.columns..][..groups * vectors * corner.columns]
+  edit some_outputs = outputs[done * corner.rows..][..groups * vectors * corner.rows]
+  @multiply_groups<panels, vectors>(corner, some_inputs, edit some_outputs, groups)
+  end = done + groups * vectors
   spec written = some_outputs
   prove every v in 0..end {
     every r in 0..corner.rows { @has_product(corner, inputs, outputs, v, r) }
