@@ -34,7 +34,7 @@ for option in --top-p=0 --top-p=1.1 --top-k=0 --repeat-penalty=0.9 --repeat-pena
   fi
 done
 
-# This model's tokens are the bytes E4 and 61, and it always produces E4. Its name isn't valid UTF-8.
+# This model's tokens are the bytes E4 and 61, and it always produces E4. Its name isn't UTF-8.
 model=$(printf '%s/caf\351.tfmr' "$folder")
 stet run checks/flat_model.stet > "$model"
 
