@@ -277,6 +277,18 @@ proof fn level_rounds(x: F32, y: F32, a: F64, b: F64, whole: F64, stride: Int, c
   }
 }
 
+// This is kept apart from the row, since together they take a search that an importer gives up on.
+proof fn lane_is_lowest_level(lane: Kahan, total: F64, count: Int) {
+  require 0 <= count <= longest_proved_row, 0.0 <= total <= 1e7
+  require lane.tracks(total, allowance(total, count))
+  claim is_level_sum(lane.sum, total, lanes)
+
+  allowance_is_small(total, count)
+  sum_is_near(lane, total, allowance(total, count))
+  prove 5.2e-7 * (total + 0.001) <= tree_error(total, lanes)
+  prove is_within(F64(lane.sum), total, tree_error(total, lanes))
+}
+
 proof fn lane_is_near(row: [F32], lane: Int) {
   require are_fractions(row), row.size <= longest_proved_row
 
@@ -285,8 +297,7 @@ proof fn lane_is_near(row: [F32], lane: Int) {
 
   partial_sums_are_bounded(row, lane, lanes, row.size)
   lane_tracks(row, lane, row.size)
-  allowance_is_small(whole, row.size)
-  sum_is_near(lane_sum(row, lane, row.size), whole, allowance(whole, row.size))
+  lane_is_lowest_level(lane_sum(row, lane, row.size), whole, row.size)
 }
 
 proof fn tree_is_near(row: [F32], lane: Int, stride: Int) {
