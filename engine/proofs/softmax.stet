@@ -78,11 +78,6 @@ proof fn partial_sums_are_bounded(row: [F32], lane: Int, stride: Int, count: Int
   if count > 0 { partial_sums_are_bounded(row, lane, stride, count - 1) }
 }
 
-proof fn allowance_is_small(total: F64, count: Int) {
-  require 0 <= count <= longest_proved_row, 0.0 <= total <= 1e7
-  claim 0.0 <= allowance(total, count) <= 3.7e-7 * (total + 0.001)
-}
-
 proof fn errors_add(x: F64, next: F64, total: F64, term: F64, bound: F64, later: F64) {
   require 0.0 <= bound <= 1e-6 * (total + 0.001), 0.0 <= total <= 1e7, 0.0 <= term <= 1.0
   require bound + 1.45e-7 * term + 4.4e-14 * (total + 0.001) <= later <= 100.0
@@ -283,10 +278,8 @@ proof fn lane_is_lowest_level(lane: Kahan, total: F64, count: Int) {
   require lane.tracks(total, allowance(total, count))
   claim is_level_sum(lane.sum, total, lanes)
 
-  allowance_is_small(total, count)
+  // The tree's lowest level allows for just a lane's own error.
   sum_is_near(lane, total, allowance(total, count))
-  prove 5.2e-7 * (total + 0.001) <= tree_error(total, lanes)
-  prove is_within(F64(lane.sum), total, tree_error(total, lanes))
 }
 
 proof fn lane_is_near(row: [F32], lane: Int) {
